@@ -1,0 +1,109 @@
+// Merges what many jobs saw of one file.
+//
+// Hit counts aren't kept. All that a report needs is whether no suite, one suite or several reached
+// a place, and that doesn't depend on the order of the jobs, or on how often one is given.
+
+// One way out of a decision. `name` is whatever the coverage tool calls it on that line.
+pub data Branch { line: Int, name: Text }
+
+// A place that a job can reach. A function is known by its first line.
+pub type Point = line(Int) | branch(Branch) | function(Int)
+
+// What one job says about one point.
+pub data Hit { point: Point, is_reached: Bool }
+
+// The suites that reach a point.
+pub type Reach = nobody | only(Text) | several
+
+pub fn Reach.is_covered(self) -> Bool { self is not :nobody }
+
+fn Reach.add(edit self, suite: Str) {
+  match self {
+    :nobody => self = :only(suite)
+    :only(other) => if other != suite { self = :several }
+    :several => {}
+  }
+}
+
+// A point has an entry once any job has mentioned it.
+pub type Coverage { pub readonly points: Map<Point, Reach> = Map() }
+
+pub fn Coverage.new() -> Coverage { Coverage {} }
+
+pub spec fn mentions(hits: [Hit], point: Point) -> Bool {
+  any hit in hits { hit.point == point }
+}
+
+pub spec fn reaches(hits: [Hit], point: Point) -> Bool {
+  any hit in hits { hit.point == point and hit.is_reached }
+}
+
+// Says what a point's entry has to be after a job of `suite` is merged.
+pub spec fn is_merged(
+  before: Reach?,
+  after: Reach?,
+  hits: [Hit],
+  point: Point,
+  suite: Str,
+) -> Bool {
+  if reaches(hits, point) {
+    match before {
+      none | some(:nobody) => after is some(:only(name)) and name == suite
+      some(:only(other)) => if other == suite { after == before } else { after is some(:several) }
+      some(:several) => after == before
+    }
+  } else if before is none and mentions(hits, point) {
+    after is some(:nobody)
+  } else {
+    after == before
+  }
+}
+
+pub fn Coverage.add(edit self, hits: [Hit], suite: Str) {
+  claim every point: Point {
+    is_merged((old @points).get(point), @points.get(point), hits, point, suite)
+  }
+
+  for at, hit in hits {
+    invariant every point: Point {
+      is_merged((old @points).get(point), @points.get(point), hits[..at], point, suite)
+    }
+
+    edit reach = @points.get_or_insert(hit.point, :nobody)
+    if hit.is_reached { reach.add(suite) }
+  }
+}
+
+// The rest of this file states the merge's laws, from any starting point. Only proofs and tests
+// call these functions.
+
+pub data Job { suite: Text, hits: List<Hit> }
+
+fn with_job(take coverage: Coverage, job: Job) -> Coverage {
+  coverage.add(job.hits, job.suite)
+  coverage
+}
+
+// Any order of jobs can be made from any other by swapping neighbors.
+pub proof fn order_never_matters(start: Coverage, a: Job, b: Job, point: Point) {
+  claim with_job(with_job(start, a), b).points.get(point)
+    == with_job(with_job(start, b), a).points.get(point)
+}
+
+pub proof fn a_repeated_job_changes_nothing(start: Coverage, job: Job, point: Point) {
+  claim with_job(with_job(start, job), job).points.get(point)
+    == with_job(start, job).points.get(point)
+}
+
+// No job undoes another's coverage, and none adds coverage that it doesn't have.
+pub proof fn covered_only_if_reached(start: Coverage, job: Job, point: Point) {
+  claim (with_job(start, job).points.get(point) is some(:only(_) | :several))
+    == (start.points.get(point) is some(:only(_) | :several) or reaches(job.hits, point))
+}
+
+// Once two suites have reached a point, neither has it to itself, whatever is merged later.
+pub proof fn shared_code_is_credited_to_neither(start: Coverage, a: Job, b: Job, point: Point) {
+  require a.suite != b.suite, reaches(a.hits, point), reaches(b.hits, point)
+
+  claim with_job(with_job(start, a), b).points.get(point) is some(:several)
+}

@@ -1,0 +1,19 @@
+fn job(suite: Str, lines: [(Int, Bool)]) -> Job {
+  Job { suite, hits: lines.map(((number, is_reached)) => Hit { point: :line(number), is_reached }) }
+}
+
+test "a line is reached by nobody, by one suite or by several" {
+  var coverage = Coverage.new()
+  coverage = with_job(coverage, job("unit", [(1, true), (2, true), (3, false)]))
+  coverage = with_job(coverage, job("unit", [(2, true)]))
+  coverage = with_job(coverage, job("browser", [(1, true), (2, false)]))
+  expect coverage.points.get(:line(1)) == :several
+  expect coverage.points.get(:line(2)) == :only("unit")
+  expect coverage.points.get(:line(3)) == :nobody
+  expect coverage.points.get(:line(4)) is none
+}
+
+test "a line that one job lists twice is reached if either entry says so" {
+  coverage = with_job(Coverage.new(), job("unit", [(1, true), (1, false), (2, false), (2, true)]))
+  expect coverage.points.values() == [:only("unit"), :only("unit")]
+}
