@@ -9,6 +9,13 @@ pub data Branch { line: Int, name: Text }
 // A place that a job can reach. A function is known by its first line.
 pub type Point = line(Int) | branch(Branch) | function(Int)
 
+pub fn Point.line_number(self) -> Int {
+  match self {
+    :line(number) | :function(number) => number
+    :branch(branch) => branch.line
+  }
+}
+
 // What one job says about one point.
 pub data Hit { point: Point, is_reached: Bool }
 
