@@ -1,0 +1,37 @@
+// A source file, as it is in the source folder.
+import ./languages
+import ./marks { StrayMark }
+
+pub data Line {
+  text: List<u8>,  // without its line ending
+  is_code: Bool,
+  is_excluded: Bool,
+  are_branches_excluded: Bool,
+}
+
+pub data Source { path: Text, lines: List<Line>, stray_marks: List<StrayMark> }
+
+pub fn Source.new(path: Str, contents: [u8]) -> Source {
+  texts = split_lines(contents)
+  is_code = languages.find_code(texts, languages.syntax_of(path))
+  for_lines = marks.find_exclusions(texts, is_code, :lines)
+  for_branches = marks.find_exclusions(texts, is_code, :branches)
+
+  var lines = List<Line>()
+  for at, text in take texts {
+    lines.push(Line {
+      text,
+      is_code: is_code[at],
+      is_excluded: for_lines.is_excluded[at],
+      are_branches_excluded: for_branches.is_excluded[at],
+    })
+  }
+
+  Source { path, lines, stray_marks: for_lines.strays + for_branches.strays }
+}
+
+// An empty file has one line, since some tools report a hit on it.
+fn split_lines(contents: [u8]) -> List<List<u8>> {
+  body = contents.strip_suffix("\n") else contents
+  body.split('\n').map(line => copy (line.strip_suffix("\r") else line))
+}

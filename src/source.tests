@@ -1,0 +1,48 @@
+// Draws a file as a character for each line: x if `holds` is true of it, and otherwise a dot.
+fn picture(path: Str, lines: [Str], holds: fn(Line) -> Bool) -> Text {
+  Source(path, lines.join("\n")).lines.map(line => if holds(line) { "x" } else { "." }).join("")
+}
+
+fn code(path: Str, lines: [Str]) -> Text { picture(path, lines, line => line.is_code) }
+fn excluded(lines: [Str]) -> Text { picture("a.c", lines, line => line.is_excluded) }
+
+test "a last newline doesn't add a line" {
+  expect Source("a.c", each("a\nb", "a\nb\n", "a\r\nb\r\n")).lines.map(line => line.text)
+    == [copy "a".bytes, copy "b".bytes]
+  expect Source("a.c", "").lines.size == 1
+}
+
+test "blank lines, comments and brackets aren't code" {
+  expect code("a.c", ["int a;", "", "  // note", "\t});", "} // end", `} else {`, "#define A"])
+    == "x....xx"
+  expect code("a.py", ["# note", "a = 1 # note", "// b", "/* c"]) == ".xxx"
+  expect code("a.clj", [";; note", "(f 1)", "))"]) == ".x."
+  expect code("build.d/unknown", ["# a", "// b", " "]) == "xx."
+}
+
+test "a block comment hides only itself" {
+  expect code("a.c", ["/* one", "two */", "/* a */ /* b */ f();", "/*", "*/ g();", "/*/", "*/"])
+    == "..x.x.."
+  expect code("a.c", [`glob("src/*");`, "f();"]) == "xx"
+}
+
+test "marks exclude a line or a section" {
+  expect excluded(["a; // LCOV_EXCL_LINE", "b;"]) == "x."
+  expect excluded(["a;", "b; // LCOV_EXCL_START", "c;", "// LCOV_EXCL_STOP", "d;"]) == ".xxx."
+  expect excluded(["// LCOV_EXCL_START", "a; // LCOV_EXCL_STOP"]) == "x."
+  expect excluded(["/* LCOV_EXCL_START */ a; /* LCOV_EXCL_STOP */", "b;"]) == "x."
+  expect excluded(["a; // LCOV_EXCL_LINES", "b; // NOT_LCOV_EXCL_LINE"]) == ".."
+}
+
+test "branch marks leave the lines in" {
+  lines = ["a; // LCOV_EXCL_BR_LINE", "b;", "// LCOV_EXCL_BR_START", "c;", "// LCOV_EXCL_BR_STOP"]
+  expect picture("a.c", lines, line => line.are_branches_excluded) == "x.xxx"
+  expect excluded(lines) == "....."
+}
+
+test "a mark without its partner excludes nothing" {
+  (start, stop) = ("// LCOV_EXCL_START", "// LCOV_EXCL_STOP")
+  lines = [stop, start, "a;", start, "b;", stop, start, "c;"]
+  expect excluded(lines) == "...xxx.."
+  expect Source("a.c", lines.join("\n")).stray_marks.map(stray => stray.line_number) == [1, 2, 7]
+}
