@@ -1,4 +1,6 @@
 // A source file, as it is in the source folder.
+import codec
+import sha256
 import ./languages
 import ./marks { StrayMark }
 
@@ -9,7 +11,9 @@ pub data Line {
   are_branches_excluded: Bool,
 }
 
-pub data Source { path: Text, lines: List<Line>, stray_marks: List<StrayMark> }
+pub const revision_prefix = "sha256:"
+
+pub data Source { path: Text, revision: Text, lines: List<Line>, stray_marks: List<StrayMark> }
 
 pub fn Source.new(path: Str, contents: [u8]) -> Source {
   texts = split_lines(contents)
@@ -27,7 +31,13 @@ pub fn Source.new(path: Str, contents: [u8]) -> Source {
     })
   }
 
-  Source { path, lines, stray_marks: for_lines.strays + for_branches.strays }
+  stray_marks = for_lines.strays + for_branches.strays
+  Source { path, revision: revision_of(contents), lines, stray_marks }
+}
+
+// A checkout with Windows line endings is the same revision as one without.
+fn revision_of(contents: [u8]) -> Text {
+  "{revision_prefix}{codec.hex(sha256.sha256(contents.replace("\r\n", "\n")))}"
 }
 
 // An empty file has one line, since some tools report a hit on it.

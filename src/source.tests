@@ -46,3 +46,9 @@ test "a mark without its partner excludes nothing" {
   expect excluded(lines) == "...xxx.."
   expect Source("a.c", lines.join("\n")).stray_marks.map(stray => stray.line_number) == [1, 2, 7]
 }
+
+test "a revision is the file's SHA-256, whatever its line endings" {
+  expect Source("a.c", "abc").revision
+    == "sha256:ba7816bf8f01cfea414140de5dae2223b00361a396177a9cb410ff61f20015ad"
+  expect Source("a.c", "a\r\nb\r\n").revision == Source("b.c", "a\nb\n").revision
+}

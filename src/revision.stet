@@ -1,0 +1,45 @@
+// Decides whether a record is from the revision of its file that's in the source folder. Only such
+// records are merged, so no two revisions ever meet.
+import codec
+import ./lcov { Checksum, Record }
+import ./md5
+import ./source { Source, revision_prefix }
+
+// What to make of a record that doesn't say which revision it's from.
+pub type Unstamped = leave_out | assume_current
+
+pub type Refusal = other_revision | unknown_version | unstamped
+
+pub spec fn is_vouched_for(record: Record, source: Source, unstamped: Unstamped) -> Bool {
+  (record.versions.size > 0 or unstamped is :assume_current)
+    and every version in record.versions { version == source.revision }
+}
+
+// Returns why `record` can't be counted for `source`, or none if it can.
+pub fn refusal(record: Record, source: Source, unstamped: Unstamped) -> Refusal? {
+  claim (result is none) == (is_vouched_for(record, source, unstamped) and fits(record, source))
+
+  if record.versions.first_where(version => version != source.revision) is some(version) {
+    return if version.starts_with(revision_prefix) { :other_revision } else { :unknown_version }
+  }
+
+  if not fits(record, source) { return :other_revision }
+  if record.versions.is_empty() and unstamped is :leave_out { return :unstamped }
+
+  none
+}
+
+// A record's lines can show that it's from another revision. They can't show that it's from this
+// one, because they say nothing of the lines between them or after them.
+pub fn fits(record: Record, source: Source) -> Bool {
+  record.hits.all(hit => hit.point.line_number() <= source.lines.size)
+    and record.checksums.all(checksum => matches(checksum, source))
+}
+
+fn matches(checksum: Checksum, source: Source) -> Bool {
+  if not (1 <= checksum.line <= source.lines.size) { return false }
+
+  // lcov leaves out base64's padding, and other tools may not.
+  expected = codec.base64(md5.digest(source.lines[checksum.line - 1].text))
+  checksum.md5.trim_suffix("==") == expected.trim_suffix("==")
+}

@@ -1,0 +1,40 @@
+import ./coverage { Hit }
+
+fn current() -> Source { Source("a.c", "abc\ndef\n") }
+fn stamped(versions: List<Text>) -> Record { Record { path: "a.c", versions } }
+fn either() -> Unstamped { each(Unstamped.all) }
+
+test "a record with the file's own stamp is counted" {
+  expect refusal(stamped([current().revision]), current(), either()) is none
+}
+
+test "a record with any other version is refused, even if the user vouches for it" {
+  older = Source("a.c", "abc\nxyz\n").revision
+  expect refusal(stamped([older]), current(), either()) == :other_revision
+  expect refusal(stamped([current().revision, older]), current(), either()) == :other_revision
+  expect refusal(stamped(["r1234"]), current(), either()) == :unknown_version
+}
+
+test "a record with no stamp is counted only if the user vouches for it" {
+  expect refusal(stamped([]), current(), :leave_out) == :unstamped
+  expect refusal(stamped([]), current(), :assume_current) is none
+}
+
+test "a line past the end of the file shows another revision" {
+  with_line = [2, 3].map(line => Record {
+    path: "a.c",
+    hits: [Hit { point: :line(line), is_reached: false }],
+  })
+
+  expect with_line.map(record => refusal(record, current(), :assume_current))
+    == [none, :other_revision]
+}
+
+test "a line's checksum can refute a record, but can't vouch for it" {
+  of_abc = each("kAFQmDzST7DWlj99KOF/cg", "kAFQmDzST7DWlj99KOF/cg==")
+  same = Record { path: "a.c", checksums: [Checksum { line: 1, md5: of_abc }] }
+  moved = Record { path: "a.c", checksums: [Checksum { line: 2, md5: of_abc }] }
+  expect refusal(same, current(), :assume_current) is none
+  expect refusal(same, current(), :leave_out) == :unstamped
+  expect refusal(moved, current(), either()) == :other_revision
+}
