@@ -30,16 +30,17 @@ pub table Problem  | message: Str {
 
 pub data Malformed { line_number: Int, problem: Problem }
 
-// Calls `handle` with each record in turn, so that only one is in memory at a time.
-pub fn each_record<E>(tracefile: [u8], handle: fn(Record) fails E) {
-  var parser = Parser {}, line_number = 0
+pub fn parse(tracefile: [u8]) -> List<Record> {
+  var parser = Parser {}, records = List<Record>(), line_number = 0
   for line in (tracefile.strip_prefix("\u{feff}") else tracefile).split('\n') {
     line_number += 1
     finished = parser.read(line.trim()) catch problem { fail Malformed { line_number, problem } }
-    if finished is some(record) { handle(record) }
+    if take finished is some(record) { records.push(record) }
   }
 
   if parser.open is not none { fail Malformed { line_number, problem: :unfinished } }
+
+  records
 }
 
 type Parser { suite: Text? = none, open: OpenRecord? = none }

@@ -1,9 +1,3 @@
-fn parse(tracefile: [u8]) -> List<Record> {
-  var records = List<Record>()
-  each_record(tracefile, record => records.push(record))
-  records
-}
-
 // Parses one record that has these lines.
 fn record_of(body: Str) -> Record { parse("SF:a.c\n{body}\nend_of_record\n")[0] }
 

@@ -1,0 +1,101 @@
+// One source file, and what the jobs that loaded it have seen of it.
+import ./coverage { Branch, Coverage, Point, Reach, is_merged }
+import ./lcov { Function, Record }
+import ./revision { Refusal, Unstamped }
+import ./source { Source }
+
+pub type MergedFile {
+  pub readonly source: Source,
+  pub readonly is_loaded: Bool = false,
+  pub readonly coverage: Coverage = Coverage.new(),
+  pub readonly functions: Set<Function> = Set(),
+}
+  claim @is_loaded or @coverage.points.is_empty()
+
+pub fn MergedFile.new(take source: Source) -> MergedFile {
+  claim not result.is_loaded
+
+  MergedFile { source }
+}
+
+// Merges the record, or else returns why it was refused.
+pub fn MergedFile.add(edit self, record: Record, suite: Str, unstamped: Unstamped) -> Refusal? {
+  claim (result is none)
+    == (revision.is_vouched_for(record, @source, unstamped) and revision.fits(record, @source))
+  claim if result is not none { identical(self, old self) }
+  claim if result is none {
+    @is_loaded and every point: Point {
+      is_merged(
+        (old @coverage).points.get(point),
+        @coverage.points.get(point),
+        record.hits,
+        point,
+        suite,
+      )
+    }
+  }
+
+  claim @source == old @source
+
+  if revision.refusal(record, @source, unstamped) is some(refusal) { return refusal }
+
+  @is_loaded = true
+  @coverage.add(record.hits, suite)
+  @functions.extend(record.functions)
+  none
+}
+
+// Two records that name different revisions are never both merged into a file, whatever the user
+// vouches for.
+pub fn revisions_never_meet(
+  take file: MergedFile,
+  a: Record,
+  b: Record,
+  unstamped: Unstamped,
+) -> Bool {
+  require a.versions.size > 0, b.versions.size > 0, a.versions[0] != b.versions[0]
+  claim result
+
+  is_first_refused = file.add(a, "first", unstamped) is not none
+  is_second_refused = file.add(b, "second", unstamped) is not none
+  is_first_refused or is_second_refused
+}
+
+// Returns who reaches each line, from the first. It's none for a line that doesn't count.
+pub fn MergedFile.lines(self) -> List<Reach?> {
+  claim result.size == @source.lines.size
+  claim every at, line in @source.lines {
+    if line.is_excluded {
+      result[at] is none
+    } else if @is_loaded {
+      result[at] == @coverage.points.get(:line(at + 1))
+    } else {
+      if line.is_code { result[at] is some(:nobody) } else { result[at] is none }
+    }
+  }
+
+  List.filled_by(@source.lines.size, at => @line(at))
+}
+
+// The jobs say which lines count. If none loaded the file, every line of code does.
+fn MergedFile.line(self, at: Int) -> Reach? {
+  line = @source.lines[at]
+  if line.is_excluded { return none }
+  if @is_loaded { return @coverage.points.get(:line(at + 1)) }
+  if line.is_code { :nobody } else { none }
+}
+
+pub data BranchReach { line: Int, reach: Reach }
+
+// Returns the branches that count, by line.
+pub fn MergedFile.branches(self) -> List<BranchReach> {
+  var branches = @coverage.points.filter_map((point, reach) => {
+    :branch(branch) = point else return none
+    line = @source.lines[branch.line - 1]
+    if line.is_excluded or line.are_branches_excluded { return none }
+    BranchReach { line: branch.line, reach }
+  })
+
+  branches.sort_by_int(branch => branch.line)
+  branches
+}
