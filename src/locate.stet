@@ -41,7 +41,7 @@ pub fn normalize(path: Str) -> Text {
 fn is_absolute(path: Str) -> Bool { path.starts_with("/") or path.cut('/').0.ends_with(":") }
 
 // Returns each position at which one of the path's names starts.
-fn name_starts(path: Str) -> List<Int> {
+pub fn name_starts(path: Str) -> List<Int> {
   var starts: List<Int> = [0]
   for at, byte in path.bytes {
     if byte == '/' { starts.push(at + 1) }
