@@ -1,0 +1,30 @@
+import system { FakeDisk }
+
+fn project() -> FakeDisk {
+  var disk = FakeDisk.new()
+  for path in ["a.c", "out/a.c", ".git/a.c", "web/a.js", "web/a.min.js", "a.min.js", "README.md"] {
+    disk.files["project/{path}"] = []
+  }
+
+  disk.files["project/.gitignore"] = copy "out/\n".bytes
+  disk.files["project/web/.gitignore"] = copy "*.min.js\n".bytes
+  disk
+}
+
+with Fs, Disk, FileInfo, FileControl = project()
+
+test "hidden folders and ignored files aren't listed" {
+  expect SourceFolder.open("project").paths.sorted()
+    == [".gitignore", "README.md", "a.c", "a.min.js", "web/.gitignore", "web/a.js"]
+}
+
+test "a file counts if its language is known or it's included, unless it's excluded" {
+  selection = Selection {
+    include: [Pattern.parse("*.inc") else panic("valid")],
+    exclude: [Pattern.parse("vendor") else panic("valid")],
+  }
+
+  expect ["a.c", "a.inc", "a.md", "vendor/a.c", "vendor/a.inc"].filter(
+    path => selection.counts(path)
+  ) == ["a.c", "a.inc"]
+}
