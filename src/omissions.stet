@@ -3,13 +3,13 @@ import ./revision { Refusal }
 
 // A problem means that the report may be missing real coverage.
 pub table Reason  | is_problem: Bool | heading: Str {
-  other_revision  | true             | "from another revision of the file"
-  unknown_version | true             | "with a VER line that isn't a stamp (stamp them in their job)"
-  unstamped       | true             | "with no stamp (stamp them in their job, or pass --assume-current)"
-  uncertain       | true             | "whose source file is uncertain (say where they belong with --map)"
-  no_source_file  | true             | "as a whole, for naming no source file (check --source and --map)"
-  not_source      | false            | "of files in no known language (count them with --include)"
-  elsewhere       | false            | "of files that aren't in the source folder, or are hidden or ignored"
+  other_revision  | true             | "records from another revision of the file"
+  unknown_version | true             | "records with a VER line that isn't a stamp (stamp them in their job)"
+  unstamped       | true             | "records with no stamp (stamp them in their job, or pass --assume-current)"
+  uncertain       | true             | "records whose source file is uncertain (say where they belong with --map)"
+  no_source_file  | true             | "jobs that name no source file (check --source and --map)"
+  not_source      | false            | "records of files in no known language (count them with --include)"
+  elsewhere       | false            | "records of files that aren't in the source folder, or are hidden or ignored"
 }
 
 pub fn Reason.of(refusal: Refusal) -> Reason {

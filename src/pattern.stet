@@ -2,12 +2,20 @@
 import glob
 import ./locate
 
-pub type Pattern { git: glob.GitPattern }
+pub type Pattern { written: Text, git: glob.GitPattern }
 
-pub fn Pattern.parse(text: Str) -> Pattern? {
-  // Git has no ./, but a shell's completion adds it.
-  anchored = if text.starts_with("./") { text[1..] } else { text }
-  Pattern { git: try glob.GitPattern.parse(anchored) }
+pub Pattern is Shown {
+  fn text(self) -> Text { @written }
+}
+
+pub Pattern is FromText {
+  misfit = "must be a pattern as in .gitignore, such as tests/ or *.h"
+
+  fn read(text: Str) -> Pattern? {
+    // Git has no ./, but a shell's completion adds it.
+    anchored = if text.starts_with("./") { text[1..] } else { text }
+    Pattern { written: text, git: try glob.GitPattern.parse(anchored) }
+  }
 }
 
 // A pattern that matches a folder matches all that's in it.
@@ -16,8 +24,8 @@ pub fn Pattern.matches(self, path: Str) -> Bool {
     or locate.name_starts(path).any(at => at > 1 and @git.matches(path[..at - 1], true))
 }
 
-expect Pattern.parse(each("test", "test/", "*.c", "src/**/a.c", "./src"))?.matches("src/test/a.c")
+expect Pattern.read(each("test", "test/", "*.c", "src/**/a.c", "./src"))?.matches("src/test/a.c")
   == true
 
-expect Pattern.parse(each("/test", "./test", "a.c/", "tes"))?.matches("src/test/a.c") == false
-expect Pattern.parse("") is none
+expect Pattern.read(each("/test", "./test", "a.c/", "tes"))?.matches("src/test/a.c") == false
+expect Pattern.read("") is none

@@ -20,8 +20,8 @@ test "hidden folders and ignored files aren't listed" {
 
 test "a file counts if its language is known or it's included, unless it's excluded" {
   selection = Selection {
-    include: [Pattern.parse("*.inc") else panic("valid")],
-    exclude: [Pattern.parse("vendor") else panic("valid")],
+    include: [Pattern.read("*.inc") else panic("valid")],
+    exclude: [Pattern.read("vendor") else panic("valid")],
   }
 
   expect ["a.c", "a.inc", "a.md", "vendor/a.c", "vendor/a.inc"].filter(

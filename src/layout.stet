@@ -1,0 +1,94 @@
+// Lays a report out as text. File names and the like are only ever shown in tables, which replace
+// any control characters in them.
+import unicode { Align }
+import ./folders { Folder }
+import ./marks { StrayMark }
+import ./omissions { Omission, Reason }
+import ./report { Report, UnloadedFile }
+import ./tally { Tally }
+
+// `top` is the most rows to show in each list but the folders, or none to show them all.
+pub fn report_text(report: Report, top: Size?) -> Text {
+  var page = Page { top }
+  page.add_folders(report.folders)
+  page.add_unloaded(report.unloaded)
+  page.add_omissions(report.omissions)
+  page.add_stray_marks(report.stray_marks)
+  page.sections.join("\n")
+}
+
+type Page { top: Size?, sections: List<Text> = [] }
+
+type Column = (Str, Align)
+
+// Adds a table with a row for each of the first `limit` items. With no items, it adds nothing.
+fn Page.add_table<T>(
+  edit self,
+  title: Str,
+  columns: [Column],
+  items: [T],
+  limit: Size?,
+  row: fn(T) -> List<Text>,
+) {
+  if items.is_empty() { return }
+
+  shown = items.first_items(limit else items.size)
+  var rows: List<List<Text>> = [columns.map(column => "{column.0}")]
+  for item in shown { rows.push(row(item)) }
+
+  var section = "{title}\n"
+  for line in unicode.format_table(rows, columns.map(column => column.1)).lines() {
+    section.add("  {line.trim_end()}\n")
+  }
+
+  if shown.size < items.size {
+    section.add("  and {items.size - shown.size} more, which --all lists\n")
+  }
+
+  @sections.push(section)
+}
+
+const tally_columns: List<Column> = [
+  ("Lines", :right),
+  ("", :right),
+  ("Branches", :right),
+  ("", :right),
+]
+
+fn tally_cells(lines: Tally, branches: Tally) -> List<Text> {
+  [lines, branches].flat_map(tally => ["{tally.covered}/{tally.total}", tally.percent()])
+}
+
+fn Page.add_folders(edit self, folders: [Folder]) {
+  @add_table("Coverage by folder", tally_columns + [("Folder", :left)], folders, none, folder => {
+    name = if folder.path.is_empty() { "(total)" } else { folder.path[..] }
+    tally_cells(folder.lines, folder.branches) + ["{name}"]
+  })
+}
+
+fn Page.add_unloaded(edit self, files: [UnloadedFile]) {
+  columns: List<Column> = [("Lines", :right), ("File", :left)]
+  @add_table("Files that no job loaded", columns, files, @top, file => ["{file.lines}", file.path])
+}
+
+fn Page.add_omissions(edit self, omissions: [Omission]) {
+  for reason in Reason.all {
+    @add_table(
+      "{if reason.is_problem { "PROBLEM: left" } else { "Left" }} out {reason.heading}",
+      [("Job", :left), ("Path", :left)],
+      omissions.filter(omission => omission.reason == reason),
+      @top,
+      omission => [omission.job, omission.path],
+    )
+  }
+}
+
+fn Page.add_stray_marks(edit self, strays: [(Text, StrayMark)]) {
+  @add_table(
+    "PROBLEM: ignored exclusion marks that have no partner",
+    [("Mark", :left), ("Where", :left)],
+    strays,
+    @top,
+    ((path, stray)) => [stray.mark, "{path}:{stray.line_number}"],
+  )
+}

@@ -1,0 +1,36 @@
+// All that a report says. Every list is in an order that doesn't depend on the order of the jobs.
+import ./folders { Folder }
+import ./marks { StrayMark }
+import ./merge { Merge }
+import ./omissions { Omission }
+import ./tally { Tally }
+
+pub data UnloadedFile { path: Text, lines: Int }
+
+pub data Report {
+  folders: List<Folder>,
+  unloaded: List<UnloadedFile>,  // the largest first
+  omissions: List<Omission>,
+  stray_marks: List<(Text, StrayMark)>,  // each with its file's path
+}
+
+pub fn Report.of(merge: Merge) -> Report {
+  var unloaded = List<UnloadedFile>(), stray_marks = List<(Text, StrayMark)>()
+  for path, file in merge.files {
+    lines = Tally.of(file.lines()).total
+    if not file.is_loaded and lines > 0 { unloaded.push(UnloadedFile { path, lines }) }
+    for stray in file.source.stray_marks { stray_marks.push((path, stray)) }
+  }
+
+  Report {
+    folders: folders.tally_folders(merge.files),
+    unloaded: unloaded.sorted_by(file => (-file.lines, file.path[..])),
+    omissions: merge.omissions.keys().sorted_by(each => (each.job[..], each.path[..])),
+    stray_marks: stray_marks.sorted_by(((path, stray)) => (path[..], stray.line_number)),
+  }
+}
+
+// Returns whether the numbers may be wrong for a reason that the user can mend.
+pub fn Report.has_problems(self) -> Bool {
+  @omissions.any(omission => omission.reason.is_problem) or not @stray_marks.is_empty()
+}
