@@ -4,13 +4,14 @@ import unicode { Align }
 import ./folders { Folder }
 import ./marks { StrayMark }
 import ./omissions { Omission, Reason }
-import ./report { Report, UnloadedFile }
+import ./report { Report, UnloadedFile, UntestedStretch }
 import ./tally { Tally }
 
 // `top` is the most rows to show in each list but the folders, or none to show them all.
 pub fn report_text(report: Report, top: Size?) -> Text {
   var page = Page { top }
   page.add_folders(report.folders)
+  page.add_stretches(report.stretches)
   page.add_unloaded(report.unloaded)
   page.add_omissions(report.omissions)
   page.add_stray_marks(report.stray_marks)
@@ -63,6 +64,17 @@ fn Page.add_folders(edit self, folders: [Folder]) {
   @add_table("Coverage by folder", tally_columns + [("Folder", :left)], folders, none, folder => {
     name = if folder.path.is_empty() { "(total)" } else { folder.path[..] }
     tally_cells(folder.lines, folder.branches) + ["{name}"]
+  })
+}
+
+fn location(path: Str, first_line: Int, last_line: Int) -> Text {
+  if first_line == last_line { "{path}:{first_line}" } else { "{path}:{first_line}-{last_line}" }
+}
+
+fn Page.add_stretches(edit self, stretches: [UntestedStretch]) {
+  columns: List<Column> = [("Lines", :right), ("Where", :left)]
+  @add_table("Longest untested stretches", columns, stretches, @top, each => {
+    ["{each.stretch.size}", location(each.path, each.stretch.start + 1, each.stretch.end)]
   })
 }
 

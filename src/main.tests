@@ -36,6 +36,11 @@ const whole_report = """
       4/9  44.4%       2/2  100.0%  src/
       0/3   0.0%       0/0       -  src/old/
 
+  Longest untested stretches
+    Lines  Where
+        3  src/old/unused.c:2-4
+        2  src/sign.c:6-8
+
   Files that no job loaded
     Lines  File
         3  src/old/unused.c

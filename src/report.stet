@@ -3,13 +3,17 @@ import ./folders { Folder }
 import ./marks { StrayMark }
 import ./merge { Merge }
 import ./omissions { Omission }
+import ./stretches { Stretch, find_stretches }
 import ./tally { Tally }
 
 pub data UnloadedFile { path: Text, lines: Int }
 
+pub data UntestedStretch { path: Text, stretch: Stretch }
+
 pub data Report {
   folders: List<Folder>,
-  unloaded: List<UnloadedFile>,  // the largest first
+  stretches: List<UntestedStretch>,  // the longest first
+  unloaded: List<UnloadedFile>,      // the largest first
   omissions: List<Omission>,
   stray_marks: List<(Text, StrayMark)>,  // each with its file's path
 }
@@ -24,10 +28,21 @@ pub fn Report.of(merge: Merge) -> Report {
 
   Report {
     folders: folders.tally_folders(merge.files),
+    stretches: rank_stretches(merge),
     unloaded: unloaded.sorted_by(file => (-file.lines, file.path[..])),
     omissions: merge.omissions.keys().sorted_by(each => (each.job[..], each.path[..])),
     stray_marks: stray_marks.sorted_by(((path, stray)) => (path[..], stray.line_number)),
   }
+}
+
+fn rank_stretches(merge: Merge) -> List<UntestedStretch> {
+  var found = List<UntestedStretch>()
+  for path, file in merge.files {
+    for stretch in find_stretches(file.lines()) { found.push(UntestedStretch { path, stretch }) }
+  }
+
+  found.sort_by(each => (-each.stretch.size, each.path[..], each.stretch.start))
+  found
 }
 
 // Returns whether the numbers may be wrong for a reason that the user can mend.
