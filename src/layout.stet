@@ -2,6 +2,7 @@
 // any control characters in them.
 import unicode { Align }
 import ./folders { Folder }
+import ./functions { FunctionCoverage }
 import ./marks { StrayMark }
 import ./omissions { Omission, Reason }
 import ./report { Report, UnloadedFile, UntestedStretch }
@@ -11,6 +12,7 @@ import ./tally { Tally }
 pub fn report_text(report: Report, top: Size?) -> Text {
   var page = Page { top }
   page.add_folders(report.folders)
+  page.add_functions(report.functions)
   page.add_stretches(report.stretches)
   page.add_unloaded(report.unloaded)
   page.add_omissions(report.omissions)
@@ -69,6 +71,17 @@ fn Page.add_folders(edit self, folders: [Folder]) {
 
 fn location(path: Str, first_line: Int, last_line: Int) -> Text {
   if first_line == last_line { "{path}:{first_line}" } else { "{path}:{first_line}-{last_line}" }
+}
+
+fn Page.add_functions(edit self, functions: [FunctionCoverage]) {
+  called = functions.count(function => function.is_called)
+  title = "Coverage by function, most untested lines first ({called} of {functions.size} called)"
+  columns = tally_columns + [("Called", :left), ("Where", :left), ("Function", :left)]
+  @add_table(title, columns, functions, @top, function => {
+    place = location(function.path, function.first_line, function.last_line)
+    is_called: Text = if function.is_called { "yes" } else { "no" }
+    tally_cells(function.lines, function.branches) + [is_called, place, function.name]
+  })
 }
 
 fn Page.add_stretches(edit self, stretches: [UntestedStretch]) {

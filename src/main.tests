@@ -36,6 +36,11 @@ const whole_report = """
       4/9  44.4%       2/2  100.0%  src/
       0/3   0.0%       0/0       -  src/old/
 
+  Coverage by function, most untested lines first (1 of 2 called)
+    Lines          Branches          Called  Where           Function
+      0/2    0.0%       0/0       -  no      src/sign.c:6-9  twice
+      4/4  100.0%       2/2  100.0%  yes     src/sign.c:1-5  sign
+
   Longest untested stretches
     Lines  Where
         3  src/old/unused.c:2-4

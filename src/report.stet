@@ -1,5 +1,6 @@
 // All that a report says. Every list is in an order that doesn't depend on the order of the jobs.
 import ./folders { Folder }
+import ./functions { FunctionCoverage, tally_functions }
 import ./marks { StrayMark }
 import ./merge { Merge }
 import ./omissions { Omission }
@@ -12,8 +13,9 @@ pub data UntestedStretch { path: Text, stretch: Stretch }
 
 pub data Report {
   folders: List<Folder>,
-  stretches: List<UntestedStretch>,  // the longest first
-  unloaded: List<UnloadedFile>,      // the largest first
+  functions: List<FunctionCoverage>,  // those with the most untested lines first
+  stretches: List<UntestedStretch>,   // the longest first
+  unloaded: List<UnloadedFile>,       // the largest first
   omissions: List<Omission>,
   stray_marks: List<(Text, StrayMark)>,  // each with its file's path
 }
@@ -28,11 +30,22 @@ pub fn Report.of(merge: Merge) -> Report {
 
   Report {
     folders: folders.tally_folders(merge.files),
+    functions: rank_functions(merge),
     stretches: rank_stretches(merge),
     unloaded: unloaded.sorted_by(file => (-file.lines, file.path[..])),
     omissions: merge.omissions.keys().sorted_by(each => (each.job[..], each.path[..])),
     stray_marks: stray_marks.sorted_by(((path, stray)) => (path[..], stray.line_number)),
   }
+}
+
+fn rank_functions(merge: Merge) -> List<FunctionCoverage> {
+  var found = List<FunctionCoverage>()
+  for _, file in merge.files { found.append(tally_functions(file)) }
+
+  found.sort_by(
+    each => (-each.lines.missed(), -each.branches.missed(), each.path[..], each.first_line)
+  )
+  found
 }
 
 fn rank_stretches(merge: Merge) -> List<UntestedStretch> {

@@ -1,0 +1,81 @@
+// Coverage by function.
+import ./lcov { Function }
+import ./merged_file { MergedFile }
+import ./source { Line }
+import ./tally { Tally }
+
+// A function's tallies take in any functions that are nested in it.
+pub data FunctionCoverage {
+  path: Text,
+  name: Text,
+  first_line: Int,
+  last_line: Int,
+  is_called: Bool,
+  lines: Tally,
+  branches: Tally,
+}
+
+// Functions that start on the same line, as a template's instances do, count as one. A function is
+// left out if its first line is excluded.
+pub fn tally_functions(file: MergedFile) -> List<FunctionCoverage> {
+  lines = file.lines()
+  branches = file.branches()
+  var found = List<FunctionCoverage>()
+  for first_line, aliases in file.functions.keys().group_by(function => function.first_line) {
+    if file.source.lines[first_line - 1].is_excluded { continue }
+
+    last_line = last_line_of(first_line, aliases, file.source.lines)
+    from = branches.partition_point(branch => branch.line < first_line)
+    to = branches.partition_point(branch => branch.line <= last_line)
+    found.push(FunctionCoverage {
+      path: file.source.path,
+      name: shortest_name(aliases),
+      first_line,
+      last_line,
+      is_called: file.coverage.points[:function(first_line)].is_covered(),
+      lines: Tally.of(lines[first_line - 1..last_line]),
+      branches: Tally.of(branches[from..to].map(branch => some(branch.reach))),
+    })
+  }
+
+  found.sorted_by(function => function.first_line)
+}
+
+fn shortest_name(aliases: [Function]) -> Text {
+  shortest = aliases.min_by(alias => (alias.name.size, alias.name[..]))
+  shortest?.name else panic("a group is never empty")
+}
+
+// A record's last line may be out of range, if a macro or an include ends the function.
+fn last_line_of(first_line: Int, aliases: [Function], lines: [Line]) -> Int {
+  declared = aliases.filter_map(alias => alias.last_line)
+  declared.filter(last => first_line <= last <= lines.size).max()
+    else guess_last_line(first_line, lines)
+}
+
+const brackets = ascii_set(`{})]`)
+
+// Most tools give only a function's first line. The function is taken to go on while the code is
+// indented further, or is a bracket or an `end` that lines up with its start.
+fn guess_last_line(first_line: Int, lines: [Line]) -> Int {
+  depth = indentation(lines[first_line - 1])
+  var last_line = first_line
+  for at in first_line..lines.size {
+    line = lines[at]
+    text = line.text.trim()
+    is_bracket = text == "end" or (text.first() is some(byte) and brackets.has(byte))
+    if not is_bracket and (not line.is_code or may_stick_out(text)) { continue }
+    if indentation(line) < depth or (indentation(line) == depth and not is_bracket) { break }
+    last_line = at + 1
+  }
+
+  last_line
+}
+
+fn indentation(line: Line) -> Int { line.text.size - line.text.trim_start().size }
+
+// C's directives and labels, and Rust's `where`, aren't indented with the rest of their function.
+fn may_stick_out(text: [u8]) -> Bool {
+  is_label = text.ends_with(":") and not text.has(' ')
+  is_label or text.starts_with("#") or text == "where"
+}
