@@ -1,20 +1,22 @@
-// Lays a report out as text. File names and the like are only ever shown in tables, which replace
-// any control characters in them.
+// Lays a report out as text. Names come from files, so any control characters in them are replaced.
+import printf
 import unicode { Align }
 import ./folders { Folder }
 import ./functions { FunctionCoverage }
 import ./marks { StrayMark }
 import ./omissions { Omission, Reason }
 import ./report { Report, UnloadedFile, UntestedStretch }
+import ./suites { Contribution, Suite }
 import ./tally { Tally }
 
-// `top` is the most rows to show in each list but the folders, or none to show them all.
+// `top` is the most rows to show in each list but the folders and suites, or none to show them all.
 pub fn report_text(report: Report, top: Size?) -> Text {
   var page = Page { top }
   page.add_folders(report.folders)
   page.add_functions(report.functions)
   page.add_stretches(report.stretches)
   page.add_unloaded(report.unloaded)
+  page.add_suites(report.suites)
   page.add_omissions(report.omissions)
   page.add_stray_marks(report.stray_marks)
   page.sections.join("\n")
@@ -39,7 +41,7 @@ fn Page.add_table<T>(
   var rows: List<List<Text>> = [columns.map(column => "{column.0}")]
   for item in shown { rows.push(row(item)) }
 
-  var section = "{title}\n"
+  var section = "{printf.replace_control_chars(title)}\n"
   for line in unicode.format_table(rows, columns.map(column => column.1)).lines() {
     section.add("  {line.trim_end()}\n")
   }
@@ -69,8 +71,8 @@ fn Page.add_folders(edit self, folders: [Folder]) {
   })
 }
 
-fn location(path: Str, first_line: Int, last_line: Int) -> Text {
-  if first_line == last_line { "{path}:{first_line}" } else { "{path}:{first_line}-{last_line}" }
+fn range_text(first: Int, last: Int) -> Text {
+  if first == last { "{first}" } else { "{first}-{last}" }
 }
 
 fn Page.add_functions(edit self, functions: [FunctionCoverage]) {
@@ -78,7 +80,7 @@ fn Page.add_functions(edit self, functions: [FunctionCoverage]) {
   title = "Coverage by function, most untested lines first ({called} of {functions.size} called)"
   columns = tally_columns + [("Called", :left), ("Where", :left), ("Function", :left)]
   @add_table(title, columns, functions, @top, function => {
-    place = location(function.path, function.first_line, function.last_line)
+    place = "{function.path}:{range_text(function.first_line, function.last_line)}"
     is_called: Text = if function.is_called { "yes" } else { "no" }
     tally_cells(function.lines, function.branches) + [is_called, place, function.name]
   })
@@ -87,7 +89,7 @@ fn Page.add_functions(edit self, functions: [FunctionCoverage]) {
 fn Page.add_stretches(edit self, stretches: [UntestedStretch]) {
   columns: List<Column> = [("Lines", :right), ("Where", :left)]
   @add_table("Longest untested stretches", columns, stretches, @top, each => {
-    ["{each.stretch.size}", location(each.path, each.stretch.start + 1, each.stretch.end)]
+    ["{each.stretch.size}", "{each.path}:{range_text(each.stretch.start + 1, each.stretch.end)}"]
   })
 }
 
@@ -95,6 +97,55 @@ fn Page.add_unloaded(edit self, files: [UnloadedFile]) {
   columns: List<Column> = [("Lines", :right), ("File", :left)]
   @add_table("Files that no job loaded", columns, files, @top, file => ["{file.lines}", file.path])
 }
+
+fn Page.add_suites(edit self, suites: [Suite]) {
+  counts: List<Column> = [("Lines", :right), ("Branches", :right)]
+  columns = counts + [("Jobs", :right), ("Suite", :left)]
+  @add_table("What each suite alone reaches", columns, suites, none, suite => {
+    ["{suite.lines()}", "{suite.branches()}", "{suite.jobs}", suite.name]
+  })
+
+  top = @top
+  for suite in suites {
+    @add_table(
+      "Only in {suite.name}",
+      counts + [("Where", :left)],
+      suite.contributions,
+      top,
+      each => {
+        ["{each.lines.size}", "{each.branch_lines.size}", contribution_text(each, top)]
+      },
+    )
+  }
+}
+
+// Returns something like "a.c:3-5,9 and branches on 2,12".
+fn contribution_text(contribution: Contribution, limit: Size?) -> Text {
+  lines = ranges_text(contribution.lines, limit)
+  branches = ranges_text(contribution.branch_lines, limit)
+  if contribution.lines.is_empty() { return "{contribution.path}: branches on {branches}" }
+  if contribution.branch_lines.is_empty() { return "{contribution.path}:{lines}" }
+  "{contribution.path}:{lines} and branches on {branches}"
+}
+
+// Joins sorted line numbers into at most `limit` ranges.
+fn ranges_text(lines: [Int], limit: Size?) -> Text {
+  var ranges = List<(Int, Int)>()
+  for line in lines {
+    if edit ranges.last() is some(range) and line <= range.1 + 1 {
+      range.1 = line
+    } else {
+      ranges.push((line, line))
+    }
+  }
+
+  shown = ranges.first_items(limit else ranges.size)
+  text = shown.map(((first, last)) => range_text(first, last)).join(",")
+  if shown.size < ranges.size { "{text},..." } else { text }
+}
+
+expect ranges_text([1, 2, 2, 3, 7, 9, 10], none) == "1-3,7,9-10"
+expect ranges_text([1, 3, 5], 2) == "1,3,..."
 
 fn Page.add_omissions(edit self, omissions: [Omission]) {
   for reason in Reason.all {

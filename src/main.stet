@@ -25,11 +25,12 @@ type Command =
 type Tracefiles = List<cli.File> where it.size > 0
 
 data ReportOptions {
-  assume_current: Bool,    // count records with no stamp, unless their lines show another revision
+  assume_current: Bool,  // count records with no stamp, unless their lines show another revision
+  suites: List<(Text, Pattern)>,  // put the jobs whose tracefiles match in one suite
   include: List<Pattern>,  // count these files too, whatever their language
   exclude: List<Pattern>,  // leave out these files or folders
-  top: Size = 10,          // how many rows to show in each list
-  all: Bool,               // show every row
+  top: Size = 10,  // how many rows to show in each list
+  all: Bool,  // show every row
 }
 
 Options is cli.Cli {
@@ -37,7 +38,10 @@ Options is cli.Cli {
 }
 
 ReportOptions is cli.Cli {
-  include as "--include PATTERN", exclude as "--exclude PATTERN", top as "--top N"
+  suites as "--suite NAME=PATTERN",
+  include as "--include PATTERN",
+  exclude as "--exclude PATTERN",
+  top as "--top N"
 }
 
 // Input that there's no carrying on from.
@@ -70,7 +74,8 @@ fn run_report(
   var merged = Merge(locator, sources, excluded, unstamped)
   for tracefile in tracefiles {
     name = locate.normalize(tracefile.text())
-    merged.add(Job { name, suite: none, records: parse(name, io.read(tracefile.path())) })
+    suite = options.suites.first_where(((_, pattern)) => pattern.matches(name))?.0
+    merged.add(Job { name, suite, records: parse(name, io.read(tracefile.path())) })
   }
 
   findings = Report.of(merged)

@@ -50,6 +50,19 @@ const whole_report = """
     Lines  File
         3  src/old/unused.c
 
+  What each suite alone reaches
+    Lines  Branches  Jobs  Suite
+        1         1     1  browser.info
+        1         1     1  unit
+
+  Only in browser.info
+    Lines  Branches  Where
+        1         1  src/sign.c:3 and branches on 2
+
+  Only in unit
+    Lines  Branches  Where
+        1         1  src/sign.c:4 and branches on 2
+
   """
 
 test "reports on two jobs, in either order" with scenarios {
@@ -99,10 +112,22 @@ test "options choose the files that count" with scenarios {
   })
 }
 
+test "the first --suite that matches a job names its suite" with scenarios {
+  in_project(() => {
+    jobs = "--assume-current unit.info browser.info"
+    expect run_command("report {jobs} --suite 'all=*.info'").stdout
+      .contains("4         2     2  all\n")
+
+    split = run_command("report {jobs} --suite 'web=b*' --suite 'rest=*'").stdout
+    expect split.contains("1  rest\n      1         1     1  web\n")
+  })
+}
+
 test "a name can't send control characters to the terminal" with scenarios {
   in_project(() => {
     write_file("src/a\u{1b}[2J.c", "int a;")
-    expect not run_command("report unit.info").stdout.has(0x1b)
+    write_file("x.info", "TN:\u{1b}[2J\n{record_text("src/sign.c", "DA:1,1")}")
+    expect not run_command("report --assume-current x.info").stdout.has(0x1b)
   })
 }
 

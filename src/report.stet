@@ -5,6 +5,7 @@ import ./marks { StrayMark }
 import ./merge { Merge }
 import ./omissions { Omission }
 import ./stretches { Stretch, find_stretches }
+import ./suites { Suite, rank_suites }
 import ./tally { Tally }
 
 pub data UnloadedFile { path: Text, lines: Int }
@@ -16,6 +17,7 @@ pub data Report {
   functions: List<FunctionCoverage>,  // those with the most untested lines first
   stretches: List<UntestedStretch>,   // the longest first
   unloaded: List<UnloadedFile>,       // the largest first
+  suites: List<Suite>,
   omissions: List<Omission>,
   stray_marks: List<(Text, StrayMark)>,  // each with its file's path
 }
@@ -33,6 +35,7 @@ pub fn Report.of(merge: Merge) -> Report {
     functions: rank_functions(merge),
     stretches: rank_stretches(merge),
     unloaded: unloaded.sorted_by(file => (-file.lines, file.path[..])),
+    suites: rank_suites(merge),
     omissions: merge.omissions.keys().sorted_by(each => (each.job[..], each.path[..])),
     stray_marks: stray_marks.sorted_by(((path, stray)) => (path[..], stray.line_number)),
   }
