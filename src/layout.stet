@@ -22,6 +22,12 @@ pub fn report_text(report: Report, top: Size?) -> Text {
   page.sections.join("\n")
 }
 
+pub fn omissions_text(omissions: [Omission]) -> Text {
+  var page = Page { top: none }
+  page.add_omissions(omissions)
+  page.sections.join("\n")
+}
+
 type Page { top: Size?, sections: List<Text> = [] }
 
 type Column = (Str, Align)
@@ -106,16 +112,11 @@ fn Page.add_suites(edit self, suites: [Suite]) {
   })
 
   top = @top
+  file_columns = counts + [("Where", :left)]
   for suite in suites {
-    @add_table(
-      "Only in {suite.name}",
-      counts + [("Where", :left)],
-      suite.contributions,
-      top,
-      each => {
-        ["{each.lines.size}", "{each.branch_lines.size}", contribution_text(each, top)]
-      },
-    )
+    @add_table("Only in {suite.name}", file_columns, suite.contributions, top, each => {
+      ["{each.lines.size}", "{each.branch_lines.size}", contribution_text(each, top)]
+    })
   }
 }
 

@@ -1,4 +1,4 @@
-// Reads LCOV tracefiles. Each holds one record for each source file that a job loaded.
+// Reads and writes LCOV tracefiles. Each holds one record for each source file that a job loaded.
 import system
 import ./coverage { Branch, Hit, Point }
 
@@ -14,6 +14,8 @@ pub data Record {
   hits: List<Hit> = [],
   functions: List<Function> = [],
   checksums: List<Checksum> = [],
+  start: Int = 0,  // the offset of its SF line in the tracefile
+  end: Int = 0,    // the offset of its end_of_record line
 }
 
 pub table Problem  | message: Str {
@@ -32,10 +34,15 @@ pub data Malformed { line_number: Int, problem: Problem }
 
 pub fn parse(tracefile: [u8]) -> List<Record> {
   var parser = Parser {}, records = List<Record>(), line_number = 0
-  for line in (tracefile.strip_prefix("\u{feff}") else tracefile).split('\n') {
+  var at = if tracefile.starts_with("\u{feff}") { 3 } else { 0 }
+  for line in tracefile[at..].split('\n') {
     line_number += 1
-    finished = parser.read(line.trim()) catch problem { fail Malformed { line_number, problem } }
+    finished = parser.read(line.trim(), at) catch problem {
+      fail Malformed { line_number, problem }
+    }
+
     if take finished is some(record) { records.push(record) }
+    at += line.size + 1
   }
 
   if parser.open is not none { fail Malformed { line_number, problem: :unfinished } }
@@ -43,13 +50,30 @@ pub fn parse(tracefile: [u8]) -> List<Record> {
   records
 }
 
+pub data Header { suite: Text?, path: Text, version: Text }
+
+// Writes a record with a new header. `original` is the record's part of its tracefile.
+pub fn write(edit output: List<u8>, header: Header, original: [u8]) {
+  lines = "TN:{header.suite else ""}\nSF:{header.path}\nVER:{header.version}\n"
+  output.extend(system.raw_name_bytes(lines))
+  for line in original.split('\n') {
+    entry = line.trim()
+    if entry.cut(':').0 is "" | "TN" | "SF" | "VER" { continue }
+    output.extend(entry)
+    output.push('\n')
+  }
+
+  output.extend("end_of_record\n")
+}
+
 type Parser { suite: Text? = none, open: OpenRecord? = none }
 
-// Returns the record that `line` ends, if it ends one.
-fn Parser.read(edit self, line: [u8]) -> Record? {
+// Returns the record that `line` ends, if it ends one. `at` is the line's offset.
+fn Parser.read(edit self, line: [u8], at: Int) -> Record? {
   if line.is_empty() or line.starts_with("#") { return none }
   if line == "end_of_record" {
-    finished = @open.take() else fail Problem.outside_record
+    var finished = @open.take() else fail Problem.outside_record
+    finished.record.end = at
     return finished.record
   }
 
@@ -61,7 +85,9 @@ fn Parser.read(edit self, line: [u8]) -> Record? {
   } else if tag == "SF" {
     if @open is not none { fail Problem.unfinished }
     if value.is_empty() { fail Problem.no_path }
-    @open = OpenRecord { record: Record { path: system.decode_file_name(value), suite: @suite } }
+    @open = OpenRecord {
+      record: Record { path: system.decode_file_name(value), suite: @suite, start: at },
+    }
   } else {
     edit open = @open else fail Problem.outside_record
     open.read(tag, value)

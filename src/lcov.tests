@@ -33,6 +33,8 @@ test "reads every part of a record" {
       ],
       functions: [Function { first_line: 1, last_line: 3, name: "main" }],
       checksums: [Checksum { line: 2, md5: "c2lnbg" }],
+      start: 8,
+      end: tracefile.size - "end_of_record".size,
     },
   ]
 }
@@ -61,7 +63,8 @@ test "reads the function lines of lcov 2.2" {
 }
 
 test "line 0 is dropped" {
-  expect record_of("FN:0,init\nFNDA:1,init\nBRDA:0,0,0,1\nDA:0,1,abc") == Record { path: "a.c" }
+  expect record_of("FN:0,init\nFNDA:1,init\nBRDA:0,0,0,1\nDA:0,1,abc")
+    == Record { path: "a.c", end: 53 }
 }
 
 test "a damaged tracefile is refused, with the line at fault" {

@@ -10,6 +10,7 @@ import ./pattern { Pattern }
 import ./report { Report }
 import ./revision
 import ./source_folder { Selection, SourceFolder }
+import ./stamp { stamp_job }
 
 // Merges the LCOV tracefiles of many test jobs, and reports what's left untested.
 data Options {
@@ -21,6 +22,8 @@ data Options {
 type Command =
   // merge the jobs' tracefiles, and print the report
   | report(tracefiles: Tracefiles, ReportOptions)
+  // print a job's tracefile with each file's revision added (run this in the job)
+  | stamp(tracefile: cli.File, StampOptions)
 
 type Tracefiles = List<cli.File> where it.size > 0
 
@@ -32,6 +35,15 @@ data ReportOptions {
   top: Size = 10,  // how many rows to show in each list
   all: Bool,  // show every row
 }
+
+data StampOptions {
+  suite: SuiteName?,  // the suite that this job is part of
+}
+
+type SuiteName = Text
+  where not it.is_blank() and not it.has_controls(), "has to be one line of text"
+
+StampOptions is cli.Cli { suite as "--suite NAME" }
 
 Options is cli.Cli {
   source as "--source DIR", moves as "--map FROM=TO", command as "COMMAND"
@@ -54,6 +66,7 @@ fn run(options: Options) -> Outcome {
   locator = Locator(folder.paths, options.moves.map(((from, to)) => Move.between(from, to)))
   match options.command {
     :report(tracefiles, chosen) => run_report(folder, locator, tracefiles, chosen)
+    :stamp(tracefile, chosen) => run_stamp(folder, locator, tracefile, chosen)
   }
 }
 
@@ -83,6 +96,24 @@ fn run_report(
   Outcome { output: text.into_bytes(), has_problems: findings.has_problems() }
 }
 
+fn run_stamp(
+  folder: SourceFolder,
+  locator: Locator,
+  tracefile: cli.File,
+  options: StampOptions,
+) -> Outcome {
+  name = locate.normalize(tracefile.text())
+  contents = io.read(tracefile.path())
+  job = Job { name, suite: options.suite, records: parse(name, contents) }
+  stamped = stamp_job(job, contents, locator, path => folder.read(path))
+  if not stamped.omissions.is_empty() {
+    io.print_error(layout.omissions_text(stamped.omissions).trim_end())
+  }
+
+  has_problems = stamped.omissions.any(omission => omission.reason.is_problem)
+  Outcome { output: stamped.tracefile, has_problems }
+}
+
 fn parse(name: Str, tracefile: [u8]) -> List<Record> {
   lcov.parse(tracefile) catch e {
     fail BadInput { message: "{name}:{e.line_number}: {e.problem.message}" }
@@ -106,5 +137,5 @@ fn main() -> u8 {
     return complain(3, "the output is incomplete: {e}")
   }
 
-  if outcome.has_problems { complain(1, "the report has problems, listed at its end") } else { 0 }
+  if outcome.has_problems { complain(1, "there were problems, each marked PROBLEM") } else { 0 }
 }

@@ -76,11 +76,44 @@ test "records with no stamp are left out unless the user vouches for them" with 
   in_project(() => {
     outcome = run_command("report unit.info")
     expect outcome.exit_code == 1
-    expect outcome.stderr == "covmerge: the report has problems, listed at its end\n"
+    expect outcome.stderr == "covmerge: there were problems, each marked PROBLEM\n"
     expect outcome.stdout.contains("0/9  0.0%       0/0  -  (total)")
     expect outcome.stdout.ends_with(
       "--assume-current)\n  Job        Path\n  unit.info  /ci/1/src/sign.c\n"
     )
+  })
+}
+
+fn stamp_into(stamped: Str, arguments: Str) {
+  outcome = run_command("stamp {arguments}")
+  expect outcome.exit_code == 0 and outcome.stderr == ""
+  write_file(stamped, outcome.stdout)
+}
+
+test "stamped records give the same report, and need nobody to vouch for them" with scenarios {
+  in_project(() => {
+    stamp_into("unit.info", "unit.info")
+    stamp_into("browser.info", "browser.info")
+    expect run_command("report unit.info browser.info") == CommandResult { stdout: whole_report }
+  })
+}
+
+test "a job that tested an older revision is left out" with scenarios {
+  in_project(() => {
+    stamp_into("old.info", "unit.info")
+    write_file("src/sign.c", sign_source.replace("n < 0", "n > 0"))
+    stamp_into("new.info", "browser.info --suite web")
+
+    outcome = run_command("report old.info new.info {each("", "--assume-current")}")
+    expect outcome.exit_code == 1
+    expect outcome.stdout.contains("3/9  33.3%")
+    expect outcome.stdout.contains("3         1     1  web\n")
+    expect outcome.stdout.ends_with(
+      "revision of the file\n  Job       Path\n  old.info  src/sign.c\n"
+    )
+
+    again = run_command("stamp old.info")
+    expect again.exit_code == 1 and again.stdout == "" and again.stderr.contains("another revision")
   })
 }
 
