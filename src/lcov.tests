@@ -81,10 +81,20 @@ test "a damaged entry is refused" {
   expect record_of(
     each("DA:1", "DA:-1,1", "DA:1,x", "DA:1,nan", "DA:99999999999999999999,1")
   ) fails Malformed { line_number: 2, problem: :bad_line }
-  expect record_of("BRDA:1,0,1") fails Malformed { problem: :bad_branch, .. }
+  expect record_of(each("BRDA:1,0,1", "BRDA:x,0,0,1", "BRDA:1,1", "BRDA:1,0,0,x")) fails Malformed {
+    problem: :bad_branch,
+    ..,
+  }
+
   expect record_of("FN:main") fails Malformed { problem: :bad_function, .. }
-  expect record_of("FNL:0,1,x") fails Malformed { problem: :bad_function, .. }
-  expect record_of("FN:1,f\nFNDA:x,f") fails Malformed { problem: :bad_calls, .. }
+  expect record_of(each("FNL:0,1,x", "FNL:0", "FNL:0,x")) fails Malformed {
+    problem: :bad_function,
+    ..,
+  }
+
+  expect record_of(
+    "FN:1,f\nFNL:0,1\n{each("FNDA:x,f", "FNDA:1", "FNA:x", "FNA:0,1", "FNA:0,x,f")}"
+  ) fails Malformed { problem: :bad_calls, .. }
   expect record_of("FNDA:1,f") fails Malformed { problem: :unknown_function, .. }
   expect record_of("FNA:0,1,f") fails Malformed { problem: :unknown_function, .. }
 }
