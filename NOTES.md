@@ -14,3 +14,27 @@
 5. A line that I marked as excluded counts neither for me nor against me.
 6. A suite is credited alone only with code that no other suite reaches.
 7. An untested stretch has no tested line in it, and no untested line is missing from the stretches.
+
+## Other rules
+Source files
+- Links, hidden folders and whatever a .gitignore file in the source folder ignores aren't source.
+- The records say which lines of a loaded file count. In a file that no job loaded, every line does unless it has only comments and brackets. Such a file's branches and functions are unknown, and aren't counted.
+- A file whose records were all left out counts as not loaded.
+- A section's exclusion takes in the line of its start mark, but no code on the line of its stop mark. A start or a stop without its partner excludes nothing, and is a problem.
+
+Paths
+- Each tracefile is taken to have one prefix: the one that turns the most of its paths into files of the source folder. Relative paths may instead lack a prefix, as when a job runs in one package.
+- In a tie between nested prefixes, the outer one wins. Any other tie is a problem, and so is a path outside the prefix that ends like a source file's. Those records are left out until `--map` places them, even if only in a folder that doesn't exist.
+- A record of a file that isn't in the source folder is listed, but isn't a problem. A tracefile with no other records is one.
+
+Revisions
+- CR LF and LF line endings are the same revision.
+- A `VER:` line that isn't a stamp can't be checked, so its record is left out even with `--assume-current`. `stamp` replaces such a line, unless the tracefile gives one file several versions. It never replaces a stamp.
+- `stamp` rewrites each path to start from the source folder, and leaves out the records that it can't stamp.
+
+Counting
+- A tracefile that's damaged or cut short stops the run. A negative count isn't a hit, and entries on line 0 are dropped.
+- A folder includes its subfolders, and a function includes the functions nested in it. Percentages are rounded down, but never to 0.
+- Functions that start on the same line are one, under the shortest name. If no record says where a function ends, its indentation does. A function whose first line is excluded isn't listed.
+- A stretch's length is its number of untested lines. Only a covered line, or the end of the file, ends it.
+- If several `--suite` patterns match a tracefile, the first applies.

@@ -1,0 +1,4 @@
+// No job loads this file.
+int half(int n) {
+  return n / 2;
+}
