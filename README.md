@@ -81,4 +81,4 @@ These are proved, for the merging of one source file's records:
 - A stretch has no tested line in it, none is cut in two, and together they have each untested line once.
 - A file's covered and total lines are counted correctly, and a share is rounded to 100% only if it's everything, or to 0% only if it's nothing.
 
-The rest is only tested: reading tracefiles, matching paths, stamping, the sums by folder, function and suite, the rankings and the printed text. Generated projects are compared with a plain model of the spec, and shuffling their jobs must change no byte of the report. Scripts run the built program on Node's real output, and on 48 jobs over 200,000 lines. By hand, 48 jobs over a million lines (630 MB) took 5 seconds and 280 MB.
+The rest is only tested: reading tracefiles, matching paths, stamping, the sums by folder, function and suite, the rankings and the printed text. Generated projects are compared with a plain model of the spec, and shuffling their jobs must change no byte of the report. Scripts run the built program on Node's real output, and on 48 jobs over 200,000 lines. By hand, 48 jobs over a million lines (590 MB of tracefiles) took 5 seconds and 280 MB.
