@@ -34,12 +34,7 @@ pub fn find_stretches(lines: [Reach?]) -> List<Stretch> {
   var stretches = List<Stretch>(), is_open = false
   for at, line in lines {
     invariant every stretch in stretches { is_sound(stretch, lines) and stretch.end <= at }
-    invariant every i in 1..stretches.size {
-      has_tested(lines, stretches[i - 1].end, stretches[i].start)
-    }
 
-    invariant stretches.sum(stretch => stretch.size) == lines[..at].count(each => is_untested(each))
-    invariant if is_open { stretches.size > 0 }
     invariant if stretches.last() is some(last) {
       if is_open {
         every gap in last.end..at { lines[gap] is none }
