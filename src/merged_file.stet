@@ -87,8 +87,27 @@ fn MergedFile.line(self, at: Int) -> Reach? {
 
 pub data BranchReach { line: Int, reach: Reach }
 
+pub spec fn counts_branches_on(source: Source, line_number: Int) -> Bool {
+  source.lines.get(line_number - 1) is some(line)
+    and not line.is_excluded
+    and not line.are_branches_excluded
+}
+
 // Returns the branches that count, by line.
 pub fn MergedFile.branches(self) -> List<BranchReach> {
+  claim every branch in result { counts_branches_on(@source, branch.line) }
+  claim result.size == @coverage.points.entry_list().count(entry => {
+    entry.key is :branch(branch) and counts_branches_on(@source, branch.line)
+  })
+
+  claim every point, reach in @coverage.points {
+    if point is :branch(branch) and counts_branches_on(@source, branch.line) {
+      result.has(BranchReach { line: branch.line, reach })
+    }
+  }
+
+  claim every i in 1..result.size { result[i - 1].line <= result[i].line }
+
   var branches = @coverage.points.filter_map((point, reach) => {
     :branch(branch) = point else return none
     line = @source.lines[branch.line - 1]

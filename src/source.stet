@@ -2,7 +2,7 @@
 import codec
 import sha256
 import ./languages
-import ./marks { StrayMark }
+import ./marks { StrayMark, is_marked_out, is_stray }
 
 pub data Line {
   text: List<u8>,  // without its line ending
@@ -16,6 +16,23 @@ pub const revision_prefix = "sha256:"
 pub data Source { path: Text, revision: Text, lines: List<Line>, stray_marks: List<StrayMark> }
 
 pub fn Source.new(path: Str, contents: [u8]) -> Source {
+  claim result.path == path and result.revision == revision_of(contents)
+
+  // A line is flagged just when the marks exclude it, and just the marks with no partner are
+  // strays.
+  claim if split_lines(contents) returns written {
+    result.lines.size == written.size
+      and (every at, line in result.lines {
+        line.text == written[at]
+          and line.is_excluded == is_marked_out(written, :lines, at, line.is_code)
+          and line.are_branches_excluded == is_marked_out(written, :branches, at, line.is_code)
+      })
+      and every stray: StrayMark {
+        result.stray_marks.has(stray)
+          == (is_stray(written, :lines, stray) or is_stray(written, :branches, stray))
+      }
+  }
+
   texts = split_lines(contents)
   is_code = languages.find_code(texts, languages.syntax_of(path))
   for_lines = marks.find_exclusions(texts, is_code, :lines)

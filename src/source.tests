@@ -47,6 +47,12 @@ test "a mark without its partner excludes nothing" {
   expect Source("a.c", lines.join("\n")).stray_marks.map(stray => stray.line_number) == [1, 2, 7]
 }
 
+test "a mark is a whole word, with anything else around it" {
+  (before, after) = (each("", "//", "# ", "/*", "LCOV_EXCL_LINES "), each("", " why", "*/", ": x"))
+  expect excluded(["{before}LCOV_EXCL_LINE{after}"]) == "x"
+  expect excluded([each("LCOV_EXCL_LINE2", "xLCOV_EXCL_LINE", "lcov_excl_line")]) == "."
+}
+
 test "a revision is the file's SHA-256, whatever its line endings" {
   expect Source("a.c", "abc").revision
     == "sha256:ba7816bf8f01cfea414140de5dae2223b00361a396177a9cb410ff61f20015ad"
