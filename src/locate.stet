@@ -82,18 +82,27 @@ pub fn Locator.places(self, job_paths: [Text]) -> Map<Text, Place> {
 fn Locator.place(self, path: Str, inferred: Move?) -> Place {
   claim if result is :file(name) { @files.has(name) }
 
-  if (@moved_by_user(path) else inferred?.apply(path)) is some(moved) {
-    return if @files.has(moved) { :file(moved) } else { :elsewhere }
+  if @users_move(path)?.apply(path) is some(moved) { return @look_up(moved) }
+
+  // A path that climbs out of the job's prefix isn't under it.
+  if inferred?.apply(path) is some(moved) and not moved.starts_with("../") {
+    return @look_up(moved)
   }
 
   // A job may mix absolute paths with paths from the top of the source folder.
-  if inferred is some(move) and is_absolute(move.from) and @files.has(path) { return :file(path) }
+  if inferred is some(move) and is_absolute(move.from) and move.to.is_empty() and @files.has(path) {
+    return :file(path)
+  }
 
   if @moves_that_fit(path).is_empty() { :elsewhere } else { :uncertain }
 }
 
-fn Locator.moved_by_user(self, path: Str) -> Text? {
-  @moves.filter_map(move => move.apply(path)).first()
+fn Locator.look_up(self, name: Str) -> Place {
+  if @files.has(name) { :file(name) } else { :elsewhere }
+}
+
+fn Locator.users_move(self, path: Str) -> read Move? {
+  @moves.first_where(move => move.apply(path) is not none)
 }
 
 // Returns every move that would turn `path` into a source file's. A folder is added only to a
@@ -111,13 +120,21 @@ fn Locator.moves_that_fit(self, path: Str) -> List<Move> {
   moves
 }
 
+// Returns the moves that `path` votes for. A path that the user has placed still votes, for the
+// moves that put it there. Otherwise a library's lookalike could be the only voter left, and win.
+fn Locator.ballot(self, path: Str) -> Set<Move> {
+  fitting = @moves_that_fit(path)
+  chosen = @users_move(path) else return Set.of(fitting)
+  if not (chosen.apply(path) is some(moved) and @files.has(moved)) { return Set() }
+  Set.of((fitting + [chosen]).filter(move => move.apply(path) == chosen.apply(path)))
+}
+
 // Returns the move that fits the most paths. In a tie, a move wins only if each of its rivals
 // does what it does and more, as removing /ci/src/ does more than removing /ci/.
 fn Locator.infer_move(self, job_paths: [Text]) -> Move? {
   var votes = Map<Move, Int>()
   for path in Set.of(job_paths.map(path => normalize(path))) {
-    if @moved_by_user(path) is not none { continue }
-    for move in @moves_that_fit(path) { votes.increment(move) }
+    for move in @ballot(path) { votes.increment(move) }
   }
 
   most = try votes.values().max()

@@ -61,7 +61,34 @@ test "the user's longest move overrules the vote" {
   expect locate(["src/index.js"], [Move.between(".", "api")]) == [:file("api/src/index.js")]
   moves = [Move.between("/a", "."), Move.between("/a/pkg/", "web")]
   expect locate(["/a/src/main.c", "/ab/src/main.c", "/a/pkg/src/page.js", "/a/main.c"], moves)
-    == [:file("src/main.c"), :file("src/main.c"), :file("web/src/page.js"), :elsewhere]
+    == [:file("src/main.c"), :uncertain, :file("web/src/page.js"), :elsewhere]
+}
+
+test "placing the project's files doesn't hand the vote to a lookalike" {
+  paths: List<Text> = ["/ci/src/main.c", "/opt/z/src/util.c"]
+  expect locate(paths, [each(Move.between("/ci", "."), Move.between("/ci/src", "src"))])
+    == [:file("src/main.c"), :uncertain]
+  expect locate(["/app/src/page.js", "/opt/z/src/util.c"], [Move.between("/app", "web")])
+    == [:file("web/src/page.js"), :uncertain]
+}
+
+test "placing a lookalike, or a part of the project, leaves the rest to the vote" {
+  expect locate(["/ci/src/main.c", "/opt/z/src/util.c"], [Move.between("/opt", "nowhere")])
+    == [:file("src/main.c"), :elsewhere]
+  expect locate(
+    ["/ci/src/main.c", "/ci/src/util.c", "/ci/util.c"],
+    [Move.between("/ci/src", "src")],
+  ) == [:file("src/main.c"), :file("src/util.c"), :file("util.c")]
+}
+
+test "a relative path isn't read from the top if the job ran in a package" {
+  paths: List<Text> = ["/app/src/page.js", "/app/src/index.js", "util.c"]
+  expect locate(paths, [Move.between("/app", "web")])[2] == :uncertain
+}
+
+test "a lookalike above the job's folder is outside its prefix" {
+  expect locate(["src/main.c", "util.c", "../z/src/util.c", "../z.h"])[2..]
+    == [:uncertain, :elsewhere]
 }
 
 type Name = a | b | src | web | up
