@@ -17,9 +17,15 @@ fn as_prefix(folder: Str) -> Text {
   if path.is_empty() or path == "/" { path } else { "{path}/" }
 }
 
+// `path` has been normalized.
 fn Move.apply(self, path: Str) -> Text? {
+  claim (result is not none)
+    == (path.starts_with(@from) and not (@from.is_empty() and is_absolute(path)))
+  claim if result is some(moved) and @to.is_empty() { path == @from + moved }
+
   if @from.is_empty() and is_absolute(path) { return none }
-  normalize("{@to}{try path.strip_prefix(@from)}")
+  rest = try path.strip_prefix(@from)
+  if @to.is_empty() { rest } else { normalize("{@to}{rest}") }
 }
 
 // Uses forward slashes, and removes each . and each .. that it can.
@@ -42,6 +48,10 @@ fn is_absolute(path: Str) -> Bool { path.starts_with("/") or path.cut('/').0.end
 
 // Returns each position at which one of the path's names starts.
 pub fn name_starts(path: Str) -> List<Int> {
+  claim every at: Int {
+    result.has(at) == (at == 0 or (0 < at <= path.size and path[at - 1] == '/'))
+  }
+
   var starts: List<Int> = [0]
   for at, byte in path.bytes {
     if byte == '/' { starts.push(at + 1) }
@@ -60,8 +70,14 @@ pub type Locator {
   folders_by_ending: Map<Text, List<Text>>,  // for a/b/c, "b/c" has "a/" and "c" has "a/b/"
   moves: List<Move>,                         // the user's, which overrule the vote
 }
+  claim every j in 0..@moves.size {
+    every i in 0..j { @moves[i].from.size >= @moves[j].from.size }
+  }
 
 pub fn Locator.new(files: [Text], take moves: List<Move>) -> Locator {
+  claim every name: Text { result.files.has(name) == files.has(name) }
+  claim is_permutation(result.moves, old moves)
+
   var folders_by_ending = Map<Text, List<Text>>()
   for file in files {
     for at in name_starts(file)[1..] {
@@ -75,12 +91,41 @@ pub fn Locator.new(files: [Text], take moves: List<Move>) -> Locator {
 
 // Finds the place of each of one job's paths.
 pub fn Locator.places(self, job_paths: [Text]) -> Map<Text, Place> {
+  // Every path has a place, and all of them are read with the same prefix.
+  claim if @infer_move(job_paths) returns inferred {
+    every path in job_paths { result.get(path) == @place(normalize(path), inferred) }
+  }
+
   inferred = @infer_move(job_paths)
   Map.of(job_paths, path => (path, @place(normalize(path), inferred)))
 }
 
 fn Locator.place(self, path: Str, inferred: Move?) -> Place {
   claim if result is :file(name) { @files.has(name) }
+
+  // The user's move has the last word.
+  claim if @users_move(path) is some(chosen) {
+    chosen.apply(path) is some(moved)
+      and result == if @files.has(moved) { :file(moved) } else { :elsewhere }
+  }
+
+  // Any other path is counted for a file only if the job's prefix leads there, or if it's that
+  // file's whole name. So a lookalike outside the prefix never is, and nor is any path in a tie.
+  claim if @users_move(path) is none and result is :file(name) {
+    inferred is some(move) and (move.apply(path) == name or (move.to.is_empty() and path == name))
+  }
+
+  // A source file under the job's prefix is always found.
+  claim if @users_move(path) is none
+      and inferred is some(move)
+      and move.apply(path) is some(moved) {
+    if @files.has(moved) and not moved.starts_with("../") { result == :file(moved) }
+  }
+
+  // A path outside the prefix is never passed over as a library's if it ends like a source file's.
+  claim if @users_move(path) is none and inferred?.apply(path) is none and result is :elsewhere {
+    every at in name_starts(path) { not @files.has(path[at..]) }
+  }
 
   if @users_move(path)?.apply(path) is some(moved) { return @look_up(moved) }
 
@@ -102,12 +147,23 @@ fn Locator.look_up(self, name: Str) -> Place {
 }
 
 fn Locator.users_move(self, path: Str) -> read Move? {
+  claim (result is none) == every move in @moves { move.apply(path) is none }
+  claim if result is some(chosen) {
+    @moves.has(chosen) and chosen.apply(path) is not none and every move in @moves {
+      move.apply(path) is none or move.from.size <= chosen.from.size
+    }
+  }
+
   @moves.first_where(move => move.apply(path) is not none)
 }
 
 // Returns every move that would turn `path` into a source file's. A folder is added only to a
 // relative path, which is what a job writes when it runs in one package of a larger project.
 fn Locator.moves_that_fit(self, path: Str) -> List<Move> {
+  claim every at in name_starts(path) {
+    if @files.has(path[at..]) { not result.is_empty() }
+  }
+
   var moves = List<Move>()
   for at in name_starts(path) {
     if @files.has(path[at..]) { moves.push(Move { from: path[..at], to: "" }) }
@@ -129,18 +185,63 @@ fn Locator.ballot(self, path: Str) -> Set<Move> {
   Set.of((fitting + [chosen]).filter(move => move.apply(path) == chosen.apply(path)))
 }
 
-// Returns the move that fits the most paths. In a tie, a move wins only if each of its rivals
-// does what it does and more, as removing /ci/src/ does more than removing /ci/.
+// A path has one ballot, however many records have it.
 fn Locator.infer_move(self, job_paths: [Text]) -> Move? {
-  var votes = Map<Move, Int>()
-  for path in Set.of(job_paths.map(path => normalize(path))) {
-    for move in @ballot(path) { votes.increment(move) }
+  elect(Set.of(job_paths.map(path => normalize(path))).map(path => @ballot(path)))
+}
+
+spec fn votes_for(move: Move, ballots: [Set<Move>]) -> Int {
+  ballots.count(ballot => ballot.has(move))
+}
+
+// In a tie, a move wins only if its rival does what it does and more, as removing /ci/src/ does
+// more than removing /ci/.
+spec fn beats(move: Move, rival: Move, ballots: [Set<Move>]) -> Bool {
+  votes_for(move, ballots) > votes_for(rival, ballots)
+    or (votes_for(move, ballots) == votes_for(rival, ballots)
+      and move.to.is_empty()
+      and rival.from.starts_with(move.from))
+}
+
+spec fn wins(move: Move, ballots: [Set<Move>]) -> Bool {
+  votes_for(move, ballots) > 0
+    and every rival: Move { rival == move or beats(move, rival, ballots) }
+}
+
+// Returns the move that beats all the others, if one does.
+fn elect(ballots: [Set<Move>]) -> Move? {
+  claim if result is some(move) { wins(move, ballots) }
+  claim every move: Move {
+    if wins(move, ballots) { result == move }
   }
 
+  votes = count_votes(ballots)
   most = try votes.values().max()
   leaders = votes.filter((_, count) => count == most).keys()
   least = try leaders.min_by(move => move.from.size + move.to.size)
   is_clear = leaders.size == 1
     or (least.to.is_empty() and leaders.all(rival => rival.from.starts_with(least.from)))
   if is_clear { least } else { none }
+}
+
+fn count_votes(ballots: [Set<Move>]) -> Map<Move, Int> {
+  claim every move: Move { (result.get(move) else 0) == votes_for(move, ballots) }
+  claim every _, count in result { count > 0 }
+
+  var votes = Map<Move, Int>()
+  for at, ballot in ballots {
+    invariant every move: Move { (votes.get(move) else 0) == votes_for(move, ballots[..at]) }
+
+    for move in ballot {
+      invariant every each: Move {
+        (votes.get(each) else 0)
+          == votes_for(each, ballots[..at])
+            + if ballot.has(each) and not _rest.has(each) { 1 } else { 0 }
+      }
+
+      votes.increment(move)
+    }
+  }
+
+  votes
 }
