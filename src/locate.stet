@@ -96,6 +96,16 @@ pub fn Locator.places(self, job_paths: [Text]) -> Map<Text, Place> {
     every path in job_paths { result.get(path) == @place(normalize(path), inferred) }
   }
 
+  // Once the user has mapped the job's source folder, nothing is guessed: a path that no move of
+  // theirs places is counted only if it's a source file's whole name.
+  claim if @moves.any(move => job_paths.any(path => @finds_top(move, normalize(path)))) {
+    every path in job_paths {
+      if @users_move(normalize(path)) is none and result.get(path) is some(:file(name)) {
+        name == normalize(path)
+      }
+    }
+  }
+
   inferred = @infer_move(job_paths)
   Map.of(job_paths, path => (path, @place(normalize(path), inferred)))
 }
@@ -113,6 +123,10 @@ fn Locator.place(self, path: Str, inferred: Move?) -> Place {
   // file's whole name. So a lookalike outside the prefix never is, and nor is any path in a tie.
   claim if @users_move(path) is none and result is :file(name) {
     inferred is some(move) and (move.apply(path) == name or (move.to.is_empty() and path == name))
+  }
+
+  claim if @users_move(path) is none and inferred is some(move) and @moves.has(move) {
+    if result is :file(name) { name == path }
   }
 
   // A source file under the job's prefix is always found.
@@ -185,9 +199,24 @@ fn Locator.ballot(self, path: Str) -> Set<Move> {
   Set.of((fitting + [chosen]).filter(move => move.apply(path) == chosen.apply(path)))
 }
 
-// A path has one ballot, however many records have it.
+// Says whether `move` shows where a job that has this path had the whole source folder.
+fn Locator.finds_top(self, move: Move, path: Str) -> Bool {
+  move.to.is_empty() and move.apply(path) is some(name) and @files.has(name)
+}
+
+// There's no vote if the user has said where the job had the source folder. Otherwise a path has
+// one ballot, however many records have it.
 fn Locator.infer_move(self, job_paths: [Text]) -> Move? {
-  elect(Set.of(job_paths.map(path => normalize(path))).map(path => @ballot(path)))
+  claim if @moves.any(move => job_paths.any(path => @finds_top(move, normalize(path)))) {
+    result is some(top) and @moves.has(top)
+  }
+
+  paths = job_paths.map(path => normalize(path))
+  if @moves.first_where(move => paths.any(path => @finds_top(move, path))) is some(top) {
+    return top
+  }
+
+  elect(Set.of(paths).map(path => @ballot(path)))
 }
 
 spec fn votes_for(move: Move, ballots: [Set<Move>]) -> Int {

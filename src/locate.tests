@@ -72,6 +72,13 @@ test "placing the project's files doesn't hand the vote to a lookalike" {
     == [:file("web/src/page.js"), :uncertain]
 }
 
+test "lookalikes can't outvote the source folder that the user mapped" {
+  expect locate(
+    ["/ci/util.c", "/z/src/util.c", "/z/util.c", "src/main.c"],
+    [Move.between("/ci", ".")],
+  ) == [:file("util.c"), :uncertain, :uncertain, :file("src/main.c")]
+}
+
 test "placing a lookalike, or a part of the project, leaves the rest to the vote" {
   expect locate(["/ci/src/main.c", "/opt/z/src/util.c"], [Move.between("/opt", "nowhere")])
     == [:file("src/main.c"), :elsewhere]
@@ -104,4 +111,86 @@ test "the order of a job's records doesn't matter" (folders: List<(Bool, List<Na
   var rng = random.new(seed)
   rng.shuffle(edit paths)
   expect locator.places(paths) == before
+}
+
+// The rest of this file makes jobs whose true files are known, and checks that no other is counted.
+
+// Where a job had the project, and which of its folders that was.
+table Home | prefix: Str | folder: Str {
+  top      | ""          | ""
+  build    | "../"       | ""
+  unix     | "/ci/7/"    | ""
+  windows  | `D:\a\`     | ""
+  web      | ""          | "web/"
+  api      | ""          | "api/"
+  mounted  | "/app/"     | "web/"
+}
+
+// A library whose files are named just as the project's are.
+table Library | prefix: Str {
+  system      | "/opt/z/"
+  sibling     | "/ci/70/"
+  drive       | `C:\z\`
+}
+
+type File = Int where 0 <= it < 6
+
+data Layout { home: Home, own: List<File>, lookalikes: List<(Library, File)> }
+
+fn Layout.own_files(self) -> List<Text> {
+  @own.map(file => project[file]).filter(name => name.starts_with(@home.folder))
+}
+
+// Returns each of the job's paths, with the source file that it really is.
+fn Layout.truth(self) -> List<(Text, Text?)> {
+  own: List<(Text, Text?)> =
+    @own_files().map(name => ("{@home.prefix}{name[@home.folder.size..]}", some(name)))
+  own + @lookalikes.map(((library, file)) => ("{library.prefix}{project[file]}", none))
+}
+
+fn Layout.outnumbers_each_library(self) -> Bool {
+  Library.all.all(library => {
+    Set.of(@lookalikes.filter(each => each.0 == library)).size < Set.of(@own_files()).size
+  })
+}
+
+fn expect_truth(layout: Layout, moves: List<Move>, lookalike: Place) {
+  truth = layout.truth()
+  expect locate(truth.map(each => each.0), moves)
+    == truth.map(((_, name)) => if name is some(own) { Place.file(own) } else { lookalike })
+}
+
+test "a job that's mostly its own files has just those counted" (layout: Layout) {
+  if not layout.outnumbers_each_library() { return }
+
+  home = Move.between(layout.home.prefix, layout.home.folder)
+  expect_truth(layout, [home], :uncertain)
+
+  // A package's files may be named like another's, or like those at the top.
+  if layout.home.folder.is_empty() { expect_truth(layout, [], :uncertain) }
+}
+
+test "once the user has mapped the source folder, no number of lookalikes is counted" (
+  layout: Layout,
+) {
+  if layout.own.is_empty() or not layout.home.folder.is_empty() { return }
+  expect_truth(layout, [Move.between(layout.home.prefix, ".")], :uncertain)
+}
+
+test "mapping every folder always settles a job" (layout: Layout) {
+  libraries = Library.all.map(library => Move.between(library.prefix, "nowhere"))
+  expect_truth(
+    layout,
+    libraries + [Move.between(layout.home.prefix, layout.home.folder)],
+    :elsewhere,
+  )
+}
+
+test "a package's file is never taken for another package's" (layout: Layout) {
+  truth = Layout { ..layout, lookalikes: [] }.truth()
+  if layout.home is :mounted { return }  // Only --map adds a folder to an absolute path.
+
+  for at, place in locate(truth.map(each => each.0)) {
+    expect place is :uncertain or (place is :file(name) and name == truth[at].1)
+  }
 }
