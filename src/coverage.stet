@@ -32,6 +32,13 @@ fn Reach.add(edit self, suite: Str) {
   }
 }
 
+pub spec fn is_reached(reach: Reach?) -> Bool { reach is some(:only(_) | :several) }
+
+// A point is one suite's alone if it's reached, but not by another.
+pub spec fn is_reached_by_another(reach: Reach?, suite: Str) -> Bool {
+  reach is some(:several) or (reach is some(:only(other)) and other != suite)
+}
+
 // A point has an entry once any job has mentioned it.
 pub type Coverage { pub readonly points: Map<Point, Reach> = Map() }
 

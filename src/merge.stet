@@ -1,6 +1,7 @@
 // Merges whole jobs into the project's source files, and keeps track of what it leaves out.
+import ./coverage { Point, Reach, is_merged, is_reached, is_reached_by_another, mentions, reaches }
 import ./lcov { Record }
-import ./locate { Locator }
+import ./locate { Locator, Place }
 import ./merged_file { MergedFile }
 import ./omissions { Omission, Reason }
 import ./revision { Unstamped }
@@ -15,6 +16,10 @@ pub data Job {
 // Two jobs are only ever one suite because someone gave them the same name.
 fn Job.suite_of(self, record: Record) -> Text { @suite else record.suite else @name }
 
+pub fn Job.places(self, locator: Locator) -> Map<Text, Place> {
+  locator.places(@records.map(record => record.path))
+}
+
 pub type Merge {
   pub readonly files: Map<Text, MergedFile>,
   pub readonly jobs_by_suite: Map<Text, Set<Text>> = Map(),
@@ -23,6 +28,7 @@ pub type Merge {
   excluded: Set<Text>,
   unstamped: Unstamped,
 }
+  claim every path, file in @files { file.source.path == path }
 
 // `locator` knows every file in the source folder. Of those, `sources` count, and the user has
 // excluded `excluded`.
@@ -32,34 +38,315 @@ pub fn Merge.new(
   take excluded: Set<Text>,
   unstamped: Unstamped,
 ) -> Merge {
+  // Every source file is there from the start, and so is reported even if no job loads it.
+  claim every source in old sources { result.files.has(source.path) }
+  claim every _, file in result.files { (old sources).has(file.source) and not file.is_loaded }
+
   var files = Map<Text, MergedFile>()
   for source in take sources { files.put(source.path, MergedFile(source)) }
   Merge { files, locator, excluded, unstamped }
 }
 
 pub fn Merge.add(edit self, job: Job) {
-  places = @locator.places(job.records.map(record => record.path))
+  claim @has_setup_of(old self)
+
+  // Each file gains all that its own records say, and nothing from any other record.
+  claim if job.places(old @locator) returns places {
+    every path: Text {
+      own = (old self).records_for(path, job.records, places)
+      @has_loaded(path) == ((old self).has_loaded(path) or own.size > 0) and every point: Point {
+        has_gained((old self).reach(path, point), @reach(path, point), point, job, own)
+      }
+    }
+  }
+
+  // No record goes missing without being listed, and nothing drops off the list.
+  claim if job.places(old @locator) returns places {
+    every record in job.records {
+      if (old self).leaves_out(record, places.get(record.path)) {
+        @lists(job, record, (old self).would_miss(places.get(record.path)))
+      }
+    }
+  }
+
+  claim every omission in old @omissions { @omissions.has(omission) }
+
+  places = job.places(@locator)
   if places.all((_, place) => place is :elsewhere) {
     @omissions.add(Omission { reason: :no_source_file, job: job.name, path: "" })
   }
 
-  for record in job.records {
-    suite = job.suite_of(record)
-    @jobs_by_suite.get_or_insert(suite, Set()).add(job.name)
-    left_out_for: Reason? = match places[record.path] {
-      :file(path) => @add_record(path, record, suite)
-      :elsewhere => :elsewhere
-      :uncertain => :uncertain
+  for done, record in job.records {
+    invariant @has_setup_of(old self)
+    invariant every omission in old @omissions { @omissions.has(omission) }
+    invariant every each in job.records[..done] {
+      if (old self).leaves_out(each, places.get(each.path)) {
+        @lists(job, each, (old self).would_miss(places.get(each.path)))
+      }
     }
 
-    if left_out_for is some(reason) {
-      @omissions.add(Omission { reason, job: job.name, path: record.path })
+    invariant every path: Text {
+      @has_loaded(path)
+        == ((old self).has_loaded(path)
+          or (old self).records_for(path, job.records[..done], places).size > 0)
+    }
+
+    invariant every path: Text {
+      every point: Point {
+        has_gained(
+          (old self).reach(path, point),
+          @reach(path, point),
+          point,
+          job,
+          (old self).records_for(path, job.records[..done], places),
+        )
+      }
+    }
+
+    spec before = self
+    place = places[record.path]
+    @add_record(job, record, place)
+    prove every path: Text {
+      before.takes(record, place, path) == (old self).takes(record, place, path)
+    }
+
+    prove every path: Text {
+      (old self).records_for(path, job.records[..done + 1], places)
+        == (old self).records_for(path, job.records[..done], places)
+          + if before.takes(record, place, path) { [record] } else { [] }
+    }
+
+    prove every path: Text {
+      every point: Point {
+        if before.takes(record, place, path) {
+          has_gained(
+            (old self).reach(path, point),
+            @reach(path, point),
+            point,
+            job,
+            (old self).records_for(path, job.records[..done], places) + [record],
+          )
+        }
+      }
+    } by {
+      gains_one_more(
+        (old self).reach(path, point),
+        before.reach(path, point),
+        @reach(path, point),
+        point,
+        job,
+        (old self).records_for(path, job.records[..done], places),
+        record,
+      )
     }
   }
 }
 
-fn Merge.add_record(edit self, path: Str, record: Record, suite: Str) -> Reason? {
+fn Merge.add_record(edit self, job: Job, record: Record, place: Place) {
+  claim @has_setup_of(old self)
+  claim every path: Text {
+    @has_loaded(path) == ((old self).has_loaded(path) or (old self).takes(record, place, path))
+  }
+
+  claim every path: Text {
+    every point: Point {
+      if (old self).takes(record, place, path) {
+        is_merged(
+          (old self).reach(path, point),
+          @reach(path, point),
+          record.hits,
+          point,
+          job.suite_of(record),
+        )
+      } else {
+        @reach(path, point) == (old self).reach(path, point)
+      }
+    }
+  }
+
+  // Just a record that's left out is listed.
+  claim every omission in old @omissions { @omissions.has(omission) }
+  claim if (old self).leaves_out(record, place) {
+    @lists(job, record, (old self).would_miss(place))
+  } else {
+    @omissions == old @omissions
+  }
+
+  suite = job.suite_of(record)
+  @jobs_by_suite.get_or_insert(suite, Set()).add(job.name)
+  left_out_for: Reason? = match place {
+    :file(path) => @add_to_file(path, record, suite)
+    :elsewhere => :elsewhere
+    :uncertain => :uncertain
+  }
+
+  if left_out_for is some(reason) {
+    @omissions.add(Omission { reason, job: job.name, path: record.path })
+  }
+}
+
+fn Merge.add_to_file(edit self, path: Str, record: Record, suite: Str) -> Reason? {
   if @excluded.has(path) { return none }
   edit file = @files.get(path) else return :not_source
   file.add(record, suite, @unstamped).map(refusal => Reason.of(refusal))
+}
+
+// The rest of this file defines the terms of the claims above, and states the merge's laws.
+
+// Says whether `record`, whose path leads to `place`, belongs in the file at `path` and is from
+// that file's revision.
+spec fn Merge.takes(self, record: Record, place: Place?, path: Str) -> Bool {
+  place is some(:file(name))
+    and name == path
+    and not @excluded.has(path)
+    and @files.get(path) is some(file)
+    and revision.is_vouched_for(record, file.source, @unstamped)
+    and revision.fits(record, file.source)
+}
+
+// Says whether `record` is neither counted nor of a file that the user excluded.
+spec fn Merge.leaves_out(self, record: Record, place: Place?) -> Bool {
+  not (place is some(:file(path)) and (@excluded.has(path) or @takes(record, place, path)))
+}
+
+// Leaving a record out is a problem if it is or may be a source file's.
+spec fn Merge.would_miss(self, place: Place?) -> Bool {
+  place is some(:uncertain) or (place is some(:file(path)) and @files.has(path))
+}
+
+spec fn Merge.lists(self, job: Job, record: Record, is_problem: Bool) -> Bool {
+  any omission in @omissions {
+    omission.job == job.name
+      and omission.path == record.path
+      and omission.reason.is_problem == is_problem
+  }
+}
+
+spec fn Merge.reach(self, path: Str, point: Point) -> Reach? {
+  file = try @files.get(path)
+  file.coverage.points.get(point)
+}
+
+spec fn Merge.has_loaded(self, path: Str) -> Bool {
+  @files.get(path) is some(file) and file.is_loaded
+}
+
+// Says whether the two have the same source files, and would treat a record in the same way.
+spec fn Merge.has_setup_of(self, other: Merge) -> Bool {
+  identical(@locator, other.locator)
+    and identical(@excluded, other.excluded)
+    and @unstamped == other.unstamped
+    and every path: Text { @files.get(path)?.source == other.files.get(path)?.source }
+}
+
+// Returns those of `records` that count for the file at `path`.
+spec fn Merge.records_for(
+  self,
+  path: Str,
+  records: [Record],
+  places: Map<Text, Place>,
+) -> [Record] {
+  records.filter(record => @takes(record, places.get(record.path), path))
+}
+
+// Says what a point's entry has to be after these records of `job` are merged.
+spec fn has_gained(
+  before: Reach?,
+  after: Reach?,
+  point: Point,
+  job: Job,
+  records: [Record],
+) -> Bool {
+  (after is not none)
+      == (before is not none or any record in records { mentions(record.hits, point) })
+    and is_reached(after)
+      == (is_reached(before) or any record in records { reaches(record.hits, point) })
+    and every suite: Text {
+      is_reached_by_another(after, suite)
+        == (is_reached_by_another(before, suite) or any record in records {
+          reaches(record.hits, point) and job.suite_of(record) != suite
+        })
+    }
+}
+
+proof fn gains_one_more(
+  first: Reach?,
+  before: Reach?,
+  after: Reach?,
+  point: Point,
+  job: Job,
+  records: [Record],
+  record: Record,
+) {
+  require has_gained(first, before, point, job, records)
+  require is_merged(before, after, record.hits, point, job.suite_of(record))
+  claim has_gained(first, after, point, job, records + [record])
+}
+
+// What a job adds to a file doesn't depend on the jobs that came before it.
+fn with_job(start: Merge, take merge: Merge, job: Job, path: Str, point: Point) -> Merge {
+  proved require merge.has_setup_of(start)
+  claim result.has_setup_of(start)
+  claim if job.places(start.locator) returns places {
+    own = start.records_for(path, job.records, places)
+    result.has_loaded(path) == ((old merge).has_loaded(path) or own.size > 0)
+      and has_gained((old merge).reach(path, point), result.reach(path, point), point, job, own)
+  }
+
+  prove every places: Map<Text, Place> {
+    merge.records_for(path, job.records, places) == start.records_for(path, job.records, places)
+  } by {
+    takes_the_same(merge, start, path, job.records, places)
+  }
+
+  merge.add(job)
+  merge
+}
+
+proof fn is_known_by_its_suites(a: Reach?, b: Reach?) {
+  require (a is none) == (b is none), is_reached(a) == is_reached(b)
+  require every suite: Text {
+    is_reached_by_another(a, suite) == is_reached_by_another(b, suite)
+  }
+
+  claim a == b
+
+  if a is some(:only(suite)) { prove not is_reached_by_another(a, suite) }
+  if b is some(:only(suite)) { prove not is_reached_by_another(b, suite) }
+}
+
+proof fn takes_the_same(
+  a: Merge,
+  b: Merge,
+  path: Str,
+  records: [Record],
+  places: Map<Text, Place>,
+) {
+  require a.has_setup_of(b)
+  claim a.records_for(path, records, places) == b.records_for(path, records, places)
+
+  prove a.files.get(path)?.source == b.files.get(path)?.source
+  prove every record in records {
+    a.takes(record, places.get(record.path), path) == b.takes(record, places.get(record.path), path)
+  }
+}
+
+// Any order of jobs can be made from any other by swapping neighbors.
+pub fn order_never_matters(
+  start: Merge,
+  a: Job,
+  b: Job,
+  path: Str,
+  point: Point,
+) -> ProofOnly<Bool> {
+  claim result
+
+  _ = (a.places(start.locator), b.places(start.locator))
+  forward = with_job(start, with_job(start, start, a, path, point), b, path, point)
+  backward = with_job(start, with_job(start, start, b, path, point), a, path, point)
+  proof is_known_by_its_suites(forward.reach(path, point), backward.reach(path, point))
+  proof_only(
+    forward.has_loaded(path) == backward.has_loaded(path)
+      and forward.reach(path, point) == backward.reach(path, point)
+  )
 }

@@ -13,7 +13,7 @@ pub type MergedFile {
   claim @is_loaded or @coverage.points.is_empty()
 
 pub fn MergedFile.new(take source: Source) -> MergedFile {
-  claim not result.is_loaded
+  claim not result.is_loaded and result.source == old source
 
   MergedFile { source }
 }
