@@ -52,6 +52,10 @@ pub fn name_starts(path: Str) -> List<Int> {
     result.has(at) == (at == 0 or (0 < at <= path.size and path[at - 1] == '/'))
   }
 
+  claim every j in 0..result.size {
+    every i in 0..j { result[i] < result[j] }
+  }
+
   var starts: List<Int> = [0]
   for at, byte in path.bytes {
     if byte == '/' { starts.push(at + 1) }
