@@ -76,6 +76,16 @@ fn rank_unloaded(merge: Merge) -> List<UnloadedFile> {
 }
 
 fn rank_functions(merge: Merge) -> List<FunctionCoverage> {
+  claim every function in result {
+    any _, file in merge.files { tally_functions(file).has(function) }
+  }
+
+  claim every _, file in merge.files {
+    every function in tally_functions(file) { result.has(function) }
+  }
+
+  claim every i in 1..result.size { result[i - 1].lines.missed() >= result[i].lines.missed() }
+
   var found = List<FunctionCoverage>()
   for _, file in merge.files { found.append(tally_functions(file)) }
 
