@@ -17,7 +17,27 @@ pub fn stamp_job<E>(
   locator: Locator,
   read_source: fn(Str) -> Source fails E,
 ) -> Stamped {
-  places = locator.places(job.records.map(record => record.path))
+  // Whatever is written is one of the job's records, under its own file's path, and its new version
+  // neither replaces a stamp nor hides that the job has two revisions of that file.
+  claim before lcov.write(_, header, original) {
+    if job.places(locator) returns places {
+      any record in job.records {
+        0 <= record.start <= record.end <= tracefile.size
+          and original == tracefile[record.start..record.end]
+          and places.get(record.path) is some(:file(path))
+          and path == header.path
+          and is_honest(header.version, record, job.records, places)
+      }
+    }
+  }
+
+  // Each record is either written or listed.
+  claim if succeeds {
+    lcov.write.calls.size + result.omissions.count(each => each.reason is not :no_source_file)
+      == job.records.size
+  }
+
+  places = job.places(locator)
   versions = versions_by_place(job.records, places)
   var stamped = Stamped {}
   if places.all((_, place) => place is :elsewhere) {
@@ -49,9 +69,45 @@ pub fn stamp_job<E>(
   stamped
 }
 
+// Says whether `stamp` may stand for every version that `records` give the file of `record`.
+spec fn is_honest(stamp: Str, record: Record, records: [Record], places: Map<Text, Place>) -> Bool {
+  place = places.get(record.path)
+  every version: Text {
+    if gives_version(records, places, place, version) {
+      (version == stamp or not version.starts_with(revision_prefix)) and every other: Text {
+        other == version or not gives_version(records, places, place, other)
+      }
+    }
+  }
+}
+
+spec fn gives_version(
+  records: [Record],
+  places: Map<Text, Place>,
+  place: Place?,
+  version: Text,
+) -> Bool {
+  any record in records {
+    places.get(record.path) == place and record.versions.has(version)
+  }
+}
+
 fn versions_by_place(records: [Record], places: Map<Text, Place>) -> Map<Place, Set<Text>> {
+  claim every place: Place {
+    every version: Text {
+      (result.get(place)?.has(version) == true) == gives_version(records, places, place, version)
+    }
+  }
+
   var versions = Map<Place, Set<Text>>()
-  for record in records {
+  for at, record in records {
+    invariant every place: Place {
+      every version: Text {
+        (versions.get(place)?.has(version) == true)
+          == gives_version(records[..at], places, place, version)
+      }
+    }
+
     versions.get_or_insert(places[record.path], Set()).extend(record.versions)
   }
 
@@ -61,6 +117,12 @@ fn versions_by_place(records: [Record], places: Map<Text, Place>) -> Map<Place, 
 // `versions` has all that the job's records call this file. A stamp may replace another tool's
 // version, but it mustn't hide that two differ, or make an old stamp look new.
 fn can_stamp(record: Record, source: Source, versions: Set<Text>) -> Bool {
+  claim result
+    == (revision.fits(record, source) and every version in versions {
+      (version == source.revision or not version.starts_with(revision_prefix))
+        and every other in versions { other == version }
+    })
+
   versions.size <= 1
     and versions.all(
       version => version == source.revision or not version.starts_with(revision_prefix)

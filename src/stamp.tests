@@ -33,3 +33,51 @@ test "a record of no source file isn't stamped" {
   expect reasons(record_text("/1/src/a.c", "DA:1,1") + record_text("/2/src/a.c", "DA:1,1"))
     == [:uncertain, :uncertain]
 }
+
+type Version = current | older | foreign | other_foreign
+
+fn Version.text(self) -> Text {
+  match self {
+    :current => current("").revision
+    :older => Source("", "a;\nc;\n").revision
+    :foreign => "r1"
+    :other_foreign => "r2"
+  }
+}
+
+data Sample { is_first_file: Bool, versions: List<Version>, hits: List<(Bool, Bool)> }
+
+fn Sample.path(self) -> Text {
+  if @is_first_file { "a.c" } else { "src/b.c" }
+}
+
+fn Sample.text(self, prefix: Str, versions: [Version]) -> Text {
+  entries = @hits.map(((is_branch, is_reached)) => {
+    count = if is_reached { 3 } else { 0 }
+    if is_branch { "BRDA:2,0,0,{count}" } else { "FN:1,f FNDA:{count},f DA:1,{count}" }
+  })
+
+  // A VER line may come anywhere in its record.
+  record_text("{prefix}{@path()}", (entries + versions.map(each => "VER:{each.text()}")).join(" "))
+}
+
+fn contents_of(tracefile: [u8]) -> List<Record> {
+  lcov.parse(tracefile).map(record => Record { ..record, start: 0, end: 0 })
+}
+
+test "a stamped tracefile reads back as just the records that may be current" (
+  samples: List<Sample>,
+) {
+  tracefile = samples.map(sample => sample.text("/ci/", sample.versions.first_items(2))).join("")
+  job = Job { name: "job", suite: none, records: lcov.parse(tracefile) }
+  stamped = stamp_job(job, tracefile, Locator(["a.c", "src/b.c"], []), path => current(path))
+
+  kept = samples.filter(sample => {
+    namesakes = samples.filter(other => other.path() == sample.path())
+    versions = Set.of(namesakes.flat_map(other => copy other.versions.first_items(2)))
+    versions.size <= 1 and not versions.has(:older)
+  })
+
+  expect contents_of(stamped.tracefile)
+    == contents_of(kept.map(sample => sample.text("", [:current])).join(""))
+}
