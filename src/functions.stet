@@ -125,7 +125,10 @@ fn guess_last_line(first_line: Int, lines: [Line]) -> Int {
 fn indentation(line: Line) -> Int { line.text.size - line.text.trim_start().size }
 
 // C's directives and labels, and Rust's `where`, aren't indented with the rest of their function.
+// Python's bare `try:` or `else:` only looks like a label.
 fn may_stick_out(text: [u8]) -> Bool {
-  is_label = text.ends_with(":") and not text.has(' ')
+  is_label = text.ends_with(":")
+    and not text.has(' ')
+    and text is not "try:" | "except:" | "else:" | "finally:"
   is_label or text.starts_with("#") or text == "where"
 }

@@ -37,3 +37,8 @@ test "indentation shows where a function ends, if its record doesn't" {
   python = ["class A:", "  def f(", "    self,", "  ):", "    a", "", "  def g(self): b", "c"]
   expect last_lines("a.py", python, "FN:2,f FN:7,g") == [5, 7]
 }
+
+test "a Python block after a function isn't a label inside it" {
+  python = ["def f():", "  a", each("try:", "except:", "else:", "finally:"), "  b"]
+  expect last_lines("a.py", python, "FN:1,f") == [2]
+}
