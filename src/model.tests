@@ -1,0 +1,315 @@
+// A slow model of the spec, and the projects and jobs that are generated for it. It uses the
+// program's types for its answer, but none of the program's code.
+import codec
+import sha256
+import ./folders { Folder }
+import ./functions { FunctionCoverage }
+import ./marks { StrayMark }
+import ./omissions { Omission }
+import ./report { Report, UnloadedFile, UntestedStretch }
+import ./stretches { Stretch }
+import ./suites { Contribution, Suite }
+import ./tally { Tally }
+
+// These are in the order of their paths, which is how a report breaks a tie.
+pub table File | path: Str {
+  top          | "a.c"
+  nested       | "src/a.c"
+  deep         | "src/net/b.c"
+}
+
+pub table Prefix | text: Str {
+  relative       | ""
+  unix           | "/ci/7/"
+  windows        | `D:\work\`
+}
+
+pub table Kind  | text: Str                   | is_code: Bool {
+  code          | "f();"                      | true
+  indented      | "  f();"                    | true
+  comment       | "// note"                   | false
+  excluded      | "f(); // LCOV_EXCL_LINE"    | true
+  no_branches   | "f(); // LCOV_EXCL_BR_LINE" | true
+  start         | "f(); // LCOV_EXCL_START"   | true
+  stop          | "// LCOV_EXCL_STOP"         | false
+  code_and_stop | "f(); // LCOV_EXCL_STOP"    | true
+  branch_start  | "// LCOV_EXCL_BR_START"     | false
+  branch_stop   | "// LCOV_EXCL_BR_STOP"      | false
+}
+
+pub const line_count = 6
+
+pub type Team = unit | browser | smoke
+pub type Entry = line | branch | function
+pub type LineNumber = Int where 1 <= it <= line_count
+pub type Project = [[Kind; line_count]; 3]  // the lines of each File
+
+// Tells a line's branches apart. For a function, it chooses the name and the declared end.
+pub type Variant = Int where 0 <= it <= 2
+
+pub data Sighting { entry: Entry, line: LineNumber, variant: Variant, is_reached: Bool }
+pub data Load { file: File, is_stale: Bool, sightings: List<Sighting> }
+pub data Run { team: Team, prefix: Prefix, loads: List<Load> }
+pub data World { project: Project, runs: List<Run> }
+
+pub fn World.contents(self, file: File) -> Text {
+  @project[Int(file)].map(kind => "{kind.text}\n").join("")
+}
+
+fn Sighting.name(self) -> Str { ["b", "aa", "c"][@variant] }
+
+fn Sighting.declared_end(self) -> Int? {
+  if @variant == 0 { none } else { @line + @variant }
+}
+
+fn Sighting.text(self, count: Int) -> Text {
+  name = "{@name()}{@line}"
+  end = if @declared_end() is some(last) { "{last}," } else { "" }
+  match @entry {
+    :line => "DA:{@line},{count}\n"
+    :branch => "BRDA:{@line},0,{@variant},{count}\n"
+    :function => "FN:{@line},{end}{name}\nFNDA:{count},{name}\n"
+  }
+}
+
+pub fn World.tracefile(self, run: Run) -> Text {
+  var text = "TN:{run.team.name}\n"
+  for load in run.loads {
+    hash = if load.is_stale { "00" } else { codec.hex(sha256.sha256(@contents(load.file))) }
+    text.add("SF:{run.prefix.text}{load.file.path}\nVER:sha256:{hash}\n")
+    for at, seen in load.sightings {
+      text.add(seen.text(if seen.is_reached { at + 1 } else { 0 }))
+    }
+
+    text.add("end_of_record\n")
+  }
+
+  text
+}
+
+pub fn job_name(at: Int) -> Text { "{at}.info" }
+
+fn World.kind(self, file: File, line: Int) -> Kind { @project[Int(file)][line - 1] }
+
+// Returns the lines that have a start or a stop mark of one sort, each with its mark.
+fn World.marks(self, file: File, sort: Str) -> List<(Int, Text)> {
+  var found = List<(Int, Text)>()
+  for line in 1..=line_count {
+    for mark in ["{sort}_START", "{sort}_STOP"] {
+      if @kind(file, line).text.ends_with(mark) { found.push((line, mark)) }
+    }
+  }
+
+  found
+}
+
+// A section is a start mark whose next mark is a stop.
+fn World.sections(self, file: File, sort: Str) -> List<(Int, Int)> {
+  marks = @marks(file, sort)
+  var found = List<(Int, Int)>()
+  for at in 1..marks.size {
+    if marks[at - 1].1.ends_with("START") and marks[at].1.ends_with("STOP") {
+      found.push((marks[at - 1].0, marks[at].0))
+    }
+  }
+
+  found
+}
+
+fn World.is_marked_out(self, file: File, line: Int, sort: Str) -> Bool {
+  kind = @kind(file, line)
+  kind.text.ends_with("{sort}_LINE")
+    or @sections(file, sort)
+      .any(((start, stop)) => start <= line < stop or (line == stop and not kind.is_code))
+}
+
+fn World.stray_marks(self, file: File) -> List<(Text, StrayMark)> {
+  var found = List<(Text, StrayMark)>()
+  for sort in ["LCOV_EXCL", "LCOV_EXCL_BR"] {
+    for (line_number, mark) in @marks(file, sort) {
+      if @sections(file, sort).any(((start, stop)) => line_number == start or line_number == stop) {
+        continue
+      }
+
+      found.push((file.path, StrayMark { line_number, mark }))
+    }
+  }
+
+  found.sorted_by(stray => stray.1.line_number)
+}
+
+// Returns the records that count for a file, each with its team.
+fn World.loads(self, file: File) -> List<(Team, Load)> {
+  @runs.flat_map(
+    run => run.loads
+      .filter(load => load.file == file and not load.is_stale)
+      .map(load => (run.team, load))
+  )
+}
+
+fn World.sightings(self, file: File, entry: Entry, line: Int) -> List<(Team, Sighting)> {
+  @loads(file).flat_map(((team, load)) => {
+    load.sightings
+      .filter(seen => seen.entry == entry and seen.line == line)
+      .map(seen => (team, seen))
+  })
+}
+
+// A line, a branch or a function that counts, and the teams that reach it.
+pub data Item { line: Int, teams: Set<Team> }
+
+pub fn World.items(self, file: File, entry: Entry) -> List<Item> {
+  var found = List<Item>()
+  for line in 1..=line_count {
+    if @is_marked_out(file, line, "LCOV_EXCL") { continue }
+    if entry is :branch and @is_marked_out(file, line, "LCOV_EXCL_BR") { continue }
+
+    if @loads(file).is_empty() and entry is :line and @kind(file, line).is_code {
+      found.push(Item { line, teams: Set() })
+    }
+
+    sightings = @sightings(file, entry, line)
+    for _, group in sightings.group_by(((_, seen)) => if entry is :branch {
+      Int(seen.variant)
+    } else {
+      0
+    }) {
+      found.push(Item {
+        line,
+        teams: Set.of(group.filter(each => each.1.is_reached).map(each => each.0)),
+      })
+    }
+  }
+
+  found
+}
+
+fn tally(items: [Item]) -> Tally {
+  Tally { covered: items.count(item => item.teams.size > 0), total: items.size }
+}
+
+pub fn World.tally_below(self, folder: Str, entry: Entry) -> Tally {
+  tally(
+    File.all.filter(file => file.path.starts_with(folder)).flat_map(file => @items(file, entry))
+  )
+}
+
+// With no declared end, a function takes in the code below it that's indented further.
+fn World.indented_end(self, file: File, first: Int) -> Int {
+  var last = first
+  for line in first + 1..=line_count {
+    if not @kind(file, line).is_code { continue }
+    if @kind(file, first) is :indented or @kind(file, line) is not :indented { break }
+    last = line
+  }
+
+  last
+}
+
+fn World.functions(self, file: File) -> List<FunctionCoverage> {
+  @items(file, :function).map(function => {
+    first = function.line
+    aliases = @sightings(file, :function, first).map(each => each.1)
+    name = ["b", "c", "aa"].filter(name => aliases.any(alias => alias.name() == name))[0]
+    ends = aliases.filter_map(alias => alias.declared_end()).filter(end => end <= line_count)
+    last = ends.max() else @indented_end(file, first)
+    FunctionCoverage {
+      path: file.path,
+      name: "{name}{first}",
+      first_line: first,
+      last_line: last,
+      is_called: function.teams.size > 0,
+      lines: tally(@items(file, :line).filter(item => first <= item.line <= last)),
+      branches: tally(@items(file, :branch).filter(item => first <= item.line <= last)),
+    }
+  })
+}
+
+fn World.stretches(self, file: File) -> List<UntestedStretch> {
+  var groups: List<List<Int>> = [[]]
+  for item in @items(file, :line) {
+    if item.teams.is_empty() { groups[groups.size - 1].push(item.line) } else { groups.push([]) }
+  }
+
+  groups.filter(lines => not lines.is_empty()).map(lines => UntestedStretch {
+    path: file.path,
+    stretch: Stretch { start: lines[0] - 1, end: lines[lines.size - 1], size: lines.size },
+  })
+}
+
+fn World.lines_only_in(self, team: Team, file: File, entry: Entry) -> List<Int> {
+  @items(file, entry).filter(item => item.teams.keys() == [team]).map(item => item.line)
+}
+
+fn World.suite(self, team: Team) -> Suite {
+  contributions = File.all.map(file => Contribution {
+    path: file.path,
+    lines: @lines_only_in(team, file, :line),
+    branch_lines: @lines_only_in(team, file, :branch),
+  })
+
+  Suite {
+    name: team.name,
+    jobs: @runs.count(run => run.team == team and not run.loads.is_empty()),
+    contributions: contributions
+      .filter(each => each.lines.size + each.branch_lines.size > 0)
+      .sorted_by(each => (-each.lines.size, -each.branch_lines.size)),
+  }
+}
+
+fn World.omissions(self) -> List<Omission> {
+  var found = List<Omission>()
+  for at, run in @runs {
+    job = job_name(at)
+    if run.loads.is_empty() {
+      found.push(Omission { reason: :no_source_file, job, path: "" })
+    }
+
+    for load in run.loads.filter(each => each.is_stale) {
+      found.push_unique(Omission {
+        reason: :other_revision,
+        job,
+        path: "{run.prefix.text}{load.file.path}",
+      })
+    }
+  }
+
+  found.sorted_by(each => (each.job[..], each.path[..]))
+}
+
+pub fn World.report(self) -> Report {
+  unloaded = File.all
+    .filter(file => @loads(file).is_empty())
+    .map(file => UnloadedFile { path: file.path, lines: @items(file, :line).size })
+  Report {
+    folders: ["", "src/", "src/net/"].map(path => Folder {
+      path,
+      lines: @tally_below(path, :line),
+      branches: @tally_below(path, :branch),
+    }),
+    functions: File.all
+      .flat_map(file => @functions(file))
+      .sorted_by(
+        each => (each.lines.covered - each.lines.total, each.branches.covered - each.branches.total)
+      ),
+    stretches: File.all.flat_map(file => @stretches(file)).sorted_by(each => -each.stretch.size),
+    unloaded: unloaded.filter(file => file.lines > 0).sorted_by(file => -file.lines),
+    suites: Team.all
+      .map(team => @suite(team))
+      .filter(suite => suite.jobs > 0)
+      .sorted_by(
+        suite => (
+          -suite.contributions.sum(each => each.lines.size),
+          -suite.contributions.sum(each => each.branch_lines.size),
+          suite.name[..],
+        )
+      ),
+    omissions: @omissions(),
+    stray_marks: File.all.flat_map(file => @stray_marks(file)),
+  }
+}
+
+// Each reason that a generated job can be left out for is a problem.
+pub fn World.has_problems(self) -> Bool {
+  not @omissions().is_empty() or File.all.any(file => not @stray_marks(file).is_empty())
+}
