@@ -1,5 +1,6 @@
 // These tests run the real main on a simulated machine.
 import server/scenarios { CommandResult, run_command, start_command, write_file }
+import ./model { File, Load, Run, World, job_name }
 import ./samples { record_text }
 
 const sign_source = """
@@ -186,5 +187,85 @@ test "a reader that goes away ends the tool with 141" with scenarios {
     process = start_command("report --assume-current unit.info")
     process.close_output()
     expect process.wait_for_exit(1m) == 141
+  })
+}
+
+// The rest of this file compares the command with the model, on generated projects and jobs.
+
+fn check_out(world: World, edited: File? = none) {
+  for file in File.all {
+    contents = world.contents(file)
+    write_file(file.path, if file == edited { "  {contents}" } else { contents })
+  }
+}
+
+fn expect_report_of(world: World) {
+  var arguments = List.filled_by(world.runs.size, at => job_name(at))
+  if world.assume_current { arguments.push("--assume-current") }
+  if world.exclusion is some(exclusion) { arguments.push("--exclude {exclusion.pattern}") }
+
+  outcome = run_command("report --all {arguments.join(" ")}")
+  expect outcome.stdout == layout.report_text(world.report(), none)
+  expect outcome.exit_code == if world.has_problems() { 1 } else { 0 }
+}
+
+// The command needs a job, and more than a few would only make it slow.
+fn with_jobs(world: World, first: Run) -> World {
+  World { ..world, runs: [first] + world.runs.first_items(3) }
+}
+
+test "the command prints the model's report" (generated: World, first: Run) with scenarios {
+  world = with_jobs(generated, first)
+  scenarios.run(main, autostart: false, () => {
+    check_out(world)
+    for at, run in world.runs { write_file(job_name(at), world.tracefile(run)) }
+    expect_report_of(world)
+  })
+}
+
+// Returns a job whose records have no stamp and no clue to their revision.
+fn as_tested(run: Run) -> Run {
+  Run { ..run, loads: run.loads.map(load => Load { ..load, version: :unstamped, clue: none }) }
+}
+
+// Returns what stamping the job has to make of it, in a checkout where `edited` is different.
+fn as_stamped(run: Run, edited: File?) -> Run {
+  loads = run.loads.map(load => Load {
+    ..load,
+    version: if load.file == edited { :older } else { none },
+    clue: none,
+  })
+
+  Run { ..run, prefix: :relative, loads }
+}
+
+// The edit moves no line, so only a stamp can show it.
+test "jobs that stamp different revisions are never combined, even if they're stamped again" (
+  generated: World,
+  first: Run,
+  edits: [File?; 4],
+) with scenarios {
+  world = with_jobs(generated, first)
+  scenarios.run(main, autostart: false, () => {
+    var stamped = List<Run>()
+    for at, run in world.runs {
+      check_out(world, edits[at])
+      write_file("raw.info", world.tracefile(as_tested(run)))
+      outcome = run_command("stamp raw.info")
+      expect outcome.exit_code == if run.loads.is_empty() { 1 } else { 0 }
+      write_file(job_name(at), outcome.stdout)
+      stamped.push(as_stamped(run, edits[at]))
+    }
+
+    check_out(world)
+    expect_report_of(World { ..world, runs: stamped })
+
+    // A second stamp drops the older records, and doesn't renew them.
+    for at, edit run in stamped {
+      write_file(job_name(at), run_command("stamp {job_name(at)}").stdout)
+      run.loads.retain(load => load.version is none)
+    }
+
+    expect_report_of(World { ..world, runs: stamped })
   })
 }

@@ -1,11 +1,12 @@
 // A slow model of the spec, and the projects and jobs that are generated for it. It uses the
-// program's types for its answer, but none of the program's code.
+// program's types for its answer, but none of the program's code apart from MD5.
 import codec
 import sha256
 import ./folders { Folder }
 import ./functions { FunctionCoverage }
 import ./marks { StrayMark }
-import ./omissions { Omission }
+import ./md5
+import ./omissions { Omission, Reason }
 import ./report { Report, UnloadedFile, UntestedStretch }
 import ./stretches { Stretch }
 import ./suites { Contribution, Suite }
@@ -48,9 +49,29 @@ pub type Project = [[Kind; line_count]; 3]  // the lines of each File
 pub type Variant = Int where 0 <= it <= 2
 
 pub data Sighting { entry: Entry, line: LineNumber, variant: Variant, is_reached: Bool }
-pub data Load { file: File, is_stale: Bool, sightings: List<Sighting> }
+
+// What a record's VER line says, if it isn't the file's own stamp.
+pub type Version = unstamped | older | foreign
+
+// What its lines say of its revision, if anything.
+pub type Clue = right_checksums | wrong_checksums | line_past_the_end
+
+pub data Load { file: File, version: Version?, clue: Clue?, sightings: List<Sighting> }
 pub data Run { team: Team, prefix: Prefix, loads: List<Load> }
-pub data World { project: Project, runs: List<Run> }
+
+// What --exclude is given, and the files that it has to leave out. It never leaves out them all.
+pub table Exclusion | pattern: Str | files: List<File> {
+  one_file          | "/a.c"       | [:top]
+  namesakes         | "a.c"        | [:top, :nested]
+  folder            | "src/"       | [:nested, :deep]
+  subfolder         | "net"        | [:deep]
+}
+
+pub data World { project: Project, runs: List<Run>, assume_current: Bool, exclusion: Exclusion? }
+
+pub fn World.files(self) -> List<File> {
+  File.all.filter(file => not (@exclusion is some(exclusion) and exclusion.files.has(file)))
+}
 
 pub fn World.contents(self, file: File) -> Text {
   @project[Int(file)].map(kind => "{kind.text}\n").join("")
@@ -62,29 +83,53 @@ fn Sighting.declared_end(self) -> Int? {
   if @variant == 0 { none } else { @line + @variant }
 }
 
-fn Sighting.text(self, count: Int) -> Text {
+fn Sighting.text(self, count: Int, checksum: Str) -> Text {
   name = "{@name()}{@line}"
   end = if @declared_end() is some(last) { "{last}," } else { "" }
   match @entry {
-    :line => "DA:{@line},{count}\n"
+    :line => "DA:{@line},{count}{checksum}\n"
     :branch => "BRDA:{@line},0,{@variant},{count}\n"
     :function => "FN:{@line},{end}{name}\nFNDA:{count},{name}\n"
   }
 }
 
-pub fn World.tracefile(self, run: Run) -> Text {
-  var text = "TN:{run.team.name}\n"
-  for load in run.loads {
-    hash = if load.is_stale { "00" } else { codec.hex(sha256.sha256(@contents(load.file))) }
-    text.add("SF:{run.prefix.text}{load.file.path}\nVER:sha256:{hash}\n")
-    for at, seen in load.sightings {
-      text.add(seen.text(if seen.is_reached { at + 1 } else { 0 }))
-    }
+fn checksum_of(line: Str) -> Text { ",{codec.base64(md5.digest(line))}" }
 
-    text.add("end_of_record\n")
+fn World.record(self, load: Load) -> Text {
+  var text: Text = match load.version {
+    none => "VER:sha256:{codec.hex(sha256.sha256(@contents(load.file)))}\n"
+    some(:unstamped) => ""
+    some(:older) => "VER:sha256:00\n"
+    some(:foreign) => "VER:r12\n"
   }
 
+  for at, seen in load.sightings {
+    checksum: Text = match load.clue {
+      some(:right_checksums) => checksum_of(@kind(load.file, seen.line).text)
+      some(:wrong_checksums) => checksum_of("g();")
+      else => ""
+    }
+
+    text.add(seen.text(if seen.is_reached { at + 1 } else { 0 }, checksum))
+  }
+
+  if load.clue is some(:line_past_the_end) { text.add("DA:{line_count + 1},1\n") }
   text
+}
+
+pub fn World.tracefile(self, run: Run) -> Text {
+  records =
+    run.loads.map(load => "SF:{run.prefix.text}{load.file.path}\n{@record(load)}end_of_record\n")
+  "TN:{run.team.name}\n{records.join("")}"
+}
+
+// Returns why a record doesn't count, or none if it does.
+fn World.refusal(self, load: Load) -> Reason? {
+  is_refuted = load.clue is some(:line_past_the_end)
+    or (load.clue is some(:wrong_checksums) and load.sightings.any(seen => seen.entry is :line))
+  if load.version is some(:foreign) { return :unknown_version }
+  if load.version is some(:older) or is_refuted { return :other_revision }
+  if load.version is some(:unstamped) and not @assume_current { :unstamped } else { none }
 }
 
 pub fn job_name(at: Int) -> Text { "{at}.info" }
@@ -142,7 +187,7 @@ fn World.stray_marks(self, file: File) -> List<(Text, StrayMark)> {
 fn World.loads(self, file: File) -> List<(Team, Load)> {
   @runs.flat_map(
     run => run.loads
-      .filter(load => load.file == file and not load.is_stale)
+      .filter(load => load.file == file and @refusal(load) is none)
       .map(load => (run.team, load))
   )
 }
@@ -190,7 +235,7 @@ fn tally(items: [Item]) -> Tally {
 
 pub fn World.tally_below(self, folder: Str, entry: Entry) -> Tally {
   tally(
-    File.all.filter(file => file.path.starts_with(folder)).flat_map(file => @items(file, entry))
+    @files().filter(file => file.path.starts_with(folder)).flat_map(file => @items(file, entry))
   )
 }
 
@@ -242,7 +287,7 @@ fn World.lines_only_in(self, team: Team, file: File, entry: Entry) -> List<Int> 
 }
 
 fn World.suite(self, team: Team) -> Suite {
-  contributions = File.all.map(file => Contribution {
+  contributions = @files().map(file => Contribution {
     path: file.path,
     lines: @lines_only_in(team, file, :line),
     branch_lines: @lines_only_in(team, file, :branch),
@@ -265,12 +310,9 @@ fn World.omissions(self) -> List<Omission> {
       found.push(Omission { reason: :no_source_file, job, path: "" })
     }
 
-    for load in run.loads.filter(each => each.is_stale) {
-      found.push_unique(Omission {
-        reason: :other_revision,
-        job,
-        path: "{run.prefix.text}{load.file.path}",
-      })
+    for load in run.loads.filter(each => @files().has(each.file)) {
+      reason = @refusal(load) else continue
+      found.push_unique(Omission { reason, job, path: "{run.prefix.text}{load.file.path}" })
     }
   }
 
@@ -278,21 +320,23 @@ fn World.omissions(self) -> List<Omission> {
 }
 
 pub fn World.report(self) -> Report {
-  unloaded = File.all
+  unloaded = @files()
     .filter(file => @loads(file).is_empty())
     .map(file => UnloadedFile { path: file.path, lines: @items(file, :line).size })
+  folders =
+    ["", "src/", "src/net/"].filter(path => @files().any(file => file.path.starts_with(path)))
   Report {
-    folders: ["", "src/", "src/net/"].map(path => Folder {
+    folders: folders.map(path => Folder {
       path,
       lines: @tally_below(path, :line),
       branches: @tally_below(path, :branch),
     }),
-    functions: File.all
+    functions: @files()
       .flat_map(file => @functions(file))
       .sorted_by(
         each => (each.lines.covered - each.lines.total, each.branches.covered - each.branches.total)
       ),
-    stretches: File.all.flat_map(file => @stretches(file)).sorted_by(each => -each.stretch.size),
+    stretches: @files().flat_map(file => @stretches(file)).sorted_by(each => -each.stretch.size),
     unloaded: unloaded.filter(file => file.lines > 0).sorted_by(file => -file.lines),
     suites: Team.all
       .map(team => @suite(team))
@@ -305,11 +349,11 @@ pub fn World.report(self) -> Report {
         )
       ),
     omissions: @omissions(),
-    stray_marks: File.all.flat_map(file => @stray_marks(file)),
+    stray_marks: @files().flat_map(file => @stray_marks(file)),
   }
 }
 
 // Each reason that a generated job can be left out for is a problem.
 pub fn World.has_problems(self) -> Bool {
-  not @omissions().is_empty() or File.all.any(file => not @stray_marks(file).is_empty())
+  not @omissions().is_empty() or @files().any(file => not @stray_marks(file).is_empty())
 }

@@ -15,8 +15,14 @@ fn jobs_of(world: World) -> List<Job> {
 
 fn report_on(world: World, jobs: [Job]) -> Report {
   locator = Locator(File.all.map(file => "{file.path}"), [])
-  sources = File.all.map(file => Source(file.path, world.contents(file)))
-  var merge = Merge(locator, sources, Set(), :leave_out)
+  sources = world.files().map(file => Source(file.path, world.contents(file)))
+  excluded = Set.of(File.all.filter(file => not world.files().has(file)).map(file => "{file.path}"))
+  var merge = Merge(
+    locator,
+    sources,
+    excluded,
+    if world.assume_current { :assume_current } else { :leave_out },
+  )
   for job in jobs { merge.add(job) }
   Report.of(merge)
 }
