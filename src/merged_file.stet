@@ -11,6 +11,8 @@ pub type MergedFile {
   pub readonly functions: Set<Function> = Set(),
 }
   claim @is_loaded or @coverage.points.is_empty()
+  // Nothing is ever merged from past the end of the file, which only another revision can have.
+  claim every point, _ in @coverage.points { point.line_number() <= @source.lines.size }
 
 pub fn MergedFile.new(take source: Source) -> MergedFile {
   claim not result.is_loaded and result.source == old source

@@ -38,3 +38,8 @@ test "a line's checksum can refute a record, but can't vouch for it" {
   expect refusal(same, current(), :leave_out) == :unstamped
   expect refusal(moved, current(), either()) == :other_revision
 }
+
+test "a checksum of a line that the file doesn't have shows another revision" {
+  checksums: List<Checksum> = [Checksum { line: each(0, 3), md5: "kAFQmDzST7DWlj99KOF/cg" }]
+  expect refusal(Record { path: "a.c", checksums }, current(), either()) == :other_revision
+}

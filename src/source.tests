@@ -17,6 +17,9 @@ test "blank lines, comments and brackets aren't code" {
     == "x....xx"
   expect code("a.py", ["# note", "a = 1 # note", "// b", "/* c"]) == ".xxx"
   expect code("a.clj", [";; note", "(f 1)", "))"]) == ".x."
+  expect code(each("a.rs", "a.php", "a.ts"), ["// note", "-- a", "% b"]) == ".xx"
+  expect code("a.lua", ["// a", "-- note", "% b"]) == "x.x"
+  expect code("a.erl", ["// a", "-- b", "% note"]) == "xx."
   expect code("build.d/unknown", ["# a", "// b", " "]) == "xx."
 }
 

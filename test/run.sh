@@ -36,5 +36,11 @@ expect_text out 'PROBLEM: left out records with no stamp'
 expect_exit 2 "$PROGRAM" report missing
 expect_text err 'no such file or folder'
 
+# A job mustn't pass with a stamped tracefile that was never written.
+if [ -c /dev/full ]; then
+  expect_exit 3 sh -c '"$PROGRAM" stamp unit.info > /dev/full'
+  expect_text err 'the output is incomplete'
+fi
+
 expect_exit 0 "$PROGRAM" --help
 expect_text out usage
