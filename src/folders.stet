@@ -18,7 +18,6 @@ pub fn tally_folders(files: Map<Text, MergedFile>) -> List<Folder> {
   tallies = tally_files(files)
   var folders = Map<Text, Folder>()
   for done, file in tallies {
-    invariant every path, folder in folders { folder.path == path }
     invariant done == 0 or folders.has("")
     invariant every path: Text {
       every count: Count {

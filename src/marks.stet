@@ -91,7 +91,6 @@ pub fn find_exclusions(lines: [List<u8>], is_code: [Bool], marks: Marks) -> Excl
   var strays = List<StrayMark>()
   var open: Int? = none
   for at, line in lines {
-    invariant is_excluded.size == lines.size
     invariant if open is some(start) { 0 <= start < at and is_open(lines, marks, start, at) }
     invariant every start in 0..at {
       if is_open(lines, marks, start, at) { open == start }
