@@ -52,12 +52,7 @@ pub fn Merge.add(edit self, job: Job) {
 
   // Each file gains all that its own records say, and nothing from any other record.
   claim if job.places(old @locator) returns places {
-    every path: Text {
-      own = (old self).records_for(path, job.records, places)
-      @has_loaded(path) == ((old self).has_loaded(path) or own.size > 0) and every point: Point {
-        has_gained((old self).reach(path, point), @reach(path, point), point, job, own)
-      }
-    }
+    @has_merged(old self, job, job.records, places)
   }
 
   // No record goes missing without being listed, and nothing drops off the list.
@@ -85,84 +80,17 @@ pub fn Merge.add(edit self, job: Job) {
       }
     }
 
-    invariant every path: Text {
-      @has_loaded(path)
-        == ((old self).has_loaded(path)
-          or (old self).records_for(path, job.records[..done], places).size > 0)
-    }
-
-    invariant every path: Text {
-      every point: Point {
-        has_gained(
-          (old self).reach(path, point),
-          @reach(path, point),
-          point,
-          job,
-          (old self).records_for(path, job.records[..done], places),
-        )
-      }
-    }
+    invariant @has_merged(old self, job, job.records[..done], places)
 
     spec before = self
-    place = places[record.path]
-    @add_record(job, record, place)
-    prove every path: Text {
-      before.takes(record, place, path) == (old self).takes(record, place, path)
-    }
-
-    prove every path: Text {
-      (old self).records_for(path, job.records[..done + 1], places)
-        == (old self).records_for(path, job.records[..done], places)
-          + if before.takes(record, place, path) { [record] } else { [] }
-    }
-
-    prove every path: Text {
-      every point: Point {
-        if before.takes(record, place, path) {
-          has_gained(
-            (old self).reach(path, point),
-            @reach(path, point),
-            point,
-            job,
-            (old self).records_for(path, job.records[..done], places) + [record],
-          )
-        }
-      }
-    } by {
-      gains_one_more(
-        (old self).reach(path, point),
-        before.reach(path, point),
-        @reach(path, point),
-        point,
-        job,
-        (old self).records_for(path, job.records[..done], places),
-        record,
-      )
-    }
+    @add_record(job, record, places[record.path])
+    proof merges_one_more(old self, before, self, job, done, places)
   }
 }
 
 fn Merge.add_record(edit self, job: Job, record: Record, place: Place) {
   claim @has_setup_of(old self)
-  claim every path: Text {
-    @has_loaded(path) == ((old self).has_loaded(path) or (old self).takes(record, place, path))
-  }
-
-  claim every path: Text {
-    every point: Point {
-      if (old self).takes(record, place, path) {
-        is_merged(
-          (old self).reach(path, point),
-          @reach(path, point),
-          record.hits,
-          point,
-          job.suite_of(record),
-        )
-      } else {
-        @reach(path, point) == (old self).reach(path, point)
-      }
-    }
-  }
+  claim @has_added(old self, job, record, place)
 
   // Just a record that's left out is listed.
   claim every omission in old @omissions { @omissions.has(omission) }
@@ -267,6 +195,87 @@ spec fn has_gained(
           reaches(record.hits, point) and job.suite_of(record) != suite
         })
     }
+}
+
+// Says whether this is what `start` has to be after these records of `job` are merged.
+spec fn Merge.has_merged(
+  self,
+  start: Merge,
+  job: Job,
+  records: [Record],
+  places: Map<Text, Place>,
+) -> Bool {
+  every path: Text {
+    own = start.records_for(path, records, places)
+    @has_loaded(path) == (start.has_loaded(path) or own.size > 0) and every point: Point {
+      has_gained(start.reach(path, point), @reach(path, point), point, job, own)
+    }
+  }
+}
+
+// Says the same of one record.
+spec fn Merge.has_added(self, before: Merge, job: Job, record: Record, place: Place?) -> Bool {
+  every path: Text {
+    is_taken = before.takes(record, place, path)
+    @has_loaded(path) == (before.has_loaded(path) or is_taken) and every point: Point {
+      (was, now) = (before.reach(path, point), @reach(path, point))
+      if is_taken {
+        is_merged(was, now, record.hits, point, job.suite_of(record))
+      } else {
+        now == was
+      }
+    }
+  }
+}
+
+proof fn merges_one_more(
+  start: Merge,
+  before: Merge,
+  after: Merge,
+  job: Job,
+  done: Int,
+  places: Map<Text, Place>,
+) {
+  require 0 <= done < job.records.size, before.has_setup_of(start)
+  require before.has_merged(start, job, job.records[..done], places)
+  require after.has_added(before, job, job.records[done], places.get(job.records[done].path))
+  claim after.has_merged(start, job, job.records[..done + 1], places)
+
+  record = job.records[done]
+  place = places.get(record.path)
+  prove every path: Text {
+    before.takes(record, place, path) == start.takes(record, place, path)
+  }
+
+  prove every path: Text {
+    start.records_for(path, job.records[..done + 1], places)
+      == start.records_for(path, job.records[..done], places)
+        + if start.takes(record, place, path) { [record] } else { [] }
+  }
+
+  prove every path: Text {
+    every point: Point {
+      if start.takes(record, place, path) {
+        has_gained(
+          start.reach(path, point),
+          after.reach(path, point),
+          point,
+          job,
+          start.records_for(path, job.records[..done], places) + [record],
+        )
+      }
+    }
+  } by {
+    gains_one_more(
+      start.reach(path, point),
+      before.reach(path, point),
+      after.reach(path, point),
+      point,
+      job,
+      start.records_for(path, job.records[..done], places),
+      record,
+    )
+  }
 }
 
 proof fn gains_one_more(
