@@ -102,6 +102,13 @@ pub fn MergedFile.branches(self) -> List<BranchReach> {
     entry.key is :branch(branch) and counts_branches_on(@source, branch.line)
   })
 
+  claim result.count(branch => branch.reach is :nobody)
+    == @coverage.points.entry_list().count(entry => {
+      entry.key is :branch(branch)
+        and counts_branches_on(@source, branch.line)
+        and entry.value is :nobody
+    })
+
   claim every point, reach in @coverage.points {
     if point is :branch(branch) and counts_branches_on(@source, branch.line) {
       result.has(BranchReach { line: branch.line, reach })

@@ -1,3 +1,4 @@
+import ./lcov { Record }
 import ./locate { Locator }
 import ./merge { Job }
 import ./samples { record_of }
@@ -30,4 +31,24 @@ test "a suite has to itself what only its own jobs reach" {
     },
     Suite { name: "smoke", jobs: 1 },
   ]
+}
+
+test "branches break a tie in lines, and then names do" {
+  paths: List<Text> = ["a.c", "b.c", "c.c"]
+  var merge =
+    Merge(Locator(paths, []), paths.map(path => Source(path, "a;\nb;\n")), Set(), :assume_current)
+  for (suite, path, body) in [
+    ("x", "a.c", "DA:1,1"),
+    ("x", "b.c", "DA:1,1"),
+    ("x", "c.c", "DA:1,1 BRDA:1,0,0,1"),
+    ("p", "a.c", "BRDA:2,0,0,0"),
+    ("q", "a.c", "BRDA:2,0,1,1"),
+    ("o", "a.c", "DA:2,0"),
+  ] {
+    merge.add(Job { name: suite, suite, records: [Record { ..record_of(body), path }] })
+  }
+
+  suites = rank_suites(merge)
+  expect suites.map(suite => suite.name) == ["x", "q", "o", "p"]
+  expect suites[0].contributions.map(each => each.path) == ["c.c", "a.c", "b.c"]
 }
