@@ -4,6 +4,7 @@
 - **What is a record?** The spec names no format. The program reads LCOV tracefiles, which most coverage tools can write.
 - **What if a record doesn't say which revision it's from?** Most don't, and the spec says that revisions are *never* combined. So such a record is left out, unless its job stamped it or the user vouches for it with `--assume-current`.
 - **Which revision is reported?** The one in the source folder, since that's where the exclusion marks are read.
+- **Which folder is the project's, if a job's paths suggest two?** The spec doesn't say. A wrong match is worse than a missed one, so the paths in the folder that loses are left out as a problem, even if the winner came from `--map`.
 - **What is a suite?** One or more jobs that share a name. A job without one is a suite by itself.
 
 ## Rules that must always hold
@@ -14,6 +15,7 @@
 5. A line that I marked as excluded counts neither for me nor against me.
 6. A suite is credited alone only with code that no other suite reaches.
 7. An untested stretch has no tested line in it, and no untested line is missing from the stretches.
+8. A record counts for one file at most. If it doesn't count, it's listed, unless I excluded its file.
 
 ## Other rules
 Source files

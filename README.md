@@ -73,12 +73,24 @@ The exclusion marks are lcov's: `LCOV_EXCL_LINE`, and `LCOV_EXCL_START` to `LCOV
 Branches are matched by their line and the numbers that the coverage tool gave them. Node's built-in reporter numbers them differently from run to run, so its merged branch counts are unreliable, though its lines are fine. [NOTES.md](NOTES.md) has the finer rules.
 
 ## What's proved, and what's only tested
-These are proved, for the merging of one source file's records:
-- A line, branch or function is covered just when some merged record reached it. Swapping two records, or repeating one, changes nothing about who reached it.
-- It belongs to one suite just when that suite reached it and no other did.
-- A record changes nothing if it has a version other than the file's, or has none and you didn't vouch for it. Two records with different versions are never both merged. Working out the hash, and the check of line numbers and checksums, are only tested.
-- In a file that no job loaded, every line of code that isn't excluded is uncovered. An excluded line never counts. Finding the code and the marks, and excluding branches and functions, are only tested.
-- A stretch has no tested line in it, none is cut in two, and together they have each untested line once.
-- A file's covered and total lines are counted correctly, and a share is rounded to 100% only if it's everything, or to 0% only if it's nothing.
+The proofs run from the parsed records and the lines of the source files to the report's numbers. Each point says what's proved, and then where that proof stops.
 
-The rest is only tested: reading tracefiles, matching paths, stamping, the sums by folder, function and suite, the rankings and the printed text. Generated projects are compared with a plain model of the spec, and shuffling their jobs must change no byte of the report. Scripts run the built program on Node's real output, and on 48 jobs over 200,000 lines. By hand, 48 jobs over a million lines (590 MB of tracefiles) took 5 seconds and 280 MB.
+- **Exclusion marks.** A line or its branches are excluded just when it has its own mark, or lies in a section from a start mark to the next stop mark. Any other start or stop mark is listed as a stray. An excluded line or branch never counts, and a function whose first line is excluded isn't listed. Splitting a file into lines, and recognizing code or a mark on a line, are only tested.
+- **Paths.** All of a job's paths are read with one prefix. The longest `--map` that fits a path places it. Any other path counts for a file only if the prefix leads there, or if it's that file's whole name. A path without the prefix that ends like a source file's is never taken for a library's. Once `--map FROM=.` has placed one of the job's files, no other prefix is guessed. Otherwise a prefix wins just when it has the most votes, and is the outer one in any tie. Normalizing a path, adding a package's folder, and which prefixes a path votes for are only tested.
+- **Revisions.** A record changes no coverage if it has a version other than the file's, or has none and you didn't vouch for it. Two records with different versions are never both merged into a file, and nor is a line past its end. Working out the hash, and the check of line checksums, are only tested.
+- **Stamping.** `stamp` never gives a new version to a record that has a stamp, or stamps a file to which the tracefile gives two versions. It writes or lists as many records as it read. That the stamp is the file's own hash, and the text that's written, are only tested.
+- **Merging.** Each record is merged into the file that its path leads to and no other, or else it's listed as left out, unless you excluded that file. It's listed as a problem if it's a source file's, or may be. A line, branch or function is covered just when some merged record reached it. It belongs to one suite just when that suite reached it and no other did. Swapping two jobs, or repeating a record, changes nothing about who reached it. Choosing a record's suite is only tested.
+- **Files that no job loaded.** Every source file stays in the merge. If no job loaded it, each line of code that isn't excluded is uncovered, and it's listed if it has any. Choosing the source files, by .gitignore, `--include` and `--exclude`, is only tested.
+- **Folders.** A folder's lines and branches are the sums over just the files below it, and the total takes in every file. A share is rounded to 100% only if it's everything, or to 0% only if it's nothing. Which other folders get a row is only tested.
+- **Functions.** A function's numbers are those of the lines from its first to its last, and those with the most untested lines come first. Gathering the functions from the records, and choosing each one's name and last line, are only tested.
+- **Stretches.** A stretch has no tested line in it, none is cut in two, and together a file's stretches have each of its untested lines once. The report has all of them, with the longest first.
+- **Suites.** In each file, a suite is credited with just the lines and branches that it alone reaches. Adding up the files, and ranking the suites, are only tested.
+
+The proofs are about calls that return, so none rules out a crash. Reading tracefiles, the command line, the order of tied rows, the printed text and the exit code are only tested too.
+
+The tests compare whole reports with a [plain model of the spec](src/model.tests), on generated projects that have sections, stray marks, `--exclude`, and records with every kind of version and checksum. They do that through the command as well, with jobs that `stamp` different revisions. Shuffling the jobs must change no byte of the report. Other generated jobs have packages, lookalikes and `--map`, and no path may count for a file that it isn't. Scripts run the built program on Node's real output, and on 48 jobs over 200,000 lines. By hand, 48 jobs over a million lines (590 MB of tracefiles) took 6 seconds and 280 MB.
+
+Nothing can check these:
+- With no `--map FROM=.`, a job that has more of one library's lookalikes than of its own files takes the library's folder for its prefix. If it has any files of its own, those are then a problem.
+- A job that ran in a package is read from the top of the source folder, if all its paths name files there too. Give it `--map .=PACKAGE`.
+- `stamp` trusts that the source folder is still as the tests saw it, and `--assume-current` trusts you.
