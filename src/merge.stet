@@ -248,12 +248,6 @@ proof fn merges_one_more(
   }
 
   prove every path: Text {
-    start.records_for(path, job.records[..done + 1], places)
-      == start.records_for(path, job.records[..done], places)
-        + if start.takes(record, place, path) { [record] } else { [] }
-  }
-
-  prove every path: Text {
     every point: Point {
       if start.takes(record, place, path) {
         has_gained(
@@ -265,31 +259,7 @@ proof fn merges_one_more(
         )
       }
     }
-  } by {
-    gains_one_more(
-      start.reach(path, point),
-      before.reach(path, point),
-      after.reach(path, point),
-      point,
-      job,
-      start.records_for(path, job.records[..done], places),
-      record,
-    )
   }
-}
-
-proof fn gains_one_more(
-  first: Reach?,
-  before: Reach?,
-  after: Reach?,
-  point: Point,
-  job: Job,
-  records: [Record],
-  record: Record,
-) {
-  require has_gained(first, before, point, job, records)
-  require is_merged(before, after, record.hits, point, job.suite_of(record))
-  claim has_gained(first, after, point, job, records + [record])
 }
 
 // What a job adds to a file doesn't depend on the jobs that came before it.
