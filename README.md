@@ -75,8 +75,8 @@ Branches are matched by their line and the numbers that the coverage tool gave t
 ## What's proved, and what's only tested
 The proofs run from the parsed records and the lines of the source files to the report's numbers. Each point says what's proved, and then where that proof stops.
 
-- **Exclusion marks.** A line or its branches are excluded just when it has its own mark, or lies in a section from a start mark to the next stop mark. Any other start or stop mark is listed as a stray. An excluded line or branch never counts, and a function whose first line is excluded isn't listed. Splitting a file into lines, and recognizing code or a mark on a line, are only tested.
-- **Paths.** All of a job's paths are read with one prefix. The longest `--map` that fits a path places it. Any other path counts for a file only if the prefix leads there, or if it's that file's whole name. A path without the prefix that ends like a source file's is never taken for a library's. Once `--map FROM=.` has placed one of the job's files, no other prefix is guessed. Otherwise a prefix wins just when it has the most votes, and is the outer one in any tie. Normalizing a path, adding a package's folder, and which prefixes a path votes for are only tested.
+- **Exclusion marks.** A line or its branches are excluded just when it has its own mark, or lies in a section from a start mark to the next stop mark, short of any code on that mark's line. Any other start or stop mark is listed as a stray. An excluded line or branch never counts, and a function whose first line is excluded isn't listed. Splitting a file into lines, and recognizing code or a mark on a line, are only tested.
+- **Paths.** All of a job's paths are read with one prefix. The longest `--map` that fits a path places it. Any other path counts for a file only if the prefix leads there, or if it's that file's whole name. A path with neither a `--map` nor the prefix that ends like a source file's is never taken for a library's. Once `--map FROM=.` has placed one of the job's files, no other prefix is guessed. In a vote, a prefix wins just when it has the most votes, and is the outer one in any tie. Normalizing a path, adding a package's folder, and gathering the votes are only tested.
 - **Revisions.** A record changes no coverage if it has a version other than the file's, or has none and you didn't vouch for it. Two records with different versions are never both merged into a file, and nor is a line past its end. Working out the hash, and the check of line checksums, are only tested.
 - **Stamping.** `stamp` never gives a new version to a record that has a stamp, or stamps a file to which the tracefile gives two versions. It writes or lists as many records as it read. That the stamp is the file's own hash, and the text that's written, are only tested.
 - **Merging.** Each record is merged into the file that its path leads to and no other, or else it's listed as left out, unless you excluded that file. It's listed as a problem if it's a source file's, or may be. A line, branch or function is covered just when some merged record reached it. It belongs to one suite just when that suite reached it and no other did. Swapping two jobs, or repeating a record, changes nothing about who reached it. Choosing a record's suite is only tested.
@@ -91,6 +91,6 @@ The proofs are about calls that return, so none rules out a crash. Reading trace
 The tests compare whole reports with a [plain model of the spec](src/model.tests), on generated projects that have sections, stray marks, `--exclude`, and records with every kind of version and checksum. They do that through the command as well, with jobs that `stamp` different revisions. Shuffling the jobs must change no byte of the report. Other generated jobs have packages, lookalikes and `--map`, and no path may count for a file that it isn't. Scripts run the built program on Node's real output, and on 48 jobs over 200,000 lines. By hand, 48 jobs over a million lines (590 MB of tracefiles) took 6 seconds and 280 MB.
 
 Nothing can check these:
-- With no `--map FROM=.`, a job that has more of one library's lookalikes than of its own files takes the library's folder for its prefix. If it has any files of its own, those are then a problem.
+- With no `--map FROM=.`, a job that has more of one library's lookalikes than of its own files takes the library's folder for its prefix. Its own files outside that folder are then listed as a problem.
 - A job that ran in a package is read from the top of the source folder, if all its paths name files there too. Give it `--map .=PACKAGE`.
 - `stamp` trusts that the source folder is still as the tests saw it, and `--assume-current` trusts you.
