@@ -98,6 +98,10 @@ test "a lookalike above the job's folder is outside its prefix" {
     == [:uncertain, :elsewhere]
 }
 
+test "a job that ran in src/ doesn't have its util.c counted for the one above it" {
+  expect locate(["util.c", "../util.c"]) == [:uncertain, :uncertain]
+}
+
 type Name = a | b | src | web | up
 
 test "the order of a job's records doesn't matter" (folders: List<(Bool, List<Name>)>, seed: u64) {
