@@ -228,12 +228,13 @@ spec fn votes_for(move: Move, ballots: [Set<Move>]) -> Int {
 }
 
 // In a tie, a move wins only if its rival does what it does and more, as removing /ci/src/ does
-// more than removing /ci/.
+// more than removing /ci/. The way from its folder to the rival's can't lead up.
 spec fn beats(move: Move, rival: Move, ballots: [Set<Move>]) -> Bool {
   votes_for(move, ballots) > votes_for(rival, ballots)
     or (votes_for(move, ballots) == votes_for(rival, ballots)
       and move.to.is_empty()
-      and rival.from.starts_with(move.from))
+      and rival.from.strip_prefix(move.from) is some(way)
+      and not way.starts_with("../"))
 }
 
 spec fn wins(move: Move, ballots: [Set<Move>]) -> Bool {
