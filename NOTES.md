@@ -29,7 +29,7 @@ Paths
 - If `--map FROM=.` places any of a tracefile's paths in a source file, FROM is its prefix, however many paths have another.
 - A path that any other `--map` places in a source file still counts toward its tracefile's prefix. So if the mapped paths are the most, any other folder needs its own `--map`.
 - In a tracefile with an absolute prefix for the whole source folder, a relative path is read from the top of that folder.
-- In a tie between nested prefixes, the outer one wins. Any other tie is a problem, and so is a path outside the prefix that ends like a source file's. Those records are left out until `--map` places them, even if only in a folder that doesn't exist.
+- In a tie between nested prefixes, the outer one wins. Any other tie is a problem, as between the job's folder and `..`, and so is a path outside the prefix that ends like a source file's. Those records are left out until `--map` places them, even if only in a folder that doesn't exist.
 - A record of a file that isn't in the source folder is listed, but isn't a problem. A tracefile with no other records is one.
 
 Revisions

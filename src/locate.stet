@@ -254,8 +254,12 @@ fn elect(ballots: [Set<Move>]) -> Move? {
   leaders = votes.filter((_, count) => count == most).keys()
   least = try leaders.min_by(move => move.from.size + move.to.size)
   is_clear = leaders.size == 1
-    or (least.to.is_empty() and leaders.all(rival => rival.from.starts_with(least.from)))
+    or (least.to.is_empty() and leaders.all(rival => is_within(rival.from, least.from)))
   if is_clear { least } else { none }
+}
+
+fn is_within(folder: Str, outer: Str) -> Bool {
+  folder.strip_prefix(outer) is some(way) and not way.starts_with("../")
 }
 
 fn count_votes(ballots: [Set<Move>]) -> Map<Move, Int> {
