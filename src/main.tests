@@ -157,6 +157,18 @@ test "the first --suite that matches a job names its suite" with scenarios {
   })
 }
 
+test "--suite matches tracefiles that are named by their whole paths" with scenarios {
+  in_project(() => {
+    for job in 1..=2 {
+      write_file("/jobs/unit-{job}.info", record_text("src/sign.c", "DA:1,1"))
+    }
+
+    jobs = "--assume-current /jobs/unit-1.info /jobs/unit-2.info"
+    expect run_command("report {jobs} --suite 'unit=/jobs/unit-*'").stdout
+      .contains("1         0     2  unit\n")
+  })
+}
+
 test "a name can't send control characters to the terminal" with scenarios {
   in_project(() => {
     write_file("src/a\u{1b}[2J.c", "int a;")
