@@ -28,11 +28,13 @@ fn Move.apply(self, path: Str) -> Text? {
   if @to.is_empty() { rest } else { normalize("{@to}{rest}") }
 }
 
-// Uses forward slashes, and removes each . and each .. that it can.
-pub fn normalize(path: Str) -> Text {
-  slashed = path.replace("\\", "/")
+// Uses forward slashes, and simplifies the path.
+pub fn normalize(path: Str) -> Text { simplify(path.replace("\\", "/")) }
+
+// Removes each spare slash, each . and each .. that it can.
+pub fn simplify(path: Str) -> Text {
   var names = List<Str>()
-  for name in slashed.split('/') {
+  for name in path.split('/') {
     if name == ".." and names.last() is some(parent) and parent != ".." {
       _ = names.pop()
     } else if name != "" and name != "." {
@@ -40,7 +42,7 @@ pub fn normalize(path: Str) -> Text {
     }
   }
 
-  if slashed.starts_with("/") { "/{names.join("/")}" } else { names.join("/") }
+  if path.starts_with("/") { "/{names.join("/")}" } else { names.join("/") }
 }
 
 // This is also true of C:/a and file:/a.
