@@ -29,6 +29,15 @@ test "a block comment hides only itself" {
   expect code("a.c", [`glob("src/*");`, "f();"]) == "xx"
 }
 
+test "a string with a line that starts like a comment doesn't hide the rest of the file" {
+  expect code("a.js", ["const headers = `", "/*", "  Cache-Control: no-store", "`;", "f();"])
+    == "xxxxx"
+}
+
+test "a byte-order mark isn't code" {
+  expect code("a.cs", ["\u{feff}/*", " * Licence", " */", "int a;"]) == "...x"
+}
+
 test "marks exclude a line or a section" {
   expect excluded(["a; // LCOV_EXCL_LINE", "b;"]) == "x."
   expect excluded(["a;", "b; // LCOV_EXCL_START", "c;", "// LCOV_EXCL_STOP", "d;"]) == ".xxx."
