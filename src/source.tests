@@ -38,6 +38,31 @@ test "a byte-order mark isn't code" {
   expect code("a.cs", ["\u{feff}/*", " * Licence", " */", "int a;"]) == "...x"
 }
 
+// A part of a JavaScript file, and which of its lines are code.
+table Piece       | text: Str                    | picture: Str {
+  statement       | "f();"                       | "x"
+  bracket         | "});"                        | "."
+  note            | "// a"                       | "."
+  short_block     | "/* a */"                    | "."
+  long_block      | "/**\n * a in src/*.js\n */" | "..."
+  block_and_code  | "/* a\n */ f();"             | ".x"
+  two_blocks      | "/* a\n */ /* b\n */"        | "..."
+  code_and_block  | "f(/* a */ 1);"              | "x"
+  glob            | "f('src/*');"                | "x"
+  string_of_globs | "f(`\n/*.js\n  /*\n/a`);"    | "xxxx"
+}
+
+test "a line is code or not, whatever is around it" (
+  first: Piece,
+  rest: List<Piece>,
+  has_byte_order_mark: Bool,
+) {
+  pieces = [first] + rest
+  text = pieces.map(piece => piece.text).join("\n")
+  expect code("a.js", [if has_byte_order_mark { "\u{feff}{text}" } else { text }])
+    == pieces.map(piece => piece.picture).join("")
+}
+
 test "marks exclude a line or a section" {
   expect excluded(["a; // LCOV_EXCL_LINE", "b;"]) == "x."
   expect excluded(["a;", "b; // LCOV_EXCL_START", "c;", "// LCOV_EXCL_STOP", "d;"]) == ".xxx."
