@@ -20,7 +20,7 @@
 ## Other rules
 Source files
 - Links, hidden folders and whatever a .gitignore file in the source folder ignores aren't source.
-- The records say which lines of a loaded file count. In a file that no job loaded, every line does unless it has only comments and brackets. Such a file's branches and functions are unknown, and aren't counted.
+- The records say which lines of a loaded file count. In a file that no job loaded, every line does unless it has only comments and brackets. The only block comment that's known is a `/*` that starts a line and is closed before another starts, so the text of any other counts as code. Such a file's branches and functions are unknown, and aren't counted.
 - A file whose records were all left out counts as not loaded.
 - A section's exclusion takes in the line of its start mark, but no code on the line of its stop mark. A start or a stop without its partner excludes nothing, and is a problem.
 

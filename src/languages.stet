@@ -25,20 +25,40 @@ pub fn syntax_of(path: Str) -> Syntax? {
   }
 }
 
+const byte_order_mark = "\u{feff}"
 const punctuation = ascii_set(`{}()[];,`)
 
-// Says of each line whether it has more than comments and brackets. A block comment is only
-// recognized at the start of a line, so that a string such as "src/*" can't hide the code below it.
+// Says of each line whether it has more than comments and brackets. So that a string can't hide the
+// code below it, a block comment has to start a line, and to be closed before another starts.
 pub fn find_code(lines: [List<u8>], syntax: Syntax?) -> List<Bool> {
   claim result.size == lines.size
 
+  is_closed_below = find_closings(lines)
   var is_code = List<Bool>(), is_in_comment = false
-  for line in lines {
-    rest = if syntax is some(:slashes) { skip_blocks(line, edit is_in_comment) } else { line[..] }
-    is_code.push(has_code(rest, syntax))
+  for at, written in lines {
+    line = written.strip_prefix(byte_order_mark) else written[..]
+    rest = if syntax is some(:slashes) { skip_blocks(line, edit is_in_comment) } else { line }
+    is_false_start = is_in_comment and not is_closed_below[at]
+    if is_false_start { is_in_comment = false }
+    is_code.push(is_false_start or has_code(rest, syntax))
   }
 
   is_code
+}
+
+// Says of each line whether a block comment that's open at its end is closed before another starts.
+fn find_closings(lines: [List<u8>]) -> List<Bool> {
+  var is_closed_below = List.filled(lines.size, false)
+  for at in reverse 1..lines.size {
+    (before, after) = lines[at].cut_bytes("*/")
+    is_closed_below[at - 1] = if after is none {
+      is_closed_below[at] and not before.trim_start().starts_with("/*")
+    } else {
+      not before.contains("/*")
+    }
+  }
+
+  is_closed_below
 }
 
 fn has_code(line: [u8], syntax: Syntax?) -> Bool {
