@@ -42,3 +42,20 @@ test "a Python block after a function isn't a label inside it" {
   python = ["def f():", "  a", each("try:", "except:", "else:", "finally:"), "  b"]
   expect last_lines("a.py", python, "FN:1,f") == [2]
 }
+
+test "a function goes on past a string that isn't indented" {
+  script = ["function f() \{", "  a(`", "text", "`);", "  b;", "}"]
+  expect last_lines("a.js", script, "FN:1,f") == [6]
+}
+
+test "a function doesn't take in the ones that follow it" {
+  methods = ["class A \{", "  #f() \{", "    a;", "  }", "  #g() \{", "    b;", "  }", "}"]
+  expect last_lines("a.js", methods, "FN:2,f FN:5,g") == [4, 7]
+
+  callbacks = ["then(function f() \{", "  a;", "}, function g() \{", "  b;", "});"]
+  expect last_lines("a.js", callbacks, "FN:1,f FN:3,g") == [3, 5]
+}
+
+test "a function may be recorded at the brace that ends a wrapped signature" {
+  expect last_lines("a.c", ["int f(int a,", "      int b) \{", "  a;", "}"], "FN:2,f") == [4]
+}
