@@ -59,3 +59,60 @@ test "a function doesn't take in the ones that follow it" {
 test "a function may be recorded at the brace that ends a wrapped signature" {
   expect last_lines("a.c", ["int f(int a,", "      int b) \{", "  a;", "}"], "FN:2,f") == [4]
 }
+
+// The rest of this file makes files whose functions have known ends.
+
+// `line` is the one that a tool records the function on, from 0.
+table Head         | text: Str                             | line: Int {
+  plain            | "f() \{"                              | 0
+  private          | "#f() \{"                             | 0
+  commented        | "f() \{ // it's \{"                   | 0
+  brace_below      | "f()\n\{"                             | 0
+  wrapped          | "f(a,\n    b) \{"                     | 0
+  wrapped_at_brace | "f(a,\n    b) \{"                     | 1
+  destructuring    | "f(\{\n  a,\n}) \{"                   | 0
+  where_clause     | "f<'a>(a: T)\nwhere\n    T: A,\n\{"   | 0
+  initializers     | "A::A()\n#if B\n  : b(1)\n#endif\n\{" | 0
+}
+
+// A line that starts with < is at the left margin, however far its function is indented.
+table Statement  | text: Str {
+  call           | "  a();"
+  block          | "  if (a) \{\n    b;\n  } else \{\n    c;\n  }"
+  label          | "out:"
+  case           | "  switch (a) \{\ncase 1: b;\n  }"
+  directive      | "<#if A\n  a;\n<#endif"
+  string         | "  a(`\n<text\n<`);"
+  string_of_code | "  a(`\n<g() \{\n<}\n<`);"
+  quoted_braces  | "  a('\{', \"\\\"\{\");"
+  tab            | "<\ta;"
+}
+
+// What comes between one function and the next.
+table Sequel    | text: Str {
+  blank         | ""
+  comment       | "  // a"
+  statement     | "a;"
+  block         | "if (a) \{\n  b;\n}"
+  chained_call  | "  .a();"
+  private_field | "#a = \{\n  b,\n};"
+}
+
+data Sample { head: Head, body: List<Statement>, sequel: Sequel }
+
+test "each function ends at its own closing brace" (samples: List<Sample>, is_indented: Bool) {
+  var lines = List<Str>(), extents = List<(Int, Int)>()
+  for sample in samples {
+    first_line = lines.size + sample.head.line + 1
+    lines.append(sample.head.text.lines())
+    for statement in sample.body { lines.append(statement.text.lines()) }
+    lines.push("}")
+    extents.push((first_line, lines.size))
+    lines.append(sample.sequel.text.lines())
+  }
+
+  margin = if is_indented { "  " } else { "" }
+  text = lines.map(line => if line.starts_with("<") { "{line[1..]}" } else { margin + line })
+  body = extents.map(((first_line, _)) => "FN:{first_line},f").join(" ")
+  expect last_lines("a.js", [text.join("\n")], body) == extents.map(extent => extent.1)
+}
