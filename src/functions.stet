@@ -1,5 +1,6 @@
 // Coverage by function.
 import ./coverage { Reach, is_reached }
+import ./extent { guess_last_line }
 import ./lcov { Function }
 import ./merged_file { BranchReach, MergedFile }
 import ./source { Line }
@@ -32,12 +33,13 @@ pub fn tally_functions(file: MergedFile) -> List<FunctionCoverage> {
   branches = file.branches()
   var found = List<FunctionCoverage>()
   groups = file.functions.keys().group_by(function => function.first_line)
+  first_lines = Set.of(groups.keys())
   for first_line, aliases in groups {
     invariant every function in found { is_tallied(function, file, lines, branches) }
 
     if file.source.lines[first_line - 1].is_excluded { continue }
 
-    last_line = last_line_of(first_line, aliases, file.source.lines)
+    last_line = last_line_of(first_line, aliases, file.source.lines, first_lines)
     found.push(FunctionCoverage {
       path: file.source.path,
       name: shortest_name(aliases),
@@ -95,40 +97,10 @@ fn shortest_name(aliases: [Function]) -> Text {
 }
 
 // A record's last line may be out of range, if a macro or an include ends the function.
-fn last_line_of(first_line: Int, aliases: [Function], lines: [Line]) -> Int {
+fn last_line_of(first_line: Int, aliases: [Function], lines: [Line], first_lines: Set<Int>) -> Int {
   claim first_line <= result
 
   declared = aliases.filter_map(alias => alias.last_line)
   declared.filter(last => first_line <= last <= lines.size).max()
-    else guess_last_line(first_line, lines)
-}
-
-const brackets = ascii_set(`{})]`)
-
-// Most tools give only a function's first line. The function is taken to go on while the code is
-// indented further, or is a bracket or an `end` that lines up with its start.
-fn guess_last_line(first_line: Int, lines: [Line]) -> Int {
-  depth = indentation(lines[first_line - 1])
-  var last_line = first_line
-  for at in first_line..lines.size {
-    line = lines[at]
-    text = line.text.trim()
-    is_bracket = text == "end" or (text.first() is some(byte) and brackets.has(byte))
-    if not is_bracket and (not line.is_code or may_stick_out(text)) { continue }
-    if indentation(line) < depth or (indentation(line) == depth and not is_bracket) { break }
-    last_line = at + 1
-  }
-
-  last_line
-}
-
-fn indentation(line: Line) -> Int { line.text.size - line.text.trim_start().size }
-
-// C's directives and labels, and Rust's `where`, aren't indented with the rest of their function.
-// Python's bare `try:` or `else:` only looks like a label.
-fn may_stick_out(text: [u8]) -> Bool {
-  is_label = text.ends_with(":")
-    and not text.has(' ')
-    and text is not "try:" | "except:" | "else:" | "finally:"
-  is_label or text.starts_with("#") or text == "where"
+    else guess_last_line(first_line, lines, first_lines)
 }

@@ -60,6 +60,18 @@ test "a function may be recorded at the brace that ends a wrapped signature" {
   expect last_lines("a.c", ["int f(int a,", "      int b) \{", "  a;", "}"], "FN:2,f") == [4]
 }
 
+test "an arrow function has only its own braces" {
+  condition = ["if (a &&", "    b.some(x => x)) \{", "  c;", "}"]
+  expect last_lines("a.js", condition, "FN:2,f") == [2]
+  expect last_lines("a.js", ["f = (\{", "  a,", "}) => (", "  a", ");", "b;"], "FN:1,f") == [5]
+}
+
+test "indentation decides if a function's braces are never closed" {
+  c = ["f() \{", "#if A", "  if (a) \{", "#else", "  if (b) \{", "#endif", "  }", "}", "int c;"]
+  expect last_lines("a.c", c, "FN:1,f") == [8]
+  expect last_lines("a.c", c + ["g() \{}"], "FN:1,f FN:10,g") == [8, 10]
+}
+
 // The rest of this file makes files whose functions have known ends.
 
 // `line` is the one that a tool records the function on, from 0.
