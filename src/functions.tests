@@ -19,6 +19,16 @@ test "a template's instances are one function" {
   expect tally_functions(file).map(each => (each.name, each.is_called)) == [("f<int>", true)]
 }
 
+test "a function isn't listed under the name of a callback on its first line" {
+  file = merged(
+    "a.js",
+    ["function squareEachOne(xs) \{ return xs.map(x => x * x); }"],
+    [("x", "FN:1,squareEachOne FN:1,anonymous_1 FNDA:1,squareEachOne FNDA:0,anonymous_1")],
+  )
+
+  expect tally_functions(file).map(each => each.name) == ["squareEachOne"]
+}
+
 test "a function whose first line is excluded is left out" {
   expect tally_functions(merged("a.c", ["f() \{} // LCOV_EXCL_LINE"], [("x", "FN:1,f")])).is_empty()
 }
