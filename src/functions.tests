@@ -29,6 +29,19 @@ test "a function isn't listed under the name of a callback on its first line" {
   expect tally_functions(file).map(each => each.name) == ["squareEachOne"]
 }
 
+type NameSize = Int where 1 <= it <= 30
+
+// Node makes up the first sort of name, and Istanbul the second.
+test "a function's own name is shown, however long, among any that tools made up" (
+  size: NameSize,
+  numbers: List<(u16, Bool)>,
+) {
+  name = each("a", "anonymous_user") + "s".repeat(size)
+  made_up = numbers.map(((n, is_node)) => if is_node { "anonymous_{n}" } else { "(anonymous_{n})" })
+  body = (made_up + [name]).map(each => "FN:1,{each}").join(" ")
+  expect tally_functions(merged("a.js", ["a;"], [("x", body)])).map(each => each.name) == [name]
+}
+
 test "a function whose first line is excluded is left out" {
   expect tally_functions(merged("a.c", ["f() \{} // LCOV_EXCL_LINE"], [("x", "FN:1,f")])).is_empty()
 }
