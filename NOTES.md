@@ -40,6 +40,6 @@ Revisions
 Counting
 - A tracefile that's damaged or cut short stops the run. A negative count isn't a hit, and entries on line 0 are dropped.
 - A folder includes its subfolders, and a function includes the functions nested in it. Percentages are rounded down, but never to 0.
-- Functions that start on the same line are one, under the shortest name. If no record says where a function ends, that's guessed from its braces and its indentation, and it stops at the next function that isn't indented further. A function whose first line is excluded isn't listed.
+- Functions that start on the same line are one, under the shortest name that isn't made up, as `anonymous_3` is. They count as called if any of them was. If no record says where a function ends, that's guessed from its braces and its indentation, and it stops at the next function that isn't indented further. A function whose first line is excluded isn't listed.
 - A stretch's length is its number of untested lines. Only a covered line, or the end of the file, ends it.
 - A `--suite` pattern is matched against a tracefile's path as the command line gives it, whole or relative. If several match, the first applies.

@@ -42,7 +42,7 @@ pub fn tally_functions(file: MergedFile) -> List<FunctionCoverage> {
     last_line = last_line_of(first_line, aliases, file.source.lines, first_lines)
     found.push(FunctionCoverage {
       path: file.source.path,
-      name: shortest_name(aliases),
+      name: best_name(aliases),
       first_line,
       last_line,
       is_called: file.coverage.points[:function(first_line)].is_covered(),
@@ -91,9 +91,14 @@ fn tally_branches(branches: [BranchReach], first: Int, last: Int) -> Tally {
   Tally.of(branches[from..to].map(branch => some(branch.reach)))
 }
 
-fn shortest_name(aliases: [Function]) -> Text {
-  shortest = aliases.min_by(alias => (alias.name.size, alias.name[..]))
-  shortest?.name else panic("a group is never empty")
+fn best_name(aliases: [Function]) -> Text {
+  best = aliases.min_by(alias => (is_made_up(alias.name), alias.name.size, alias.name[..]))
+  best?.name else panic("a group is never empty")
+}
+
+// JavaScript's tools number the functions that have no name.
+fn is_made_up(name: Str) -> Bool {
+  name.trim_prefix("(").trim_suffix(")").strip_prefix("anonymous_")?.parse_digits(10) is not none
 }
 
 // A record's last line may be out of range, if a macro or an include ends the function.
