@@ -39,6 +39,11 @@ test "a line's checksum can refute a record, but can't vouch for it" {
   expect refusal(moved, current(), either()) == :other_revision
 }
 
+test "a line's own MD5 doesn't show another revision if it's written in hex" {
+  checksums: List<Checksum> = [Checksum { line: 1, md5: "900150983cd24fb0d6963f7d28e17f72" }]
+  expect refusal(Record { path: "a.c", checksums }, current(), :assume_current) is none
+}
+
 test "a checksum of a line that the file doesn't have shows another revision" {
   checksums: List<Checksum> = [Checksum { line: each(0, 3), md5: "kAFQmDzST7DWlj99KOF/cg" }]
   expect refusal(Record { path: "a.c", checksums }, current(), either()) == :other_revision
