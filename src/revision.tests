@@ -44,6 +44,17 @@ test "a line's own MD5 doesn't show another revision if it's written in hex" {
   expect refusal(Record { path: "a.c", checksums }, current(), :assume_current) is none
 }
 
+test "a checksum refutes a record just when it's of other text, however it's written" (
+  other: List<u8>,
+) {
+  text = each(copy "abc".bytes, other)
+  digest = md5.digest(text)
+  (base64, hex) = (codec.base64(digest), codec.hex(digest))
+  written = each(base64, "{base64.trim_suffix("==")}", hex, hex.upper_ascii())
+  record = Record { path: "a.c", checksums: [Checksum { line: 1, md5: written }] }
+  expect fits(record, current()) == (text == "abc")
+}
+
 test "a checksum of a line that the file doesn't have shows another revision" {
   checksums: List<Checksum> = [Checksum { line: each(0, 3), md5: "kAFQmDzST7DWlj99KOF/cg" }]
   expect refusal(Record { path: "a.c", checksums }, current(), either()) == :other_revision
