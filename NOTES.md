@@ -34,6 +34,7 @@ Paths
 
 Revisions
 - CR LF and LF line endings are the same revision.
+- A line's checksum is its MD5, in base64 or hex. Anything else shows another revision.
 - A `VER:` line that isn't a stamp can't be checked, so its record is left out even with `--assume-current`. `stamp` replaces such a line, unless the tracefile gives one file several versions. It never replaces a stamp.
 - `stamp` rewrites each path to start from the source folder, and leaves out the records that it can't stamp.
 

@@ -4,7 +4,7 @@ import ./coverage { Branch, Hit, Point }
 
 pub data Function { first_line: Int, last_line: Int?, name: Text }
 
-// The MD5 of a source line in base64, which some tools write after the line's count.
+// The MD5 of a source line in base64 or hex, which some tools write after the line's count.
 pub data Checksum { line: Int, md5: Text }
 
 pub data Record {

@@ -39,7 +39,8 @@ pub fn fits(record: Record, source: Source) -> Bool {
 fn matches(checksum: Checksum, source: Source) -> Bool {
   if not (1 <= checksum.line <= source.lines.size) { return false }
 
-  // lcov leaves out base64's padding, and other tools may not.
-  expected = codec.base64(md5.digest(source.lines[checksum.line - 1].text))
-  checksum.md5.trim_suffix("==") == expected.trim_suffix("==")
+  // lcov writes base64 without its padding, but the format doesn't say how an MD5 is written.
+  digest = md5.digest(source.lines[checksum.line - 1].text)
+  checksum.md5.trim_suffix("==") == codec.base64(digest).trim_suffix("==")
+    or checksum.md5.equals_no_case_ascii(codec.hex(digest))
 }
