@@ -34,6 +34,21 @@ test "a record of no source file isn't stamped" {
     == [:uncertain, :uncertain]
 }
 
+fn files_read(tracefile: Str) -> List<Text> {
+  var paths = List<Text>()
+  job = Job { name: "job", suite: none, records: lcov.parse(tracefile) }
+  _ = stamp_job(job, tracefile, Locator(["a.c", "src/b.c"], []), path => {
+    paths.push(path)
+    current(path)
+  })
+
+  paths
+}
+
+test "a file with a record for each of many tests is read once" {
+  expect files_read(record_text("a.c", "DA:1,1").repeat(3)) == ["a.c"]
+}
+
 type Version = current | older | foreign | other_foreign
 
 fn Version.text(self) -> Text {
