@@ -96,3 +96,10 @@ test "a stamped tracefile reads back as just the records that may be current" (
   expect contents_of(stamped.tracefile)
     == contents_of(kept.map(sample => sample.text("", [:current])).join(""))
 }
+
+test "each file is read once, in any order of records and however its path is spelled" (
+  samples: List<(Sample, Bool)>,
+) {
+  records = samples.map(((sample, has_dot)) => sample.text(if has_dot { "./" } else { "" }, []))
+  expect files_read(records.join("")) == Set.of(samples.map(each => each.0.path())).keys()
+}
