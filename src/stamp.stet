@@ -44,18 +44,27 @@ pub fn stamp_job<E>(
     stamped.omissions.push(Omission { reason: :no_source_file, job: job.name, path: "" })
   }
 
-  for record in job.records {
+  // A source file is kept from its first record to its last.
+  var sources = Map<Text, Source>(), last_records = Map<Place, Int>()
+  for at, record in job.records { last_records[places[record.path]] = at }
+
+  for at, record in job.records {
+    invariant lcov.write.calls.size
+        + stamped.omissions.count(each => each.reason is not :no_source_file)
+      == at
+
     place = places[record.path]
     left_out_for: Reason? = match place {
       :file(path) => {
-        source = read_source(path)
-        if can_stamp(record, source, versions[place]) {
+        source = sources.swap_remove(path) else read_source(path)
+        is_current = can_stamp(record, source, versions[place])
+        if is_current {
           header = Header { suite: job.suite else record.suite, path, version: source.revision }
           lcov.write(edit stamped.tracefile, header, tracefile[record.start..record.end])
-          none
-        } else {
-          :other_revision
         }
+
+        if at < last_records[place] { sources[path] = source }
+        if is_current { none } else { :other_revision }
       }
       :elsewhere => :elsewhere
       :uncertain => :uncertain
