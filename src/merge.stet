@@ -42,6 +42,10 @@ pub fn Merge.new(
   claim every source in old sources { result.files.has(source.path) }
   claim every _, file in result.files { (old sources).has(file.source) and not file.is_loaded }
 
+  // The claims below judge each record by these, so they have to be what the user asked for.
+  claim identical(result.locator, old locator) and identical(result.excluded, old excluded)
+  claim result.unstamped == unstamped
+
   var files = Map<Text, MergedFile>()
   for source in take sources { files.put(source.path, MergedFile(source)) }
   Merge { files, locator, excluded, unstamped }

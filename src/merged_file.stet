@@ -109,6 +109,15 @@ pub fn MergedFile.branches(self) -> List<BranchReach> {
         and entry.value is :nobody
     })
 
+  // Each suite keeps just its own branches, even where several share a line.
+  claim every wanted: BranchReach {
+    result.count(branch => branch == wanted) == @coverage.points.entry_list().count(entry => {
+      entry.key is :branch(branch)
+        and counts_branches_on(@source, branch.line)
+        and BranchReach { line: branch.line, reach: entry.value } == wanted
+    })
+  }
+
   claim every point, reach in @coverage.points {
     if point is :branch(branch) and counts_branches_on(@source, branch.line) {
       result.has(BranchReach { line: branch.line, reach })

@@ -84,7 +84,10 @@ fn rank_functions(merge: Merge) -> List<FunctionCoverage> {
     every function in tally_functions(file) { result.has(function) }
   }
 
-  claim every i in 1..result.size { result[i - 1].lines.missed() >= result[i].lines.missed() }
+  claim every i in 1..result.size {
+    (above, below) = (result[i - 1].lines, result[i].lines)
+    above.total - above.covered >= below.total - below.covered
+  }
 
   var found = List<FunctionCoverage>()
   for _, file in merge.files { found.append(tally_functions(file)) }
