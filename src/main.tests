@@ -1,5 +1,7 @@
 // These tests run the real main on a simulated machine.
+import codec
 import server/scenarios { CommandResult, run_command, start_command, write_file }
+import ./md5
 import ./model { File, Load, Run, World, job_name }
 import ./samples { record_text }
 
@@ -191,6 +193,21 @@ test "input that can't be used stops the run before anything is printed" with sc
     expect run_command("report unit.info --exclude src")
       == refused("found no source files (check --source, --include and --exclude)")
     expect run_command(each("", "report", "report unit.info --exclude '['")).exit_code == 2
+  })
+}
+
+// A thorough run damages these tracefiles, which between them have every kind of line.
+test "stamps and reports tracefiles in the styles of Node and lcov 2.2" with scenarios {
+  node = "FN:1,sign FN:6,twice FNDA:1,sign FNDA:0,twice FNF:2 FNH:1 BRDA:1,0,0,1 BRDA:3,1,0,0 BRF:2"
+  lcov = "VER:r12 FNL:0,1,5 FNA:0,1,sign BRDA:2,e0,1,- MCDC:2,1,t,1,0,n DA:3,1 LF:1 LH:1"
+  checksum = codec.base64(md5.digest("  return 1;"))
+  in_project(() => {
+    write_file("node.info", "TN:\n{record_text("src/sign.c", "{node} BRH:1 DA:1,1 DA:3,0")}")
+    write_file("lcov.info", "TN:c\n{record_text("/ci/src/sign.c", "{lcov} DA:4,1,{checksum}")}")
+    stamp_into("stamped.info", "lcov.info")
+    outcome = run_command("report --assume-current node.info stamped.info")
+    expect outcome.exit_code == 0
+    expect outcome.stdout.contains("3/6  50.0%       1/3  33.3%  (total)")
   })
 }
 
