@@ -1,6 +1,14 @@
 # Notes
 
 ## Open questions about the spec
+The first six can each give a wrong or incomplete report with exit code 0.
+- **Should a job be refused if all its paths fit two folders?** Today the outer one wins. So a job that ran in web/ and names only `src/index.js` is counted for the top's src/index.js, if there is one, and `stamp` certifies that. Likewise with `--source web`, `/ci/index.js` beats `/ci/web/index.js`. The alternative is to ask for `--map`, which would also stop a one-file library that has a test/index.js.
+- **Should a job's prefix ever be guessed?** Today it is, so a library whose lookalikes outnumber the job's own files is counted in their place. That's a problem only if the job has a file of its own outside the library's folder. The alternatives are to drop the whole job once any path is uncertain, or to require `--map` for every absolute path.
+- **What if jobs number a line's branches differently?** Node's reporter does. Today they're matched by number, so two jobs gave 13 of 18 where Node's own merge gave 13 of 15. LCOV has too little to match them by. The alternative is to call it a problem when two records disagree on a line's branches, which builds with different flags would also set off.
+- **What is a source file?** Today it's one with a known extension, or that `--include` names. So a .sh, .inl or .CPP file isn't in the totals, and isn't even listed unless a job loaded it. The alternative is to count every extension that some job loaded.
+- **Should `stamp` guard against being run too late?** Today it trusts the source folder, so two jobs with `VER:r1` and `VER:r2` are combined if both are stamped afterward in one checkout. It could keep the old version for `report` to compare, or refuse a source file that's newer than the tracefile.
+- **Should a tracefile have to show that it's whole?** LCOV has no end mark, so one that's cut between two records passes, and the rest of its coverage is lost. `stamp` could add a mark for `report` to require.
+- **Whose exclusion marks count?** Only lcov's. Others, such as `pragma: no cover` and `istanbul ignore`, are left to the tool that wrote the record, so they do nothing in a file that no job loaded.
 - **What is a record?** The spec names no format. The program reads LCOV tracefiles, which most coverage tools can write.
 - **What if a record doesn't say which revision it's from?** Most don't, and the spec says that revisions are *never* combined. So such a record is left out, unless its job stamped it or the user vouches for it with `--assume-current`.
 - **Which revision is reported?** The one in the source folder, since that's where the exclusion marks are read.
@@ -25,11 +33,11 @@ Source files
 - A section's exclusion takes in the line of its start mark, but no code on the line of its stop mark. A start or a stop without its partner excludes nothing, and is a problem.
 
 Paths
-- Each tracefile is taken to have one prefix: the one that turns the most of its paths into files of the source folder. Relative paths may instead lack a prefix, as when a job runs in one package.
+- Each tracefile is taken to have one prefix: the one that turns the most of its paths into files of the source folder. Relative paths may instead lack a prefix, as when a job runs in one package. A path that starts with `..` has no say in which package.
 - If `--map FROM=.` places any of a tracefile's paths in a source file, FROM is its prefix, however many paths have another.
 - A path that any other `--map` places in a source file still counts toward its tracefile's prefix. So if the mapped paths are the most, any other folder needs its own `--map`.
 - In a tracefile with an absolute prefix for the whole source folder, a relative path is read from the top of that folder.
-- In a tie between nested prefixes, the outer one wins. Any other tie is a problem, as between the job's folder and `..`, and so is a path outside the prefix that ends like a source file's. Those records are left out until `--map` places them, even if only in a folder that doesn't exist.
+- In a tie between nested prefixes, the outer one wins, and paths from the top of the source folder beat a package or an absolute prefix. Any other tie is a problem, as between the job's folder and `..`, and so is a path outside the prefix that ends like a source file's. Those records are left out until `--map` places them, even if only in a folder that doesn't exist.
 - A record of a file that isn't in the source folder is listed, but isn't a problem. A tracefile with no other records is one.
 
 Revisions
@@ -39,7 +47,7 @@ Revisions
 - `stamp` rewrites each path to start from the source folder, and leaves out the records that it can't stamp.
 
 Counting
-- A tracefile that's damaged or cut short stops the run. A negative count isn't a hit, and entries on line 0 are dropped.
+- A tracefile that's damaged, or cut short inside a record, stops the run. A negative count isn't a hit, and entries on line 0 are dropped.
 - A folder includes its subfolders, and a function includes the functions nested in it. Percentages are rounded down, but never to 0.
 - Functions that start on the same line are one, under the shortest name that isn't made up, as `anonymous_3` is. They count as called if any of them was. If no record says where a function ends, that's guessed from its braces and its indentation, and it stops at the next function that isn't indented further. A function whose first line is excluded isn't listed.
 - A stretch's length is its number of untested lines. Only a covered line, or the end of the file, ends it.

@@ -57,7 +57,7 @@ A record is counted only if its stamp matches the file in that checkout. Any oth
 | `--source DIR` | The project's source folder. By default, the current one. |
 | `--map FROM=TO` | Reads the jobs' folder FROM as the folder TO in the source folder. It's rarely needed, since each job's prefix is worked out from its paths. For example, `--map /app=web`, or `--map .=web` for relative paths. |
 | `--suite NAME=PATTERN` | Puts the jobs whose tracefiles match in one suite. Otherwise a job's suite is the name from `stamp --suite NAME` or its `TN:` line, or else its tracefile's path. |
-| `--exclude PATTERN` | Leaves out files or folders, such as the tests themselves. Patterns are written as in .gitignore. |
+| `--exclude PATTERN` | Leaves out files or folders, such as the tests themselves. Patterns are written as in .gitignore, but without `!`. |
 | `--include PATTERN` | Also counts files whose extension isn't that of a [known language](src/languages.stet). |
 | `--top N`, `--all` | Shows N rows of each long list (10 by default), or all of them. |
 
@@ -69,6 +69,7 @@ The exclusion marks are lcov's: `LCOV_EXCL_LINE`, and `LCOV_EXCL_START` to `LCOV
 | 1 | There's output, but also something marked PROBLEM, such as a record from another revision. |
 | 2 | An option or an input can't be used, and nothing was printed. |
 | 3 | The output couldn't be written. |
+| 141 | The output's reader went away, as `head` does. |
 
 Branches are matched by their line and the numbers that the coverage tool gave them. Node's built-in reporter numbers them differently from run to run, so its merged branch counts are unreliable, though its lines are fine. [NOTES.md](NOTES.md) has the finer rules.
 
@@ -76,10 +77,10 @@ Branches are matched by their line and the numbers that the coverage tool gave t
 The proofs run from the parsed records and the lines of the source files to the report's numbers. Each point says what's proved, and then where that proof stops.
 
 - **Exclusion marks.** A line or its branches are excluded just when it has its own mark, or lies in a section from a start mark to the next stop mark, short of any code on that mark's line. Any other start or stop mark is listed as a stray. An excluded line or branch never counts, and a function whose first line is excluded isn't listed. Splitting a file into lines, and recognizing code or a mark on a line, are only tested.
-- **Paths.** All of a job's paths are read with one prefix. The longest `--map` that fits a path places it. Any other path counts for a file only if the prefix leads there, or if it's that file's whole name. A path with neither a `--map` nor the prefix that ends like a source file's is never taken for a library's. Once `--map FROM=.` has placed one of the job's files, no other prefix is guessed. In a vote, a prefix wins just when it has the most votes, and is the outer one in any tie. Normalizing a path, adding a package's folder, and gathering the votes are only tested.
+- **Paths.** All of a job's paths are read with one prefix. The longest `--map` that fits a path places it. Any other path counts for a file only if the prefix leads there, or if it's that file's whole name. A path with neither a `--map` nor the prefix that ends like a source file's is never taken for a library's. Once `--map FROM=.` has placed one of the job's files, no other prefix is guessed. In a vote, a prefix wins just when it has the most votes, and in any tie is the outer one, with no `..` on the way to its rival. Normalizing a path, adding a package's folder, and gathering the votes are only tested.
 - **Revisions.** A record changes no coverage if it has a version other than the file's, or has none and you didn't vouch for it. Two records with different versions are never both merged into a file, and nor is a line past its end. Working out the hash, and the check of line checksums, are only tested.
 - **Stamping.** `stamp` never gives a new version to a record that has a stamp, or stamps a file to which the tracefile gives two versions. It writes or lists as many records as it read. That the stamp is the file's own hash, and the text that's written, are only tested.
-- **Merging.** Each record is merged into the file that its path leads to and no other, or else it's listed as left out, unless you excluded that file. It's listed as a problem if it's a source file's, or may be. A line, branch or function is covered just when some merged record reached it. It belongs to one suite just when that suite reached it and no other did. Swapping two jobs, or repeating a record, changes nothing about who reached it. Choosing a record's suite is only tested.
+- **Merging.** Each record is merged into the file that its path leads to and no other, or else it's listed as left out, unless you excluded that file. It's listed as a problem if its path leads to a source file, or is uncertain. A line, branch or function is covered just when some merged record reached it. It belongs to one suite just when that suite reached it and no other did. Swapping two jobs, or repeating a record, changes nothing about who reached it. Choosing a record's suite is only tested.
 - **Files that no job loaded.** Every source file stays in the merge. If no job loaded it, each line of code that isn't excluded is uncovered, and it's listed if it has any. Choosing the source files, by .gitignore, `--include` and `--exclude`, is only tested.
 - **Folders.** A folder's lines and branches are the sums over just the files below it, and the total takes in every file. A share is rounded to 100% only if it's everything, or to 0% only if it's nothing. Which other folders get a row is only tested.
 - **Functions.** A function's numbers are those of the lines from its first to its last, and those with the most untested lines come first. Gathering the functions from the records, and choosing each one's name and last line, are only tested.
@@ -88,9 +89,11 @@ The proofs run from the parsed records and the lines of the source files to the 
 
 The proofs are about calls that return, so none rules out a crash. Reading tracefiles, the command line, the order of tied rows, the printed text and the exit code are only tested too.
 
-The tests compare whole reports with a [plain model of the spec](src/model.tests), on generated projects that have sections, stray marks, `--exclude`, and records with every kind of version and checksum. They do that through the command as well, with jobs that `stamp` different revisions. Shuffling the jobs must change no byte of the report. Other generated jobs have packages, lookalikes and `--map`, and no path may count for a file that it isn't. Scripts run the built program on Node's real output, and on 48 jobs over 200,000 lines. By hand, 48 jobs over a million lines (590 MB of tracefiles) took 6 seconds and 280 MB.
+The tests compare whole reports with a [plain model of the spec](src/model.tests), on generated projects that have sections, stray marks, `--exclude`, and records with every kind of version and checksum. They do that through the command as well, with jobs that `stamp` different revisions. Shuffling the jobs must change no byte of the report. Other generated jobs have packages, lookalikes and `--map`, and no path may count for a file that it isn't, short of the cases below. Generated source files have functions whose ends are known, and comments and strings. Scripts run the built program on Node's real output, and on 48 jobs over 200,000 lines. By hand, 48 jobs over a million lines (590 MB of tracefiles) took 6 seconds and 280 MB.
 
 Nothing can check these:
-- With no `--map FROM=.`, a job that has more of one library's lookalikes than of its own files takes the library's folder for its prefix. Its own files outside that folder are then listed as a problem.
-- A job that ran in a package is read from the top of the source folder, if all its paths name files there too. Give it `--map .=PACKAGE`.
+- With no `--map FROM=.`, a job that has more of one library's lookalikes than of its own files takes the library's folder for its prefix. Its own files outside that folder, if it has any, are then listed as a problem.
+- A job that ran in a package is read from the top of the source folder, if as many of its paths name files there. Give `--map .=PACKAGE` to that job's `stamp`, since `report` applies it to every job. In the same way, lookalikes just above the job's source folder win a tie with it.
+- Where a record doesn't say where a function ends, the guess can be wrong, as for a Python function with a string at the left margin.
+- A tracefile that was cut short between two records looks whole.
 - `stamp` trusts that the source folder is still as the tests saw it, and `--assume-current` trusts you.
