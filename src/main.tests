@@ -219,6 +219,167 @@ test "a reader that goes away ends the tool with 141" with scenarios {
   })
 }
 
+// A file at the top has a namesake in the package web/.
+fn in_project_with_namesakes(scene: fn()) {
+  scenarios.run(main, autostart: false, () => {
+    write_file("src/index.js", "top1();\ntop2();\n")
+    write_file("web/src/index.js", "web1();\nweb2();\nweb3();\n")
+    write_file("web.info", record_text("src/index.js", "DA:1,1 DA:2,1"))
+    scene()
+  })
+}
+
+const top_stamp = "VER:sha256:d06dd7ba46f1a3d2afd66707241bbf346bbf865252302f36654c15af6a81ce03"
+const web_stamp = "VER:sha256:b6d052110e4e1e10200e0b8550c0229cd945743782214d3068fbf70d41d4aa11"
+
+fn with_problems(stdout: Str) -> CommandResult {
+  CommandResult {
+    exit_code: 1,
+    stdout,
+    stderr: "covmerge: there were problems, each marked PROBLEM\n",
+  }
+}
+
+const tied_report = """
+  Coverage by folder
+    Lines        Branches     Folder
+      0/5  0.0%       0/0  -  (total)
+      0/2  0.0%       0/0  -  src/
+      0/3  0.0%       0/0  -  web/
+      0/3  0.0%       0/0  -  web/src/
+
+  Longest untested stretches
+    Lines  Where
+        3  web/src/index.js:1-3
+        2  src/index.js:1-2
+
+  Files that no job loaded
+    Lines  File
+        3  web/src/index.js
+        2  src/index.js
+
+  What each suite alone reaches
+    Lines  Branches  Jobs  Suite
+        0         0     1  web.info
+
+  PROBLEM: left out records whose source file is uncertain (say where they belong with --map)
+    Job       Path
+    web.info  src/index.js
+
+  """
+
+test "a job that fits both the top and a package is neither counted nor stamped" with scenarios {
+  in_project_with_namesakes(() => {
+    expect run_command("report --assume-current web.info") == with_problems(tied_report)
+
+    outcome = run_command("stamp web.info")
+    expect outcome.exit_code == 1 and outcome.stdout == "" and outcome.stderr.contains("uncertain")
+  })
+}
+
+const nested_tie_report = """
+  Coverage by folder
+    Lines        Branches     Folder
+      0/3  0.0%       0/0  -  (total)
+
+  Longest untested stretches
+    Lines  Where
+        3  index.js:1-3
+
+  Files that no job loaded
+    Lines  File
+        3  index.js
+
+  What each suite alone reaches
+    Lines  Branches  Jobs  Suite
+        0         0     1  all.info
+
+  PROBLEM: left out records whose source file is uncertain (say where they belong with --map)
+    Job       Path
+    all.info  /ci/index.js
+    all.info  /ci/web/index.js
+
+  """
+
+test "a lookalike just above the source folder doesn't win a tie with it" with scenarios {
+  scenarios.run(main, autostart: false, () => {
+    write_file("index.js", "top1();\ntop2();\n")
+    write_file("web/index.js", "web1();\nweb2();\nweb3();\n")
+    write_file(
+      "all.info",
+      record_text("/ci/index.js", "DA:1,1 DA:2,1")
+        + record_text("/ci/web/index.js", "DA:1,1 DA:2,0 DA:3,0"),
+    )
+
+    expect run_command("report --source web --assume-current all.info")
+      == with_problems(nested_tie_report)
+  })
+}
+
+test "--map settles a tie" with scenarios {
+  in_project_with_namesakes(() => {
+    (folder, path, version) =
+      each((".", "src/index.js", top_stamp), ("web", "web/src/index.js", web_stamp))
+    expect run_command("stamp --map .={folder} web.info")
+      == CommandResult { stdout: "TN:\n{record_text(path, "{version} DA:1,1 DA:2,1")}" }
+  })
+}
+
+test "one more path that fits the package settles a tie" with scenarios {
+  in_project_with_namesakes(() => {
+    write_file("web/src/page.js", "page();\n")
+    write_file(
+      "web.info",
+      record_text("src/index.js", "DA:1,1 DA:2,1") + record_text("src/page.js", "DA:1,0"),
+    )
+
+    page_stamp = "VER:sha256:8e49466df140441716fb20c65e2a3ede17bd1e6df953ace601987be088c73322"
+    index = record_text("web/src/index.js", "{web_stamp} DA:1,1 DA:2,1")
+    page = record_text("web/src/page.js", "{page_stamp} DA:1,0")
+    expect run_command("stamp web.info") == CommandResult { stdout: "TN:\n{index}TN:\n{page}" }
+  })
+}
+
+const namesakes_report = """
+  Coverage by folder
+    Lines          Branches     Folder
+      4/5   80.0%       0/0  -  (total)
+      1/2   50.0%       0/0  -  src/
+      3/3  100.0%       0/0  -  web/
+      3/3  100.0%       0/0  -  web/src/
+
+  Longest untested stretches
+    Lines  Where
+        1  src/index.js:2
+
+  What each suite alone reaches
+    Lines  Branches  Jobs  Suite
+        3         0     1  web
+        1         0     1  top
+
+  Only in web
+    Lines  Branches  Where
+        3         0  web/src/index.js:1-3
+
+  Only in top
+    Lines  Branches  Where
+        1         0  src/index.js:1
+
+  """
+
+test "stamped jobs need no --map, though each fits two prefixes" with scenarios {
+  in_project_with_namesakes(() => {
+    write_file("top.info", "TN:top\n{record_text("src/index.js", "{top_stamp} DA:1,1 DA:2,0")}")
+    write_file(
+      "web.info",
+      "TN:web\n{record_text("web/src/index.js", "{web_stamp} DA:1,1 DA:2,1 DA:3,1")}",
+    )
+
+    expect run_command("report {each("top.info web.info", "web.info top.info")}")
+      == CommandResult { stdout: namesakes_report }
+  })
+}
+
 // The rest of this file compares the command with the model, on generated projects and jobs.
 
 fn check_out(world: World, edited: File? = none) {
