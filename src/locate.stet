@@ -210,8 +210,7 @@ fn Locator.finds_top(self, move: Move, path: Str) -> Bool {
   move.to.is_empty() and move.apply(path) is some(name) and @files.has(name)
 }
 
-// There's no vote if the user has said where the job had the source folder. Otherwise a path has
-// one ballot, however many records have it.
+// There's no vote if the user has said where the job had the source folder.
 fn Locator.infer_move(self, job_paths: [Text]) -> Move? {
   claim if @moves.any(move => job_paths.any(path => @finds_top(move, normalize(path)))) {
     result is some(top) and @moves.has(top)
@@ -222,7 +221,26 @@ fn Locator.infer_move(self, job_paths: [Text]) -> Move? {
     return top
   }
 
-  elect(Set.of(paths).map(path => @ballot(path)))
+  elect(@ballots(job_paths))
+}
+
+// A path has one ballot, however many records have it.
+fn Locator.ballots(self, job_paths: [Text]) -> List<Set<Move>> {
+  Set.of(job_paths.map(path => normalize(path))).map(path => @ballot(path))
+}
+
+// Says whether nothing shows where a job had the source folder: the user hasn't said, and no move
+// has more votes than every other.
+pub spec fn Locator.is_undecided(self, job_paths: [Text]) -> Bool {
+  ballots = @ballots(job_paths)
+  not @moves.any(move => job_paths.any(path => @finds_top(move, normalize(path))))
+    and every move: Move {
+      any rival: Move { rival != move and votes_for(rival, ballots) >= votes_for(move, ballots) }
+    }
+}
+
+pub spec fn Locator.is_mapped(self, job_path: Str) -> Bool {
+  any move in @moves { move.apply(normalize(job_path)) is not none }
 }
 
 spec fn votes_for(move: Move, ballots: [Set<Move>]) -> Int {

@@ -5,7 +5,7 @@ import ./locate { Locator, Place }
 import ./merged_file { MergedFile }
 import ./omissions { Omission, Reason }
 import ./revision { Unstamped }
-import ./source { Source }
+import ./source { Source, revision_prefix }
 
 pub data Job {
   name: Text,    // the path of its tracefile
@@ -16,7 +16,17 @@ pub data Job {
 // Two jobs are only ever one suite because someone gave them the same name.
 fn Job.suite_of(self, record: Record) -> Text { @suite else record.suite else @name }
 
+// Both `report` and `stamp` find a record's file by this.
 pub fn Job.places(self, locator: Locator) -> Map<Text, Place> {
+  // If any record has no stamp, then a tie leads no path to a file, unless the user mapped it.
+  claim if locator.is_undecided(@records.map(record => record.path)) and any record in @records {
+    every version in record.versions { not version.starts_with(revision_prefix) }
+  } {
+    every record in @records {
+      locator.is_mapped(record.path) or result.get(record.path) is not some(:file(_))
+    }
+  }
+
   locator.places(@records.map(record => record.path))
 }
 
