@@ -1,8 +1,7 @@
 # Notes
 
 ## Open questions about the spec
-The first six can each give a wrong or incomplete report with exit code 0.
-- **Should a job be refused if all its paths fit two folders?** Today the outer one wins. So a job that ran in web/ and names only `src/index.js` is counted for the top's src/index.js, if there is one, and `stamp` certifies that. Likewise with `--source web`, `/ci/index.js` beats `/ci/web/index.js`. The alternative is to ask for `--map`, which would also stop a one-file library that has a test/index.js.
+The first five can each give a wrong or incomplete report with exit code 0.
 - **Should a job's prefix ever be guessed?** Today it is, so a library whose lookalikes outnumber the job's own files is counted in their place. That's a problem only if the job has a file of its own outside the library's folder. The alternatives are to drop the whole job once any path is uncertain, or to require `--map` for every absolute path.
 - **What if jobs number a line's branches differently?** Node's reporter does. Today they're matched by number, so two jobs gave 13 of 18 where Node's own merge gave 13 of 15. LCOV has too little to match them by. The alternative is to call it a problem when two records disagree on a line's branches, which builds with different flags would also set off.
 - **What is a source file?** Today it's one with a known extension, or that `--include` names. So a .sh, .inl or .CPP file isn't in the totals, and isn't even listed unless a job loaded it. The alternative is to count every extension that some job loaded.
@@ -24,6 +23,7 @@ The first six can each give a wrong or incomplete report with exit code 0.
 6. A suite is credited alone only with code that no other suite reaches.
 7. An untested stretch has no tested line in it, and no untested line is missing from the stretches.
 8. A record counts for one file at most. If it doesn't count, it's listed, unless I excluded its file.
+9. An unstamped record never counts for a file, and is never stamped, on the strength of a prefix that only tied with another.
 
 ## Other rules
 Source files
@@ -37,7 +37,8 @@ Paths
 - If `--map FROM=.` places any of a tracefile's paths in a source file, FROM is its prefix, however many paths have another.
 - A path that any other `--map` places in a source file still counts toward its tracefile's prefix. So if the mapped paths are the most, any other folder needs its own `--map`.
 - In a tracefile with an absolute prefix for the whole source folder, a relative path is read from the top of that folder.
-- In a tie between nested prefixes, the outer one wins, and paths from the top of the source folder beat a package or an absolute prefix. Any other tie is a problem, as between the job's folder and `..`, and so is a path outside the prefix that ends like a source file's. Those records are left out until `--map` places them, even if only in a folder that doesn't exist.
+- A tie between prefixes is a problem, even if the files are excluded, and so is a path outside the prefix that ends like a source file's. Those records are left out until `--map` places them, even if only in a folder that doesn't exist. A `--map` such as `/ci/src=src` is a part of the prefix /ci, and doesn't tie with it.
+- Only if every record of a tracefile has a stamp does the outer of two nested prefixes win a tie, and do paths from the top of the source folder beat a package or an absolute prefix. Any other tie is still a problem, as between the job's folder and `..`.
 - A record of a file that isn't in the source folder is listed, but isn't a problem. A tracefile with no other records is one.
 
 Revisions

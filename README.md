@@ -52,10 +52,12 @@ Then gather the stamped files, and report in a checkout of the revision that you
 
 A record is counted only if its stamp matches the file in that checkout. Any other is left out and listed. With `--assume-current` you vouch for the records that have no stamp, and those are then left out only if a line number or a line's checksum shows another revision.
 
+Each job's prefix is worked out from its paths: it's the one that turns the most of them into files of the source folder. No prefix wins a tie. So if the project has src/index.js and web/src/index.js, and a job names only `src/index.js`, both `stamp` and `report` leave its records out as a problem until `--map` says where it ran. Give that to the job's own `stamp`, since `report` applies it to every job. A stamped tracefile needs no `--map`.
+
 | Option | |
 |-|-|
 | `--source DIR` | The project's source folder. By default, the current one. |
-| `--map FROM=TO` | Reads the jobs' folder FROM as the folder TO in the source folder. It's rarely needed, since each job's prefix is worked out from its paths. For example, `--map /app=web`, or `--map .=web` for relative paths. |
+| `--map FROM=TO` | Reads the jobs' folder FROM as the folder TO in the source folder. For example, `--map /app=web`, or `--map .=web` for relative paths. `--map .=.` is for a job that ran at the top. It's needed only where a job's paths don't show its prefix. |
 | `--suite NAME=PATTERN` | Puts the jobs whose tracefiles match in one suite. Otherwise a job's suite is the name from `stamp --suite NAME` or its `TN:` line, or else its tracefile's path. |
 | `--exclude PATTERN` | Leaves out files or folders, such as the tests themselves. Patterns are written as in .gitignore, but without `!`. |
 | `--include PATTERN` | Also counts files whose extension isn't that of a [known language](src/languages.stet). |
@@ -77,7 +79,7 @@ Branches are matched by their line and the numbers that the coverage tool gave t
 The proofs run from the parsed records and the lines of the source files to the report's numbers. Each point says what's proved, and then where that proof stops.
 
 - **Exclusion marks.** A line or its branches are excluded just when it has its own mark, or lies in a section from a start mark to the next stop mark, short of any code on that mark's line. Any other start or stop mark is listed as a stray. An excluded line or branch never counts, and a function whose first line is excluded isn't listed. Splitting a file into lines, and recognizing code or a mark on a line, are only tested.
-- **Paths.** All of a job's paths are read with one prefix. The longest `--map` that fits a path places it. Any other path counts for a file only if the prefix leads there, or if it's that file's whole name. A path with neither a `--map` nor the prefix that ends like a source file's is never taken for a library's. Once `--map FROM=.` has placed one of the job's files, no other prefix is guessed. In a vote, a prefix wins just when it has the most votes, and in any tie is the outer one, with no `..` on the way to its rival. Normalizing a path, adding a package's folder, and gathering the votes are only tested.
+- **Paths.** All of a job's paths are read with one prefix. The longest `--map` that fits a path places it. Any other path counts for a file only if the prefix leads there, or if it's that file's whole name. A path with neither a `--map` nor the prefix that ends like a source file's is never taken for a library's. Once `--map FROM=.` has placed one of the job's files, no other prefix is guessed. If any of a job's records has no stamp, and the vote on its prefix is tied, then only `--map` can lead one of its paths to a file. A prefix wins a vote just when it has more votes than any other or, where stamps allow a tie to be settled, is the outer one of those with the most, with no `..` on the way to a rival. That a stamped tracefile needs no `--map`, normalizing a path, adding a package's folder, and gathering the votes are only tested.
 - **Revisions.** A record changes no coverage if it has a version other than the file's, or has none and you didn't vouch for it. Two records with different versions are never both merged into a file, and nor is a line past its end. Working out the hash, and the check of line checksums, are only tested.
 - **Stamping.** `stamp` never gives a new version to a record that has a stamp, or stamps a file to which the tracefile gives two versions. It writes or lists as many records as it read. That the stamp is the file's own hash, and the text that's written, are only tested.
 - **Merging.** Each record is merged into the file that its path leads to and no other, or else it's listed as left out, unless you excluded that file. It's listed as a problem if its path leads to a source file, or is uncertain. A line, branch or function is covered just when some merged record reached it. It belongs to one suite just when that suite reached it and no other did. Swapping two jobs, or repeating a record, changes nothing about who reached it. Choosing a record's suite is only tested.
@@ -89,11 +91,10 @@ The proofs run from the parsed records and the lines of the source files to the 
 
 The proofs are about calls that return, so none rules out a crash. Reading tracefiles, the command line, the order of tied rows, the printed text and the exit code are only tested too.
 
-The tests compare whole reports with a [plain model of the spec](src/model.tests), on generated projects that have sections, stray marks, `--exclude`, and records with every kind of version and checksum. They do that through the command as well, with jobs that `stamp` different revisions. Shuffling the jobs must change no byte of the report. Other generated jobs have packages, lookalikes and `--map`, and no path may count for a file that it isn't, short of the cases below. Generated source files have functions whose ends are known, and comments and strings. Scripts run the built program on Node's real output, and on 48 jobs over 200,000 lines. By hand, 48 jobs over a million lines (590 MB of tracefiles) took 6 seconds and 280 MB.
+The tests compare whole reports with a [plain model of the spec](src/model.tests), on generated projects that have sections, stray marks, `--exclude`, and records with every kind of version and checksum. They do that through the command as well, with jobs that `stamp` different revisions. Shuffling the jobs must change no byte of the report. Other generated jobs have packages, lookalikes and `--map`, and no path may count for a file that it isn't, short of the cases below. In projects full of namesakes, the vote is compared with trying every prefix. Generated source files have functions whose ends are known, and comments and strings. Scripts run the built program on Node's real output, and on 48 jobs over 200,000 lines. By hand, 48 jobs over a million lines (590 MB of tracefiles) took 6 seconds and 280 MB.
 
 Nothing can check these:
 - With no `--map FROM=.`, a job that has more of one library's lookalikes than of its own files takes the library's folder for its prefix. Its own files outside that folder, if it has any, are then listed as a problem.
-- A job that ran in a package is read from the top of the source folder, if as many of its paths name files there. Give `--map .=PACKAGE` to that job's `stamp`, since `report` applies it to every job. In the same way, lookalikes just above the job's source folder win a tie with it.
 - Where a record doesn't say where a function ends, the guess can be wrong, as for a Python function with a string at the left margin.
 - A tracefile that was cut short between two records looks whole.
 - `stamp` trusts that the source folder is still as the tests saw it, and `--assume-current` trusts you.

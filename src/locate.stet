@@ -71,6 +71,10 @@ pub type Place =
   | elsewhere  // a library, a system header, or a file that's generated or gone
   | uncertain  // named like a source file, but not where the job's other paths are
 
+// What to do if several prefixes place equally many of a job's paths. The outer one is only a
+// guess, so it's for records whose stamps will show if it's wrong.
+pub type Ties = refuse | prefer_outer
+
 pub type Locator {
   pub readonly files: Set<Text>,
   folders_by_ending: Map<Text, List<Text>>,  // for a/b/c, "b/c" has "a/" and "c" has "a/b/"
@@ -96,15 +100,15 @@ pub fn Locator.new(files: [Text], take moves: List<Move>) -> Locator {
 }
 
 // Finds the place of each of one job's paths.
-pub fn Locator.places(self, job_paths: [Text]) -> Map<Text, Place> {
+pub fn Locator.places(self, job_paths: [Text], ties: Ties) -> Map<Text, Place> {
   // Every path has a place, and all of them are read with the same prefix.
-  claim if @infer_move(job_paths) returns inferred {
+  claim if @infer_move(job_paths, ties) returns inferred {
     every path in job_paths { result.get(path) == @place(normalize(path), inferred) }
   }
 
   // Once the user has mapped the job's source folder, nothing is guessed: a path that no move of
   // theirs places is counted only if it's a source file's whole name.
-  claim if @moves.any(move => job_paths.any(path => @finds_top(move, normalize(path)))) {
+  claim if @has_mapped_top(job_paths) {
     every path in job_paths {
       if @users_move(normalize(path)) is none and result.get(path) is some(:file(name)) {
         name == normalize(path)
@@ -112,7 +116,7 @@ pub fn Locator.places(self, job_paths: [Text]) -> Map<Text, Place> {
     }
   }
 
-  inferred = @infer_move(job_paths)
+  inferred = @infer_move(job_paths, ties)
   Map.of(job_paths, path => (path, @place(normalize(path), inferred)))
 }
 
@@ -126,7 +130,8 @@ fn Locator.place(self, path: Str, inferred: Move?) -> Place {
   }
 
   // Any other path is counted for a file only if the job's prefix leads there, or if it's that
-  // file's whole name. So a lookalike outside the prefix never is, and nor is any path in a tie.
+  // file's whole name. So a lookalike outside the prefix never is, and nor is any path in a job
+  // that has no prefix.
   claim if @users_move(path) is none and result is :file(name) {
     inferred is some(move) and (move.apply(path) == name or (move.to.is_empty() and path == name))
   }
@@ -202,7 +207,11 @@ fn Locator.ballot(self, path: Str) -> Set<Move> {
   fitting = @moves_that_fit(path)
   chosen = @users_move(path) else return Set.of(fitting)
   if not (chosen.apply(path) is some(moved) and @files.has(moved)) { return Set() }
-  Set.of((fitting + [chosen]).filter(move => move.apply(path) == chosen.apply(path)))
+
+  // Reading /ci/src/ as src/ is a part of removing /ci/, and not a rival that could tie with it.
+  agreeing = fitting.filter(move => move.apply(path) == chosen.apply(path))
+  is_part = agreeing.any(move => move.to.is_empty() and chosen.from == move.from + chosen.to)
+  Set.of(if is_part { agreeing } else { agreeing + [chosen] })
 }
 
 // Says whether `move` shows where a job that has this path had the whole source folder.
@@ -211,9 +220,13 @@ fn Locator.finds_top(self, move: Move, path: Str) -> Bool {
 }
 
 // There's no vote if the user has said where the job had the source folder.
-fn Locator.infer_move(self, job_paths: [Text]) -> Move? {
-  claim if @moves.any(move => job_paths.any(path => @finds_top(move, normalize(path)))) {
-    result is some(top) and @moves.has(top)
+fn Locator.infer_move(self, job_paths: [Text], ties: Ties) -> Move? {
+  claim if @has_mapped_top(job_paths) { result is some(top) and @moves.has(top) }
+
+  claim if ties is :refuse
+      and not @has_mapped_top(job_paths)
+      and @ballots(job_paths) returns ballots {
+    if is_tied(ballots) { result is none }
   }
 
   paths = job_paths.map(path => normalize(path))
@@ -221,22 +234,16 @@ fn Locator.infer_move(self, job_paths: [Text]) -> Move? {
     return top
   }
 
-  elect(@ballots(job_paths))
+  elect(@ballots(job_paths), ties)
 }
 
 // A path has one ballot, however many records have it.
-fn Locator.ballots(self, job_paths: [Text]) -> List<Set<Move>> {
+pub fn Locator.ballots(self, job_paths: [Text]) -> List<Set<Move>> {
   Set.of(job_paths.map(path => normalize(path))).map(path => @ballot(path))
 }
 
-// Says whether nothing shows where a job had the source folder: the user hasn't said, and no move
-// has more votes than every other.
-pub spec fn Locator.is_undecided(self, job_paths: [Text]) -> Bool {
-  ballots = @ballots(job_paths)
-  not @moves.any(move => job_paths.any(path => @finds_top(move, normalize(path))))
-    and every move: Move {
-      any rival: Move { rival != move and votes_for(rival, ballots) >= votes_for(move, ballots) }
-    }
+pub spec fn Locator.has_mapped_top(self, job_paths: [Text]) -> Bool {
+  @moves.any(move => job_paths.any(path => @finds_top(move, normalize(path))))
 }
 
 pub spec fn Locator.is_mapped(self, job_path: Str) -> Bool {
@@ -247,35 +254,44 @@ spec fn votes_for(move: Move, ballots: [Set<Move>]) -> Int {
   ballots.count(ballot => ballot.has(move))
 }
 
-// In a tie, a move wins only if its rival does what it does and more, as removing /ci/src/ does
-// more than removing /ci/. The way from its folder to the rival's can't lead up.
-spec fn beats(move: Move, rival: Move, ballots: [Set<Move>]) -> Bool {
+// Says whether no move has more votes than every other.
+pub spec fn is_tied(ballots: [Set<Move>]) -> Bool {
+  every move: Move {
+    any rival: Move {
+      rival != move and votes_for(rival, ballots) >= votes_for(move, ballots)
+    }
+  }
+}
+
+// A move is the outer one if its rival does what it does and more, as removing /ci/src/ does more
+// than removing /ci/. The way from its folder to the rival's can't lead up.
+spec fn beats(move: Move, rival: Move, ballots: [Set<Move>], ties: Ties) -> Bool {
   votes_for(move, ballots) > votes_for(rival, ballots)
     or (votes_for(move, ballots) == votes_for(rival, ballots)
+      and ties is :prefer_outer
       and move.to.is_empty()
       and rival.from.strip_prefix(move.from) is some(way)
       and not way.starts_with("../"))
 }
 
-spec fn wins(move: Move, ballots: [Set<Move>]) -> Bool {
+spec fn wins(move: Move, ballots: [Set<Move>], ties: Ties) -> Bool {
   votes_for(move, ballots) > 0
-    and every rival: Move { rival == move or beats(move, rival, ballots) }
+    and every rival: Move { rival == move or beats(move, rival, ballots, ties) }
 }
 
 // Returns the move that beats all the others, if one does.
-fn elect(ballots: [Set<Move>]) -> Move? {
-  claim if result is some(move) { wins(move, ballots) }
+fn elect(ballots: [Set<Move>], ties: Ties) -> Move? {
+  claim if result is some(move) { wins(move, ballots, ties) }
   claim every move: Move {
-    if wins(move, ballots) { result == move }
+    if wins(move, ballots, ties) { result == move }
   }
 
   votes = count_votes(ballots)
   most = try votes.values().max()
   leaders = votes.filter((_, count) => count == most).keys()
   least = try leaders.min_by(move => move.from.size + move.to.size)
-  is_clear = leaders.size == 1
-    or (least.to.is_empty() and leaders.all(rival => is_within(rival.from, least.from)))
-  if is_clear { least } else { none }
+  is_outer = least.to.is_empty() and leaders.all(rival => is_within(rival.from, least.from))
+  if leaders.size == 1 or (ties is :prefer_outer and is_outer) { least } else { none }
 }
 
 fn is_within(folder: Str, outer: Str) -> Bool {

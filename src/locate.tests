@@ -9,8 +9,8 @@ const project: List<Text> = [
   "api/src/index.js",
 ]
 
-fn locate(paths: [Text], moves: List<Move> = []) -> List<Place> {
-  places = Locator(project, moves).places(paths)
+fn locate(paths: [Text], moves: List<Move> = [], ties: Ties = :refuse) -> List<Place> {
+  places = Locator(project, moves).places(paths, ties)
   paths.map(path => places[path])
 }
 
@@ -27,10 +27,11 @@ test "finds a file under any prefix" {
   expect locate(["{prefix}src/util.c", "{prefix}util.c"]) == [:file("src/util.c"), :file("util.c")]
 }
 
-test "a lone path matches the longest name that it ends with" {
-  expect locate(["/ci/src/util.c"]) == [:file("src/util.c")]
-  expect locate(["util.c"]) == [:file("util.c")]
-  expect locate(["/ci/myutil.c"]) == [:elsewhere]
+test "a lone path that fits two files matches the outer prefix only if a stamp will check it" {
+  expect locate([each("/ci/src/util.c", "util.c")]) == [:uncertain]
+  expect locate(["/ci/src/util.c"], ties: :prefer_outer) == [:file("src/util.c")]
+  expect locate(["util.c"], ties: :prefer_outer) == [:file("util.c")]
+  expect locate(["/ci/myutil.c"], ties: each(Ties.all)) == [:elsewhere]
 }
 
 test "the job's other paths show when the longest name is the wrong one" {
@@ -53,8 +54,13 @@ test "a job may mix absolute and relative paths" {
 }
 
 test "a tie isn't settled by a guess" {
-  expect locate(["src/index.js"]) == [:uncertain]
-  expect locate(["/a/src/main.c", "/b/src/main.c"]) == [:uncertain, :uncertain]
+  ties = each(Ties.all)
+  expect locate(["src/index.js"], ties: ties) == [:uncertain]
+  expect locate(["/a/src/main.c", "/b/src/main.c"], ties: ties) == [:uncertain, :uncertain]
+}
+
+test "a path from the top doesn't win a tie with an absolute one" {
+  expect locate(["src/main.c", "/ci/web/src/page.js"]) == [:uncertain, :uncertain]
 }
 
 test "the user's longest move overrules the vote" {
@@ -88,6 +94,13 @@ test "placing a lookalike, or a part of the project, leaves the rest to the vote
   ) == [:file("src/main.c"), :file("src/util.c"), :file("util.c")]
 }
 
+test "a move of one folder doesn't tie with the prefix that it's a part of" {
+  expect locate(
+    ["/ci/src/main.c", "/ci/src/util.c", "/ci/deps/z/util.c"],
+    [Move.between("/ci/src", "src")],
+  ) == [:file("src/main.c"), :file("src/util.c"), :elsewhere]
+}
+
 test "a relative path isn't read from the top if the job ran in a package" {
   paths: List<Text> = ["/app/src/page.js", "/app/src/index.js", "util.c"]
   expect locate(paths, [Move.between("/app", "web")])[2] == :uncertain
@@ -99,22 +112,26 @@ test "a lookalike above the job's folder is outside its prefix" {
 }
 
 test "a job that ran in src/ doesn't have its util.c counted for the one above it" {
-  expect locate(["util.c", "../util.c"]) == [:uncertain, :uncertain]
+  expect locate(["util.c", "../util.c"], ties: each(Ties.all)) == [:uncertain, :uncertain]
 }
 
 type Name = a | b | src | web | up
 
-test "the order of a job's records doesn't matter" (folders: List<(Bool, List<Name>)>, seed: u64) {
+test "the order of a job's records doesn't matter" (
+  folders: List<(Bool, List<Name>)>,
+  ties: Ties,
+  seed: u64,
+) {
   var paths = folders.map(((has_root, names)) => {
     folder = names.first_items(2).map(name => if name is :up { "../" } else { "{name.name}/" })
     "{if has_root { "/" } else { "" }}{folder.join("")}{["util.c", "index.js"][names.size % 2]}"
   })
 
   locator = Locator(project, [])
-  before = locator.places(paths)
+  before = locator.places(paths, ties)
   var rng = random.new(seed)
   rng.shuffle(edit paths)
-  expect locator.places(paths) == before
+  expect locator.places(paths, ties) == before
 }
 
 // The rest of this file makes jobs whose true files are known, and checks that no other is counted.
@@ -158,43 +175,56 @@ fn Layout.outnumbers_each_library(self) -> Bool {
   })
 }
 
-fn expect_truth(layout: Layout, moves: List<Move>, lookalike: Place) {
+// Says whether the job's only file, for all that its path shows, may be the other util.c.
+fn Layout.fits_a_namesake(self) -> Bool {
+  Set.of(@own_files()).keys() is [name]
+    and (name == "src/util.c" or (name == "util.c" and @home is :top))
+}
+
+fn expect_truth(layout: Layout, moves: List<Move>, lookalike: Place, ties: Ties) {
   truth = layout.truth()
-  expect locate(truth.map(each => each.0), moves)
+  expect locate(truth.map(each => each.0), moves, ties)
     == truth.map(((_, name)) => if name is some(own) { Place.file(own) } else { lookalike })
 }
 
-test "a job that's mostly its own files has just those counted" (layout: Layout) {
+test "a job that's mostly its own files has just those counted" (layout: Layout, ties: Ties) {
   if not layout.outnumbers_each_library() { return }
 
   home = Move.between(layout.home.prefix, layout.home.folder)
-  expect_truth(layout, [home], :uncertain)
+  expect_truth(layout, [home], :uncertain, ties)
 
   // A package's files may be named like another's, or like those at the top.
-  if layout.home.folder.is_empty() { expect_truth(layout, [], :uncertain) }
+  if not layout.home.folder.is_empty() { return }
+  if ties is :refuse and layout.fits_a_namesake() {
+    expect locate(layout.truth().map(each => each.0)).all(place => place is :uncertain)
+  } else {
+    expect_truth(layout, [], :uncertain, ties)
+  }
 }
 
 test "once the user has mapped the source folder, no number of lookalikes is counted" (
   layout: Layout,
+  ties: Ties,
 ) {
   if layout.own.is_empty() or not layout.home.folder.is_empty() { return }
-  expect_truth(layout, [Move.between(layout.home.prefix, ".")], :uncertain)
+  expect_truth(layout, [Move.between(layout.home.prefix, ".")], :uncertain, ties)
 }
 
-test "mapping every folder always settles a job" (layout: Layout) {
+test "mapping every folder always settles a job" (layout: Layout, ties: Ties) {
   libraries = Library.all.map(library => Move.between(library.prefix, "nowhere"))
   expect_truth(
     layout,
     libraries + [Move.between(layout.home.prefix, layout.home.folder)],
     :elsewhere,
+    ties,
   )
 }
 
-test "a package's file is never taken for another package's" (layout: Layout) {
+test "a package's file is never taken for another package's" (layout: Layout, ties: Ties) {
   truth = Layout { ..layout, lookalikes: [] }.truth()
   if layout.home is :mounted { return }  // Only --map adds a folder to an absolute path.
 
-  for at, place in locate(truth.map(each => each.0)) {
+  for at, place in locate(truth.map(each => each.0), ties: ties) {
     expect place is :uncertain or (place is :file(name) and name == truth[at].1)
   }
 }

@@ -441,7 +441,12 @@ test "jobs that stamp different revisions are never combined, even if they're st
     for at, run in world.runs {
       check_out(world, edits[at])
       write_file("raw.info", world.tracefile(as_tested(run)))
-      outcome = run_command("stamp raw.info")
+      var outcome = run_command("stamp raw.info")
+      if as_tested(run).is_tied() {
+        expect outcome.exit_code == 1 and outcome.stdout == ""
+        outcome = run_command("stamp --map '{run.prefix.text}.=.' raw.info")
+      }
+
       expect outcome.exit_code == if run.loads.is_empty() { 1 } else { 0 }
       write_file(job_name(at), outcome.stdout)
       stamped.push(as_stamped(run, edits[at]))

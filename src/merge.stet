@@ -1,7 +1,7 @@
 // Merges whole jobs into the project's source files, and keeps track of what it leaves out.
 import ./coverage { Point, Reach, is_merged, is_reached, is_reached_by_another, mentions, reaches }
 import ./lcov { Record }
-import ./locate { Locator, Place }
+import ./locate { Locator, Place, Ties }
 import ./merged_file { MergedFile }
 import ./omissions { Omission, Reason }
 import ./revision { Unstamped }
@@ -19,15 +19,28 @@ fn Job.suite_of(self, record: Record) -> Text { @suite else record.suite else @n
 // Both `report` and `stamp` find a record's file by this.
 pub fn Job.places(self, locator: Locator) -> Map<Text, Place> {
   // If any record has no stamp, then a tie leads no path to a file, unless the user mapped it.
-  claim if locator.is_undecided(@records.map(record => record.path)) and any record in @records {
+  spec paths = @records.map(record => record.path)
+  spec lacks_a_stamp = any record in @records {
     every version in record.versions { not version.starts_with(revision_prefix) }
-  } {
-    every record in @records {
-      locator.is_mapped(record.path) or result.get(record.path) is not some(:file(_))
+  }
+
+  claim if lacks_a_stamp
+      and not locator.has_mapped_top(paths)
+      and locator.ballots(paths) returns ballots {
+    if locate.is_tied(ballots) {
+      every path in paths {
+        locator.is_mapped(path) or result.get(path) is not some(:file(_))
+      }
     }
   }
 
-  locator.places(@records.map(record => record.path))
+  ties: Ties = if @records.all(record => revision.has_stamp(record)) {
+    :prefer_outer
+  } else {
+    :refuse
+  }
+
+  locator.places(@records.map(record => record.path), ties)
 }
 
 pub type Merge {

@@ -123,8 +123,24 @@ pub fn World.tracefile(self, run: Run) -> Text {
   "TN:{run.team.name}\n{records.join("")}"
 }
 
-// Returns why a record doesn't count, or none if it does.
-fn World.refusal(self, load: Load) -> Reason? {
+fn is_file(path: Str) -> Bool { File.all.any(file => file.path == path) }
+
+// A job's own prefix places all its paths. Says whether another does too, with no stamps to tell
+// them apart: the job may have had the project in a subfolder, or have run in one.
+pub fn Run.is_tied(self) -> Bool {
+  paths = @loads.map(load => load.file.path)
+  has_rival = ["src/", "src/net/"].any(folder => {
+    paths.all(path => path.strip_prefix(folder) is some(rest) and is_file(rest))
+      or (@prefix is :relative and paths.all(path => is_file("{folder}{path}")))
+  })
+
+  has_rival and @loads.any(load => load.version is some(:unstamped | :foreign))
+}
+
+// Returns why a record of this job doesn't count, or none if it does.
+fn World.refusal(self, run: Run, load: Load) -> Reason? {
+  if run.is_tied() { return :uncertain }
+
   is_refuted = load.clue is some(:line_past_the_end)
     or (load.clue is some(:wrong_checksums) and load.sightings.any(seen => seen.entry is :line))
   if load.version is some(:foreign) { return :unknown_version }
@@ -187,7 +203,7 @@ fn World.stray_marks(self, file: File) -> List<(Text, StrayMark)> {
 fn World.loads(self, file: File) -> List<(Team, Load)> {
   @runs.flat_map(
     run => run.loads
-      .filter(load => load.file == file and @refusal(load) is none)
+      .filter(load => load.file == file and @refusal(run, load) is none)
       .map(load => (run.team, load))
   )
 }
@@ -310,8 +326,9 @@ fn World.omissions(self) -> List<Omission> {
       found.push(Omission { reason: :no_source_file, job, path: "" })
     }
 
-    for load in run.loads.filter(each => @files().has(each.file)) {
-      reason = @refusal(load) else continue
+    // In a tie, nobody knows whether a record is of an excluded file.
+    for load in run.loads.filter(each => run.is_tied() or @files().has(each.file)) {
+      reason = @refusal(run, load) else continue
       found.push_unique(Omission { reason, job, path: "{run.prefix.text}{load.file.path}" })
     }
   }

@@ -10,6 +10,11 @@ pub type Unstamped = leave_out | assume_current
 
 pub type Refusal = other_revision | unknown_version | unstamped
 
+// Another tool's version isn't a stamp, since it can't be checked against a file.
+pub fn has_stamp(record: Record) -> Bool {
+  record.versions.any(version => version.starts_with(revision_prefix))
+}
+
 pub spec fn is_vouched_for(record: Record, source: Source, unstamped: Unstamped) -> Bool {
   (record.versions.size > 0 or unstamped is :assume_current)
     and every version in record.versions { version == source.revision }
