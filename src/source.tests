@@ -23,6 +23,11 @@ test "blank lines, comments and brackets aren't code" {
   expect code("build.d/unknown", ["# a", "// b", " "]) == "xx."
 }
 
+test "a language's comments are known whatever the case of its extension" {
+  expect code(each("OLD.CPP", "a.Cpp", "a.H"), ["/* one", "two */", "// note", "# a"]) == "...x"
+  expect code(each("a.PY", "a.R", "a.r"), ["# note", "// b"]) == ".x"
+}
+
 test "a block comment hides only itself" {
   expect code("a.c", ["/* one", "two */", "/* a */ /* b */ f();", "/*", "*/ g();", "/*/", "*/"])
     == "..x.x.."

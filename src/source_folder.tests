@@ -28,3 +28,13 @@ test "a file counts if its language is known or it's included, unless it's exclu
     path => selection.counts(path)
   ) == ["a.c", "a.inc"]
 }
+
+test "an extension is known in any case, but a pattern has to be exact" {
+  selection = Selection {
+    include: [Pattern.read("*.inc") else panic("valid")],
+    exclude: [Pattern.read("*.cpp") else panic("valid")],
+  }
+
+  expect ["OLD.CPP", "old.cpp", "a.Py", "a.inc", "a.INC"].filter(path => selection.counts(path))
+    == ["OLD.CPP", "a.Py", "a.inc"]
+}
