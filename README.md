@@ -60,7 +60,7 @@ Each job's prefix is worked out from its paths: it's the one that turns the most
 | `--map FROM=TO` | Reads the jobs' folder FROM as the folder TO in the source folder. For example, `--map /app=web`, or `--map .=web` for relative paths. `--map .=.` is for a job that ran at the top. It's needed only where a job's paths don't show its prefix. |
 | `--suite NAME=PATTERN` | Puts the jobs whose tracefiles match in one suite. Otherwise a job's suite is the name from `stamp --suite NAME` or its `TN:` line, or else its tracefile's path. |
 | `--exclude PATTERN` | Leaves out files or folders, such as the tests themselves. Patterns are written as in .gitignore, but without `!`. |
-| `--include PATTERN` | Also counts files whose extension isn't that of a [known language](src/languages.stet). |
+| `--include PATTERN` | Also counts files whose extension isn't that of a [known language](src/languages.stet). An extension is known in any case, as in OLD.CPP, but patterns and paths are exact. |
 | `--top N`, `--all` | Shows N rows of each long list (10 by default), or all of them. |
 
 The exclusion marks are lcov's: `LCOV_EXCL_LINE`, and `LCOV_EXCL_START` to `LCOV_EXCL_STOP`. For branches alone they're `LCOV_EXCL_BR_LINE`, `LCOV_EXCL_BR_START` and `LCOV_EXCL_BR_STOP`.

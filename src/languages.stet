@@ -9,15 +9,15 @@ pub table Syntax | comment: Str {
   semicolon      | ";"
 }
 
-// Returns none if the path's extension isn't that of a known language.
+// Returns none if the path's extension isn't that of a known language, in any case of its letters.
 pub fn syntax_of(path: Str) -> Syntax? {
   (_, extension) = path.cut_last('.')
-  match try extension {
+  match (try extension).lower_ascii() {
     "c" | "h" | "cc" | "cpp" | "cxx" | "hh" | "hpp" | "hxx" | "m" | "mm" | "cu" => :slashes
     "js" | "jsx" | "mjs" | "cjs" | "ts" | "tsx" | "mts" | "cts" | "vue" | "svelte" => :slashes
     "rs" | "go" | "java" | "kt" | "scala" | "groovy" | "cs" | "fs" | "swift" | "dart" => :slashes
     "php" | "zig" | "sol" | "stet" => :slashes
-    "py" | "pyx" | "rb" | "pl" | "pm" | "ex" | "exs" | "jl" | "nim" | "cr" | "r" | "R" => :hash
+    "py" | "pyx" | "rb" | "pl" | "pm" | "ex" | "exs" | "jl" | "nim" | "cr" | "r" => :hash
     "lua" | "hs" | "elm" | "adb" | "ads" => :dashes
     "erl" => :percent
     "clj" | "cljs" | "el" | "lisp" | "rkt" => :semicolon
