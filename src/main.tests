@@ -380,6 +380,72 @@ test "stamped jobs need no --map, though each fits two prefixes" with scenarios 
   })
 }
 
+// A job has a record of v.inl, and none of OLD.CPP or run.sh.
+fn in_project_with_odd_extensions(scene: fn()) {
+  scenarios.run(main, autostart: false, () => {
+    write_file("src/a.cpp", "a();\nb();\n")
+    write_file("src/v.inl", "c();\nd();\ne();\n")
+    write_file("src/OLD.CPP", "// Old code.\nf();\ng();\n")
+    write_file("src/run.sh", "echo 1\n")
+    write_file(
+      "u.info",
+      record_text("/ci/src/a.cpp", "DA:1,1 DA:2,1")
+        + record_text("/ci/src/v.inl", "DA:1,0 DA:2,0 DA:3,0"),
+    )
+
+    scene()
+  })
+}
+
+const known_files_report = """
+  Coverage by folder
+    Lines         Branches     Folder
+      2/4  50.0%       0/0  -  (total)
+      2/4  50.0%       0/0  -  src/
+
+  Longest untested stretches
+    Lines  Where
+        2  src/OLD.CPP:2-3
+
+  Files that no job loaded
+    Lines  File
+        2  src/OLD.CPP
+
+  What each suite alone reaches
+    Lines  Branches  Jobs  Suite
+        2         0     1  u.info
+
+  Only in u.info
+    Lines  Branches  Where
+        2         0  src/a.cpp:1-2
+
+  """
+
+const unknown_language_problem = """
+  PROBLEM: left out records of files in no known language (count them with --include, or drop them with --exclude)
+    Job     Path
+    u.info  /ci/src/v.inl
+
+  """
+
+test "a record that's left out for its file's extension is a problem" with scenarios {
+  in_project_with_odd_extensions(() => {
+    expect run_command("report --assume-current u.info")
+      == with_problems("{known_files_report}\n{unknown_language_problem}")
+  })
+}
+
+test "a record of an unknown extension can be excluded, or stamped and included" with scenarios {
+  in_project_with_odd_extensions(() => {
+    expect run_command("report --assume-current --exclude '*.inl' u.info")
+      == CommandResult { stdout: known_files_report }
+
+    stamp_into("u.info", "u.info")
+    outcome = run_command("report --include '*.inl' u.info")
+    expect outcome.exit_code == 0 and outcome.stdout.contains("2/7  28.5%       0/0  -  (total)")
+  })
+}
+
 // The rest of this file compares the command with the model, on generated projects and jobs.
 
 fn check_out(world: World, edited: File? = none) {
