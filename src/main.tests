@@ -446,6 +446,42 @@ test "a record of an unknown extension can be excluded, or stamped and included"
   })
 }
 
+table Extension | text: Str | is_known: Bool {
+  lower         | ".cpp"    | true
+  upper         | ".CPP"    | true
+  unknown       | ".inl"    | false
+  missing       | ""        | false
+}
+
+// A file with one untested line, and which of the job and the options name it.
+data Extra { extension: Extension, is_loaded: Bool, is_included: Bool, is_excluded: Bool }
+
+test "with exit code 0, each file that a job loaded is in the total, unless it's excluded" (
+  extras: [Extra; 3],
+) with scenarios {
+  scenarios.run(main, autostart: false, () => {
+    write_file("main.c", "f();\n")
+    var tracefile = record_text("/ci/main.c", "DA:1,1"), options = ""
+    for at, extra in extras {
+      name = "extra{at}{extra.extension.text}"
+      write_file(name, "f();\n")
+      if extra.is_loaded { tracefile.add(record_text("/ci/{name}", "DA:1,0")) }
+      if extra.is_included { options.add(" --include {name}") }
+      if extra.is_excluded { options.add(" --exclude {name}") }
+    }
+
+    write_file("job.info", tracefile)
+    stamp_into("job.info", "job.info")
+    outcome = run_command("report job.info{options}")
+
+    wanted = extras.filter(extra => not extra.is_excluded)
+    counted = wanted.filter(extra => extra.extension.is_known or extra.is_included)
+    is_whole = counted.count(extra => extra.is_loaded) == wanted.count(extra => extra.is_loaded)
+    expect outcome.stdout.lines()[2].trim().starts_with("1/{1 + counted.size} ")
+    expect outcome.exit_code == if is_whole { 0 } else { 1 }
+  })
+}
+
 // The rest of this file compares the command with the model, on generated projects and jobs.
 
 fn check_out(world: World, edited: File? = none) {

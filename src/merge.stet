@@ -86,7 +86,7 @@ pub fn Merge.add(edit self, job: Job) {
   claim if job.places(old @locator) returns places {
     every record in job.records {
       if (old self).leaves_out(record, places.get(record.path)) {
-        @lists(job, record, (old self).would_miss(places.get(record.path)))
+        @lists(job, record, would_miss(places.get(record.path)))
       }
     }
   }
@@ -103,7 +103,7 @@ pub fn Merge.add(edit self, job: Job) {
     invariant every omission in old @omissions { @omissions.has(omission) }
     invariant every each in job.records[..done] {
       if (old self).leaves_out(each, places.get(each.path)) {
-        @lists(job, each, (old self).would_miss(places.get(each.path)))
+        @lists(job, each, would_miss(places.get(each.path)))
       }
     }
 
@@ -122,7 +122,7 @@ fn Merge.add_record(edit self, job: Job, record: Record, place: Place) {
   // Just a record that's left out is listed.
   claim every omission in old @omissions { @omissions.has(omission) }
   claim if (old self).leaves_out(record, place) {
-    @lists(job, record, (old self).would_miss(place))
+    @lists(job, record, would_miss(place))
   } else {
     @omissions == old @omissions
   }
@@ -164,10 +164,8 @@ spec fn Merge.leaves_out(self, record: Record, place: Place?) -> Bool {
   not (place is some(:file(path)) and (@excluded.has(path) or @takes(record, place, path)))
 }
 
-// Leaving a record out is a problem if it is or may be a source file's.
-spec fn Merge.would_miss(self, place: Place?) -> Bool {
-  place is some(:uncertain) or (place is some(:file(path)) and @files.has(path))
-}
+// Leaving a record out is a problem if its file is or may be in the source folder.
+spec fn would_miss(place: Place?) -> Bool { place is some(:uncertain | :file(_)) }
 
 spec fn Merge.lists(self, job: Job, record: Record, is_problem: Bool) -> Bool {
   any omission in @omissions {
