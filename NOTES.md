@@ -1,10 +1,9 @@
 # Notes
 
 ## Open questions about the spec
-The first five can each give a wrong or incomplete report with exit code 0.
+The first four can each give a wrong or incomplete report with exit code 0.
 - **Should a job's prefix ever be guessed?** Today it is, so a library whose lookalikes outnumber the job's own files is counted in their place. That's a problem only if the job has a file of its own outside the library's folder. The alternatives are to drop the whole job once any path is uncertain, or to require `--map` for every absolute path.
 - **What if jobs number a line's branches differently?** Node's reporter does. Today they're matched by number, so two jobs gave 13 of 18 where Node's own merge gave 13 of 15. LCOV has too little to match them by. The alternative is to call it a problem when two records disagree on a line's branches, which builds with different flags would also set off.
-- **What is a source file?** Today it's one with a known extension, or that `--include` names. So a .sh, .inl or .CPP file isn't in the totals, and isn't even listed unless a job loaded it. The alternative is to count every extension that some job loaded.
 - **Should `stamp` guard against being run too late?** Today it trusts the source folder, so two jobs with `VER:r1` and `VER:r2` are combined if both are stamped afterward in one checkout. It could keep the old version for `report` to compare, or refuse a source file that's newer than the tracefile.
 - **Should a tracefile have to show that it's whole?** LCOV has no end mark, so one that's cut between two records passes, and the rest of its coverage is lost. `stamp` could add a mark for `report` to require.
 - **Whose exclusion marks count?** Only lcov's. Others, such as `pragma: no cover` and `istanbul ignore`, are left to the tool that wrote the record, so they do nothing in a file that no job loaded.
@@ -24,10 +23,12 @@ The first five can each give a wrong or incomplete report with exit code 0.
 7. An untested stretch has no tested line in it, and no untested line is missing from the stretches.
 8. A record counts for one file at most. If it doesn't count, it's listed, unless I excluded its file.
 9. An unstamped record never counts for a file, and is never stamped, on the strength of a prefix that only tied with another.
+10. A record that's left out only for its file's extension never passes with exit code 0, unless I excluded the file.
 
 ## Other rules
 Source files
 - Links, hidden folders and whatever a .gitignore file in the source folder ignores aren't source.
+- Nor is a file of an unknown extension, or of none, unless `--include` names it. It isn't mentioned if no job has a record of it. `stamp` stamps its records like any others.
 - The records say which lines of a loaded file count. In a file that no job loaded, every line does unless it has only comments and brackets. The only block comment that's known is a `/*` that starts a line and is closed before another starts, so the text of any other counts as code. Such a file's branches and functions are unknown, and aren't counted.
 - A file whose records were all left out counts as not loaded.
 - A section's exclusion takes in the line of its start mark, but no code on the line of its stop mark. A start or a stop without its partner excludes nothing, and is a problem.

@@ -68,7 +68,7 @@ The exclusion marks are lcov's: `LCOV_EXCL_LINE`, and `LCOV_EXCL_START` to `LCOV
 | Exit code | |
 |-|-|
 | 0 | The output is complete. |
-| 1 | There's output, but also something marked PROBLEM, such as a record from another revision. |
+| 1 | There's output, but also something marked PROBLEM, such as a record from another revision, or of a file in no known language that neither `--include` nor `--exclude` names. |
 | 2 | An option or an input can't be used, and nothing was printed. |
 | 3 | The output couldn't be written. |
 | 141 | The output's reader went away, as `head` does. |
@@ -82,7 +82,7 @@ The proofs run from the parsed records and the lines of the source files to the 
 - **Paths.** All of a job's paths are read with one prefix. The longest `--map` that fits a path places it. Any other path counts for a file only if the prefix leads there, or if it's that file's whole name. A path with neither a `--map` nor the prefix that ends like a source file's is never taken for a library's. Once `--map FROM=.` has placed one of the job's files, no other prefix is guessed. If any of a job's records has no stamp, and the vote on its prefix is tied, then only `--map` can lead one of its paths to a file. A prefix wins a vote just when it has more votes than any other or, where stamps allow a tie to be settled, is the outer one of those with the most, with no `..` on the way to a rival. That a stamped tracefile needs no `--map`, normalizing a path, adding a package's folder, and gathering the votes are only tested.
 - **Revisions.** A record changes no coverage if it has a version other than the file's, or has none and you didn't vouch for it. Two records with different versions are never both merged into a file, and nor is a line past its end. Working out the hash, and the check of line checksums, are only tested.
 - **Stamping.** `stamp` never gives a new version to a record that has a stamp, or stamps a file to which the tracefile gives two versions. It writes or lists as many records as it read. That the stamp is the file's own hash, and the text that's written, are only tested.
-- **Merging.** Each record is merged into the file that its path leads to and no other, or else it's listed as left out, unless you excluded that file. It's listed as a problem if its path leads to a source file, or is uncertain. A line, branch or function is covered just when some merged record reached it. It belongs to one suite just when that suite reached it and no other did. Swapping two jobs, or repeating a record, changes nothing about who reached it. Choosing a record's suite is only tested.
+- **Merging.** Each record is merged into the file that its path leads to and no other, or else it's listed as left out, unless you excluded that file. It's listed as a problem if its path leads to a file in the source folder, whatever the extension, or is uncertain. A line, branch or function is covered just when some merged record reached it. It belongs to one suite just when that suite reached it and no other did. Swapping two jobs, or repeating a record, changes nothing about who reached it. Choosing a record's suite is only tested.
 - **Files that no job loaded.** Every source file stays in the merge. If no job loaded it, each line of code that isn't excluded is uncovered, and it's listed if it has any. Choosing the source files, by .gitignore, `--include` and `--exclude`, is only tested.
 - **Folders.** A folder's lines and branches are the sums over just the files below it, and the total takes in every file. A share is rounded to 100% only if it's everything, or to 0% only if it's nothing. Which other folders get a row is only tested.
 - **Functions.** A function's numbers are those of the lines from its first to its last, and those with the most untested lines come first. Gathering the functions from the records, and choosing each one's name and last line, are only tested.
@@ -91,7 +91,7 @@ The proofs run from the parsed records and the lines of the source files to the 
 
 The proofs are about calls that return, so none rules out a crash. Reading tracefiles, the command line, the order of tied rows, the printed text and the exit code are only tested too.
 
-The tests compare whole reports with a [plain model of the spec](src/model.tests), on generated projects that have sections, stray marks, `--exclude`, and records with every kind of version and checksum. They do that through the command as well, with jobs that `stamp` different revisions. Shuffling the jobs must change no byte of the report. Other generated jobs have packages, lookalikes and `--map`, and no path may count for a file that it isn't, short of the cases below. In projects full of namesakes, the vote is compared with trying every prefix. Generated source files have functions whose ends are known, and comments and strings. Scripts run the built program on Node's real output, and on 48 jobs over 200,000 lines. By hand, 48 jobs over a million lines (590 MB of tracefiles) took 6 seconds and 280 MB.
+The tests compare whole reports with a [plain model of the spec](src/model.tests), on generated projects that have sections, stray marks, `--exclude`, and records with every kind of version and checksum. They do that through the command as well, with jobs that `stamp` different revisions. Shuffling the jobs must change no byte of the report. Other generated jobs have packages, lookalikes and `--map`, and no path may count for a file that it isn't, short of the cases below. In projects full of namesakes, the vote is compared with trying every prefix. Generated files with known and unknown extensions check the total and the exit code. Generated source files have functions whose ends are known, and comments and strings. Scripts run the built program on Node's real output, and on 48 jobs over 200,000 lines. By hand, 48 jobs over a million lines (590 MB of tracefiles) took 6 seconds and 280 MB.
 
 Nothing can check these:
 - With no `--map FROM=.`, a job that has more of one library's lookalikes than of its own files takes the library's folder for its prefix. Its own files outside that folder, if it has any, are then listed as a problem.

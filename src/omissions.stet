@@ -8,7 +8,7 @@ pub table Reason  | is_problem: Bool | heading: Str {
   unstamped       | true             | "records with no stamp (stamp them in their job, or pass --assume-current)"
   uncertain       | true             | "records whose source file is uncertain (say where they belong with --map)"
   no_source_file  | true             | "jobs that name no source file (check --source and --map)"
-  not_source      | false            | "records of files in no known language (count them with --include)"
+  not_source      | true             | "records of files in no known language (count them with --include, or drop them with --exclude)"
   elsewhere       | false            | "records of files that aren't in the source folder, or are hidden or ignored"
 }
 
