@@ -1,17 +1,7 @@
 # Notes
 
 ## Open questions about the spec
-The first four can each give a wrong or incomplete report with exit code 0.
-- **Should a job's prefix ever be guessed?** Today it is, so a library whose lookalikes outnumber the job's own files is counted in their place. That's a problem only if the job has a file of its own outside the library's folder. The alternatives are to drop the whole job once any path is uncertain, or to require `--map` for every absolute path.
-- **What if jobs number a line's branches differently?** Node's reporter does. Today they're matched by number, so two jobs gave 13 of 18 where Node's own merge gave 13 of 15. LCOV has too little to match them by. The alternative is to call it a problem when two records disagree on a line's branches, which builds with different flags would also set off.
-- **Should `stamp` guard against being run too late?** Today it trusts the source folder, so two jobs with `VER:r1` and `VER:r2` are combined if both are stamped afterward in one checkout. It could keep the old version for `report` to compare, or refuse a source file that's newer than the tracefile.
-- **Should a tracefile have to show that it's whole?** LCOV has no end mark, so one that's cut between two records passes, and the rest of its coverage is lost. `stamp` could add a mark for `report` to require.
-- **Whose exclusion marks count?** Only lcov's. Others, such as `pragma: no cover` and `istanbul ignore`, are left to the tool that wrote the record, so they do nothing in a file that no job loaded.
-- **What is a record?** The spec names no format. The program reads LCOV tracefiles, which most coverage tools can write.
-- **What if a record doesn't say which revision it's from?** Most don't, and the spec says that revisions are *never* combined. So such a record is left out, unless its job stamped it or the user vouches for it with `--assume-current`.
-- **Which revision is reported?** The one in the source folder, since that's where the exclusion marks are read.
-- **Which folder is the project's, if a job's paths suggest two?** The spec doesn't say. A wrong match is worse than a missed one, so the paths in the folder that loses are left out as a problem, even if the winner came from `--map`.
-- **What is a suite?** One or more jobs that share a name. A job without one is a suite by itself.
+- **Could an absolute path be a package's?** Today a prefix adds a package's folder only to a relative path. So if a job had web/ mounted at /app, and names only `/app/src/index.js`, nothing ties with /app. The record is counted and stamped for the top's src/index.js, if there is one, with exit code 0, unless the job is given `--map /app=web`. The alternative is to let such a reading tie, which would also refuse a job at the top if all its files have namesakes in one package.
 
 ## Rules that must always hold
 1. A line counts as covered once, however many jobs reach it, and only if some job did.
@@ -26,15 +16,20 @@ The first four can each give a wrong or incomplete report with exit code 0.
 10. A record that's left out only for its file's extension never passes with exit code 0, unless I excluded the file.
 
 ## Other rules
+Records and suites
+- A record is one of an LCOV tracefile's. A tracefile needs no end mark.
+- A suite is the jobs that share a name. A job without one is a suite by itself.
+
 Source files
 - Links, hidden folders and whatever a .gitignore file in the source folder ignores aren't source.
 - Nor is a file of an unknown extension, or of none, unless `--include` names it. It isn't mentioned if no job has a record of it. `stamp` stamps its records like any others.
 - The records say which lines of a loaded file count. In a file that no job loaded, every line does unless it has only comments and brackets. The only block comment that's known is a `/*` that starts a line and is closed before another starts, so the text of any other counts as code. Such a file's branches and functions are unknown, and aren't counted.
 - A file whose records were all left out counts as not loaded.
+- Only lcov's exclusion marks count.
 - A section's exclusion takes in the line of its start mark, but no code on the line of its stop mark. A start or a stop without its partner excludes nothing, and is a problem.
 
 Paths
-- Each tracefile is taken to have one prefix: the one that turns the most of its paths into files of the source folder. Relative paths may instead lack a prefix, as when a job runs in one package. A path that starts with `..` has no say in which package.
+- Each tracefile is taken to have one prefix: the one that turns more of its paths into files of the source folder than any other does. That's a guess, so a library's lookalikes can outvote the job's own files. Relative paths may instead lack a prefix, as when a job runs in one package. A path that starts with `..` has no say in which package.
 - If `--map FROM=.` places any of a tracefile's paths in a source file, FROM is its prefix, however many paths have another.
 - A path that any other `--map` places in a source file still counts toward its tracefile's prefix. So if the mapped paths are the most, any other folder needs its own `--map`.
 - In a tracefile with an absolute prefix for the whole source folder, a relative path is read from the top of that folder.
@@ -43,6 +38,8 @@ Paths
 - A record of a file that isn't in the source folder is listed, but isn't a problem. A tracefile with no other records is one.
 
 Revisions
+- The revision that's reported is the source folder's. A record with no stamp is left out without `--assume-current`.
+- `stamp` trusts that it's run in the job.
 - CR LF and LF line endings are the same revision.
 - A line's checksum is its MD5, in base64 or hex. Anything else shows another revision.
 - A `VER:` line that isn't a stamp can't be checked, so its record is left out even with `--assume-current`. `stamp` replaces such a line, unless the tracefile gives one file several versions. It never replaces a stamp.
@@ -50,6 +47,7 @@ Revisions
 
 Counting
 - A tracefile that's damaged, or cut short inside a record, stops the run. A negative count isn't a hit, and entries on line 0 are dropped.
+- Branches are matched by their line and their numbers.
 - A folder includes its subfolders, and a function includes the functions nested in it. Percentages are rounded down, but never to 0.
 - Functions that start on the same line are one, under the shortest name that isn't made up, as `anonymous_3` is. They count as called if any of them was. If no record says where a function ends, that's guessed from its braces and its indentation, and it stops at the next function that isn't indented further. A function whose first line is excluded isn't listed.
 - A stretch's length is its number of untested lines. Only a covered line, or the end of the file, ends it.

@@ -57,13 +57,13 @@ Each job's prefix is worked out from its paths: it's the one that turns the most
 | Option | |
 |-|-|
 | `--source DIR` | The project's source folder. By default, the current one. |
-| `--map FROM=TO` | Reads the jobs' folder FROM as the folder TO in the source folder. For example, `--map /app=web`, or `--map .=web` for relative paths. `--map .=.` is for a job that ran at the top. It's needed only where a job's paths don't show its prefix. |
+| `--map FROM=TO` | Reads the jobs' folder FROM as the folder TO in the source folder. For example, `--map /app=web`, or `--map .=web` for relative paths. `--map .=.` is for a job that ran at the top. It's needed only where a job's paths don't show its prefix. Mapped paths count toward the job's one prefix, so a second folder may need a second `--map`. |
 | `--suite NAME=PATTERN` | Puts the jobs whose tracefiles match in one suite. Otherwise a job's suite is the name from `stamp --suite NAME` or its `TN:` line, or else its tracefile's path. |
 | `--exclude PATTERN` | Leaves out files or folders, such as the tests themselves. Patterns are written as in .gitignore, but without `!`. |
 | `--include PATTERN` | Also counts files whose extension isn't that of a [known language](src/languages.stet). An extension is known in any case, as in OLD.CPP, but patterns and paths are exact. |
 | `--top N`, `--all` | Shows N rows of each long list (10 by default), or all of them. |
 
-The exclusion marks are lcov's: `LCOV_EXCL_LINE`, and `LCOV_EXCL_START` to `LCOV_EXCL_STOP`. For branches alone they're `LCOV_EXCL_BR_LINE`, `LCOV_EXCL_BR_START` and `LCOV_EXCL_BR_STOP`.
+The exclusion marks are lcov's: `LCOV_EXCL_LINE`, and `LCOV_EXCL_START` to `LCOV_EXCL_STOP`. For branches alone they're `LCOV_EXCL_BR_LINE`, `LCOV_EXCL_BR_START` and `LCOV_EXCL_BR_STOP`. Other marks, such as `pragma: no cover` and `istanbul ignore`, are left to the tool that wrote the record, so they do nothing in a file that no job loaded.
 
 | Exit code | |
 |-|-|
@@ -79,7 +79,7 @@ Branches are matched by their line and the numbers that the coverage tool gave t
 The proofs run from the parsed records and the lines of the source files to the report's numbers. Each point says what's proved, and then where that proof stops.
 
 - **Exclusion marks.** A line or its branches are excluded just when it has its own mark, or lies in a section from a start mark to the next stop mark, short of any code on that mark's line. Any other start or stop mark is listed as a stray. An excluded line or branch never counts, and a function whose first line is excluded isn't listed. Splitting a file into lines, and recognizing code or a mark on a line, are only tested.
-- **Paths.** All of a job's paths are read with one prefix. The longest `--map` that fits a path places it. Any other path counts for a file only if the prefix leads there, or if it's that file's whole name. A path with neither a `--map` nor the prefix that ends like a source file's is never taken for a library's. Once `--map FROM=.` has placed one of the job's files, no other prefix is guessed. If any of a job's records has no stamp, and the vote on its prefix is tied, then only `--map` can lead one of its paths to a file. A prefix wins a vote just when it has more votes than any other or, where stamps allow a tie to be settled, is the outer one of those with the most, with no `..` on the way to a rival. That a stamped tracefile needs no `--map`, normalizing a path, adding a package's folder, and gathering the votes are only tested.
+- **Paths.** All of a job's paths are read with one prefix. The longest `--map` that fits a path places it. Any other path counts for a file only if the prefix leads there, or if it's that file's whole name. A path with neither a `--map` nor the prefix that ends like a source file's is never taken for a library's. Once `--map FROM=.` has placed one of the job's files, no other prefix is guessed. If any of a job's records has no stamp, and the vote on its prefix is tied, then none of its paths leads to a file without `--map`. A prefix wins a vote just when it has more votes than any other or, where stamps allow a tie to be settled, is the outer one of those with the most, with no `..` on the way to a rival. That a stamped tracefile needs no `--map`, normalizing a path, adding a package's folder, and gathering the votes are only tested.
 - **Revisions.** A record changes no coverage if it has a version other than the file's, or has none and you didn't vouch for it. Two records with different versions are never both merged into a file, and nor is a line past its end. Working out the hash, and the check of line checksums, are only tested.
 - **Stamping.** `stamp` never gives a new version to a record that has a stamp, or stamps a file to which the tracefile gives two versions. It writes or lists as many records as it read. That the stamp is the file's own hash, and the text that's written, are only tested.
 - **Merging.** Each record is merged into the file that its path leads to and no other, or else it's listed as left out, unless you excluded that file. It's listed as a problem if its path leads to a file in the source folder, whatever the extension, or is uncertain. A line, branch or function is covered just when some merged record reached it. It belongs to one suite just when that suite reached it and no other did. Swapping two jobs, or repeating a record, changes nothing about who reached it. Choosing a record's suite is only tested.
@@ -95,6 +95,8 @@ The tests compare whole reports with a [plain model of the spec](src/model.tests
 
 Nothing can check these:
 - With no `--map FROM=.`, a job that has more of one library's lookalikes than of its own files takes the library's folder for its prefix. Its own files outside that folder, if it has any, are then listed as a problem.
+- A job that had a package at an absolute path, such as web/ at /app, needs `--map /app=web`. Without it, a path that has a namesake at the top of the source folder is counted for that file.
+- A file of an unknown extension that no job has a record of isn't in the totals, and isn't mentioned, unless `--include` names it.
 - Where a record doesn't say where a function ends, the guess can be wrong, as for a Python function with a string at the left margin.
 - A tracefile that was cut short between two records looks whole.
-- `stamp` trusts that the source folder is still as the tests saw it, and `--assume-current` trusts you.
+- `stamp` trusts that the source folder is still as the tests saw it, so jobs that are stamped afterward in one checkout are combined even if their `VER:` lines differed. `--assume-current` trusts you.
