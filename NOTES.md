@@ -1,11 +1,11 @@
 # Notes
 
 ## Open questions about the spec
-- **Could an absolute path be a package's?** Today a prefix adds a package's folder only to a relative path. So if a job had web/ mounted at /app, and names only `/app/src/index.js`, nothing ties with /app. The record is counted and stamped for the top's src/index.js, if there is one, with exit code 0, unless the job is given `--map /app=web`. The alternative is to let such a reading tie, which would also refuse a job at the top if all its files have namesakes in one package.
+- **Should `check` refuse a source file that the diff calls binary?** Git shows no lines of a file that's in UTF-16, or that .gitattributes marks `-diff`. Today such a change adds nothing, like any binary file's, so it can pass untested unless the diff is made with `--text`. The alternative is to exit with 2 until `--exclude` names the file, which would also stop a change to a bundle that's marked `-diff` on purpose.
 
 ## Rules that must always hold
 1. A line counts as covered once, however many jobs reach it, and only if some job did.
-2. The order in which I give the records never changes the report.
+2. The order in which I give the records never changes the output of `report` or `check`.
 3. Records from different revisions of a file are never combined.
 4. A source file that no job loaded counts as wholly uncovered.
 5. A line that I marked as excluded counts neither for me nor against me.
@@ -14,6 +14,8 @@
 8. A record counts for one file at most. If it doesn't count, it's listed, unless I excluded its file.
 9. An unstamped record never counts for a file, and is never stamped, on the strength of a prefix that only tied with another.
 10. A record that's left out only for its file's extension never passes with exit code 0, unless I excluded the file.
+11. `check` never passes if a minimum is missed, by however little, if there's a problem, or if the diff doesn't fit the source.
+12. `check` agrees with `report` on whether each added line, and each of its branches, counts and is covered. Nothing else counts toward a change.
 
 ## Other rules
 Records and suites
@@ -30,6 +32,7 @@ Source files
 
 Paths
 - Each tracefile is taken to have one prefix: the one that turns more of its paths into files of the source folder than any other does. That's a guess, so a library's lookalikes can outvote the job's own files. Relative paths may instead lack a prefix, as when a job runs in one package. A path that starts with `..` has no say in which package.
+- An absolute path is never read as a package's. A job that had web/ at /app needs `--map /app=web`.
 - If `--map FROM=.` places any of a tracefile's paths in a source file, FROM is its prefix, however many paths have another.
 - A path that any other `--map` places in a source file still counts toward its tracefile's prefix. So if the mapped paths are the most, any other folder needs its own `--map`.
 - In a tracefile with an absolute prefix for the whole source folder, a relative path is read from the top of that folder.
@@ -52,3 +55,12 @@ Counting
 - Functions that start on the same line are one, under the shortest name that isn't made up, as `anonymous_3` is. They count as called if any of them was. If no record says where a function ends, that's guessed from its braces and its indentation, and it stops at the next function that isn't indented further. A function whose first line is excluded isn't listed.
 - A stretch's length is its number of untested lines. Only a covered line, or the end of the file, ends it.
 - A `--suite` pattern is matched against a tracefile's path as the command line gives it, whole or relative. If several match, the first applies.
+
+Checking
+- A minimum is digits, and then perhaps a point and one digit. So `.5`, `80.`, `80.00` and `80%` are refused.
+- A problem anywhere in the project leaves a change undecided, even in a file that the change doesn't touch.
+- Each file of a diff starts with its `diff --git` line. So the output of `diff -u`, a commit's message, colors and the combined diff of a merge are refused. Blank lines between files are passed over.
+- A new path with no leading `b/`, as from `--no-prefix`, is taken whole. One that leaves the source folder, or goes through a link, doesn't exist.
+- A link, a submodule, and a hidden or ignored file all exist, so changes to them are passed over. So is a missing file that the diff adds no lines to.
+- Lines are compared without their endings, so it doesn't matter whether the diff and the file agree on a final newline. An excluded file isn't compared.
+- A diff may name a file twice. Each part has to fit the source, and a line that both add counts once.
