@@ -1,12 +1,14 @@
-// Lays a report out as text. Names come from files, so any control characters in them are replaced.
+// Lays a report or a check out as text. Names come from files, so any control characters in them
+// are replaced.
 import printf
 import unicode { Align }
+import ./check { Check, Verdict }
 import ./folders { Folder }
 import ./functions { FunctionCoverage }
 import ./marks { StrayMark }
 import ./omissions { Omission, Reason }
 import ./report { Report, UnloadedFile, UntestedStretch }
-import ./suites { Contribution, Suite }
+import ./suites { Suite }
 import ./tally { Tally }
 
 // `top` is the most rows to show in each list but the folders and suites, or none to show them all.
@@ -22,6 +24,15 @@ pub fn report_text(report: Report, top: Size?) -> Text {
   page.sections.join("\n")
 }
 
+pub fn check_text(check: Check, top: Size?) -> Text {
+  var page = Page { top }
+  page.add_checked_files(check)
+  page.add_omissions(check.report.omissions.filter(omission => omission.reason.is_problem))
+  page.add_stray_marks(check.report.stray_marks)
+  page.sections.push("{verdict_text(check.verdict)}\n")
+  page.sections.join("\n")
+}
+
 pub fn omissions_text(omissions: [Omission]) -> Text {
   var page = Page { top: none }
   page.add_omissions(omissions)
@@ -32,7 +43,8 @@ type Page { top: Size?, sections: List<Text> = [] }
 
 type Column = (Str, Align)
 
-// Adds a table with a row for each of the first `limit` items. With no items, it adds nothing.
+// Adds a table with a row for each of the first `limit` items, below any `total` row. With
+// neither items nor a total, it adds nothing.
 fn Page.add_table<T>(
   edit self,
   title: Str,
@@ -40,11 +52,13 @@ fn Page.add_table<T>(
   items: [T],
   limit: Size?,
   row: fn(T) -> List<Text>,
+  total: List<Text>? = none,
 ) {
-  if items.is_empty() { return }
+  if items.is_empty() and total is none { return }
 
   shown = items.first_items(limit else items.size)
   var rows: List<List<Text>> = [columns.map(column => "{column.0}")]
+  if total is some(cells) { rows.push(cells) }
   for item in shown { rows.push(row(item)) }
 
   var section = "{printf.replace_control_chars(title)}\n"
@@ -115,18 +129,49 @@ fn Page.add_suites(edit self, suites: [Suite]) {
   file_columns = counts + [("Where", :left)]
   for suite in suites {
     @add_table("Only in {suite.name}", file_columns, suite.contributions, top, each => {
-      ["{each.lines.size}", "{each.branch_lines.size}", contribution_text(each, top)]
+      places = places_text(each.path, each.lines, each.branch_lines, top)
+      ["{each.lines.size}", "{each.branch_lines.size}", places]
     })
   }
 }
 
+fn Page.add_checked_files(edit self, check: Check) {
+  top = @top
+  @add_table(
+    "Coverage of the project",
+    tally_columns + [("File and what's untested", :left)],
+    check.files,
+    top,
+    file => {
+      places = places_text(file.path, file.untested_lines, file.untested_branch_lines, top)
+      tally_cells(file.lines, file.branches) + [places]
+    },
+    total: tally_cells(check.lines, check.branches) + ["(total)"],
+  )
+}
+
+fn verdict_text(verdict: Verdict) -> Text {
+  match verdict {
+    :undecided => "UNDECIDED: see each PROBLEM above"
+    :missed(minimums) => {
+      var reasons = List<Text>()
+      if minimums.lines is some(minimum) { reasons.push("lines are below {minimum}%") }
+      if minimums.branches is some(minimum) { reasons.push("branches are below {minimum}%") }
+      "FAIL: {reasons.join(" and ")}"
+    }
+    :passed => "PASS"
+  }
+}
+
 // Returns something like "a.c:3-5,9 and branches on 2,12".
-fn contribution_text(contribution: Contribution, limit: Size?) -> Text {
-  lines = ranges_text(contribution.lines, limit)
-  branches = ranges_text(contribution.branch_lines, limit)
-  if contribution.lines.is_empty() { return "{contribution.path}: branches on {branches}" }
-  if contribution.branch_lines.is_empty() { return "{contribution.path}:{lines}" }
-  "{contribution.path}:{lines} and branches on {branches}"
+fn places_text(path: Str, lines: [Int], branch_lines: [Int], limit: Size?) -> Text {
+  if lines.is_empty() and branch_lines.is_empty() { return path }
+
+  line_ranges = ranges_text(lines, limit)
+  branch_ranges = ranges_text(branch_lines, limit)
+  if lines.is_empty() { return "{path}: branches on {branch_ranges}" }
+  if branch_lines.is_empty() { return "{path}:{line_ranges}" }
+  "{path}:{line_ranges} and branches on {branch_ranges}"
 }
 
 // Joins sorted line numbers into at most `limit` ranges.

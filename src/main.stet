@@ -2,10 +2,12 @@
 import cli
 import io
 import system
+import ./check { Check, Minimums }
 import ./layout
 import ./lcov { Record }
 import ./locate { Locator, Move }
 import ./merge { Job, Merge }
+import ./minimum { Minimum }
 import ./pattern { Pattern }
 import ./report { Report }
 import ./revision
@@ -22,6 +24,8 @@ data Options {
 type Command =
   // merge the jobs' tracefiles, and print the report
   | report(tracefiles: Tracefiles, ReportOptions)
+  // merge them in the same way, and pass or fail by their coverage
+  | check(tracefiles: Tracefiles, CheckOptions, ReportOptions)
   // print a job's tracefile with each file's revision added (run this in the job)
   | stamp(tracefile: cli.File, StampOptions)
 
@@ -36,12 +40,21 @@ data ReportOptions {
   all: Bool,  // show every row
 }
 
+data CheckOptions {
+  min_lines: Minimum?,     // fail unless at least P percent of the lines are covered
+  min_branches: Minimum?,  // fail unless at least P percent of the branches are covered
+} where min_lines is not none or min_branches is not none, "--min-lines or --min-branches is needed"
+
 data StampOptions {
   suite: SuiteName?,  // the suite that this job is part of
 }
 
 type SuiteName = Text
   where not it.is_blank() and not it.has_controls(), "has to be one line of text"
+
+CheckOptions is cli.Cli {
+  min_lines as "--min-lines P", min_branches as "--min-branches P"
+}
 
 StampOptions is cli.Cli { suite as "--suite NAME" }
 
@@ -59,23 +72,28 @@ ReportOptions is cli.Cli {
 // Input that there's no carrying on from.
 data BadInput { message: Text }
 
-data Outcome { output: List<u8>, has_problems: Bool }
+data Outcome { output: List<u8>, has_problems: Bool, misses_minimum: Bool = false }
 
 fn run(options: Options) -> Outcome {
   folder = SourceFolder.open(if options.source is some(source) { source.path() } else { "." })
   locator = Locator(folder.paths, options.moves.map(((from, to)) => Move.between(from, to)))
   match options.command {
     :report(tracefiles, chosen) => run_report(folder, locator, tracefiles, chosen)
+    :check(tracefiles, chosen, shared) => run_check(folder, locator, tracefiles, chosen, shared)
     :stamp(tracefile, chosen) => run_stamp(folder, locator, tracefile, chosen)
   }
 }
 
-fn run_report(
+fn ReportOptions.row_limit(self) -> Size? {
+  if @all { none } else { @top }
+}
+
+fn merge_tracefiles(
   folder: SourceFolder,
   take locator: Locator,
   tracefiles: [cli.File],
   options: ReportOptions,
-) -> Outcome {
+) -> Merge {
   selection = Selection { include: options.include, exclude: options.exclude }
   sources = folder.paths.filter(path => selection.counts(path)).map(path => folder.read(path))
   if sources.is_empty() {
@@ -91,9 +109,34 @@ fn run_report(
     merged.add(Job { name, suite, records: parse(name, io.read(tracefile.path())) })
   }
 
-  findings = Report.of(merged)
-  text = layout.report_text(findings, if options.all { none } else { options.top })
+  merged
+}
+
+fn run_report(
+  folder: SourceFolder,
+  take locator: Locator,
+  tracefiles: [cli.File],
+  options: ReportOptions,
+) -> Outcome {
+  findings = Report.of(merge_tracefiles(folder, locator, tracefiles, options))
+  text = layout.report_text(findings, options.row_limit())
   Outcome { output: text.into_bytes(), has_problems: findings.has_problems() }
+}
+
+fn run_check(
+  folder: SourceFolder,
+  take locator: Locator,
+  tracefiles: [cli.File],
+  options: CheckOptions,
+  report_options: ReportOptions,
+) -> Outcome {
+  merged = merge_tracefiles(folder, locator, tracefiles, report_options)
+  checked = Check.of(merged, Minimums { lines: options.min_lines, branches: options.min_branches })
+  Outcome {
+    output: layout.check_text(checked, report_options.row_limit()).into_bytes(),
+    has_problems: checked.verdict is :undecided,
+    misses_minimum: checked.verdict is :missed(_),
+  }
 }
 
 fn run_stamp(
@@ -137,5 +180,9 @@ fn main() -> u8 {
     return complain(3, "the output is incomplete: {e}")
   }
 
-  if outcome.has_problems { complain(1, "there were problems, each marked PROBLEM") } else { 0 }
+  if outcome.has_problems {
+    return complain(1, "there were problems, each marked PROBLEM")
+  }
+
+  if outcome.misses_minimum { 4 } else { 0 }
 }

@@ -482,6 +482,108 @@ test "with exit code 0, each file that a job loaded is in the total, unless it's
   })
 }
 
+const fee_source = """
+  int fee(int n) \{
+    if (n < 0)
+      return 0;
+    // Large orders.
+    if (n > 900)
+      return 90;
+    if (n == 13)
+      return 2;
+    return n / 10;
+  }
+
+  """
+
+const fee_stamp = "VER:sha256:95f9ae69c1919a53ef9d433a772d8e2283096ed3ecf8f4f3d201e73431e97e7f"
+
+const unit_hits = "DA:1,1 DA:2,1 DA:3,0 DA:5,1 DA:6,0 DA:7,1 DA:8,0 DA:9,1"
+  + " BRDA:2,0,0,0 BRDA:2,0,1,1 BRDA:5,0,0,0 BRDA:5,0,1,1 BRDA:7,0,0,0 BRDA:7,0,1,1"
+
+const e2e_hits = "DA:1,1 DA:2,1 DA:3,0 DA:5,1 DA:6,1 DA:7,0 DA:8,0 DA:9,0"
+  + " BRDA:2,0,0,0 BRDA:2,0,1,1 BRDA:5,0,0,1 BRDA:5,0,1,0 BRDA:7,0,0,- BRDA:7,0,1,-"
+
+// Two jobs have loaded fee.c, and none has loaded tax.c.
+fn in_project_to_check(scene: fn()) {
+  scenarios.run(main, autostart: false, () => {
+    write_file("src/fee.c", fee_source)
+    write_file("src/tax.c", "int tax(int n) \{\n  return n / 5;\n}\n")
+    write_file("unit.info", record_text("/ci/1/src/fee.c", "{fee_stamp} {unit_hits}"))
+    write_file("e2e.info", record_text("/build/app/src/fee.c", "{fee_stamp} {e2e_hits}"))
+    scene()
+  })
+}
+
+const project_check = """
+  Coverage of the project
+    Lines         Branches         File and what's untested
+     7/11  63.6%       4/6  66.6%  (total)
+      6/8  75.0%       4/6  66.6%  src/fee.c:3,... and branches on 2,...
+    and 2 more, which --all lists
+
+  FAIL: branches are below 66.7%
+
+  """
+
+test "check judges a whole project, and --top never affects its total" with scenarios {
+  id_stamp = "VER:sha256:7b4b3d27304b9da852523a0d9deaaad5e338f0d847467d23c5e8084428ff7a5a"
+  in_project_to_check(() => {
+    write_file("src/id.c", "int id(int n) \{ return n; }\n")
+    write_file(
+      "unit.info",
+      record_text("/ci/1/src/fee.c", "{fee_stamp} {unit_hits}")
+        + record_text("/ci/1/src/id.c", "{id_stamp} DA:1,4"),
+    )
+
+    command = "check --min-lines 63.6 --min-branches 66.7 unit.info e2e.info"
+    expect run_command("{command} --top 1") == CommandResult { exit_code: 4, stdout: project_check }
+    expect run_command("{command} --top 0").stdout
+      .contains("7/11  63.6%       4/6  66.6%  (total)\n  and 3 more, which --all lists\n")
+
+    whole = run_command("{command} --top 1 --all").stdout
+    expect whole.contains("  src/fee.c:3,8 and branches on 2,7\n")
+      and whole.contains("  src/id.c\n")
+  })
+}
+
+test "check's last line and exit code say which minimums were missed" with scenarios {
+  (minimums, exit_code, last_line) = each(
+    ("--min-lines 60", 0, "PASS"),
+    ("--min-branches 66.6", 0, "PASS"),
+    ("--min-lines 60.1 --min-branches 0", 4, "FAIL: lines are below 60.1%"),
+    ("--min-branches 100", 4, "FAIL: branches are below 100.0%"),
+    (
+      "--min-branches 70 --min-lines 80",
+      4,
+      "FAIL: lines are below 80.0% and branches are below 70.0%",
+    ),
+  )
+
+  in_project_to_check(() => {
+    outcome = run_command("check {minimums} unit.info e2e.info")
+    expect outcome.exit_code == exit_code and outcome.stderr == ""
+    expect outcome.stdout.ends_with("src/tax.c:1-2\n\n{last_line}\n")
+  })
+}
+
+test "check needs a minimum, from 0 to 100" with scenarios {
+  in_project_to_check(() => {
+    outcome = run_command("check unit.info {each("", "--min-lines 100.1", "--min-branches 1.25")}")
+    expect outcome.exit_code == 2 and outcome.stdout == "" and outcome.stderr.contains("--min-")
+  })
+}
+
+test "check lists just the problems, and any of them leaves it undecided" with scenarios {
+  in_project_to_check(() => {
+    write_file("stray.c", "// LCOV_EXCL_STOP\n")
+    write_file("x.info", record_text("src/tax.c", "DA:1,1") + record_text("/usr/stdio.h", "DA:9,1"))
+    outcome = run_command("check --assume-current --min-lines {each(0, 100)} x.info")
+    expect outcome.exit_code == 1 and not outcome.stdout.contains("stdio.h")
+    expect outcome.stdout.ends_with("  stray.c:1\n\nUNDECIDED: see each PROBLEM above\n")
+  })
+}
+
 // The rest of this file compares the command with the model, on generated projects and jobs.
 
 fn check_out(world: World, edited: File? = none) {
