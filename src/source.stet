@@ -52,6 +52,13 @@ pub fn Source.new(path: Str, contents: [u8]) -> Source {
   Source { path, revision: revision_of(contents), lines, stray_marks }
 }
 
+// An empty file's one line is made up, so no diff can show it.
+pub fn Source.has_line(self, number: Int, text: [u8]) -> Bool {
+  1 <= number <= @lines.size and @lines[number - 1].text == text and @revision != empty_revision
+}
+
+const empty_revision = revision_of("")
+
 // A checkout with Windows line endings is the same revision as one without.
 fn revision_of(contents: [u8]) -> Text {
   "{revision_prefix}{codec.hex(sha256.sha256(contents.replace("\r\n", "\n")))}"
