@@ -1,4 +1,5 @@
-// Passes or fails a project by its coverage.
+// Passes or fails a change, or a whole project, by its coverage.
+import ./change { Change }
 import ./merge { Merge }
 import ./merged_file { MergedFile }
 import ./minimum { Minimum }
@@ -19,6 +20,7 @@ pub data Minimums { lines: Minimum? = none, branches: Minimum? = none }
 pub type Verdict = undecided | missed(Minimums) | passed
 
 pub data Check {
+  is_of_change: Bool,
   lines: Tally,
   branches: Tally,
   files: List<CheckedFile>,  // those with the most untested lines first
@@ -26,8 +28,9 @@ pub data Check {
   verdict: Verdict,
 }
 
-pub fn Check.of(merge: Merge, minimums: Minimums) -> Check {
-  files = rank_files(merge)
+// With no change, it checks the whole project.
+pub fn Check.of(merge: Merge, change: Change?, minimums: Minimums) -> Check {
+  files = rank_files(merge, change)
   var lines = Tally {}, branches = Tally {}
   for file in files {
     lines = lines.plus(file.lines)
@@ -41,7 +44,7 @@ pub fn Check.of(merge: Merge, minimums: Minimums) -> Check {
     minimums.judge(lines, branches)
   }
 
-  Check { lines, branches, files, report, verdict }
+  Check { is_of_change: change is not none, lines, branches, files, report, verdict }
 }
 
 fn Minimums.judge(self, lines: Tally, branches: Tally) -> Verdict {
@@ -54,23 +57,32 @@ fn if_missed(minimum: Minimum?, tally: Tally) -> Minimum? {
 }
 
 // Leaves out the files in which nothing counts.
-fn rank_files(merge: Merge) -> List<CheckedFile> {
+fn rank_files(merge: Merge, change: Change?) -> List<CheckedFile> {
   merge.files
-    .map((_, file) => check_file(file))
+    .map((_, file) => check_file(file, change))
     .filter(file => file.lines.total > 0 or file.branches.total > 0)
     .sorted_by(file => (-file.lines.missed(), -file.branches.missed(), file.path[..]))
 }
 
-fn check_file(file: MergedFile) -> CheckedFile {
-  lines = file.lines()
-  branches = file.branches()
+fn is_checked(change: Change?, path: Str, line_number: Int) -> Bool {
+  if change is some(known) { known.adds(path, line_number) } else { true }
+}
+
+fn check_file(file: MergedFile, change: Change?) -> CheckedFile {
+  path = file.source.path
+  all_lines = file.lines()
+  lines = List.filled_by(all_lines.size, at => {
+    if is_checked(change, path, at + 1) { all_lines[at] } else { none }
+  })
+
+  branches = file.branches().filter(branch => is_checked(change, path, branch.line))
   var untested_lines = List<Int>()
   for at, line in lines {
     if line is some(:nobody) { untested_lines.push(at + 1) }
   }
 
   CheckedFile {
-    path: file.source.path,
+    path,
     lines: Tally.of(lines),
     branches: Tally.of(branches.map(branch => some(branch.reach))),
     untested_lines,

@@ -1,5 +1,6 @@
 // Reads what `git diff` writes.
 import system
+import ./locate
 
 // An added line or a line of context. Its number is from 1, and its text has no line ending.
 pub data NewLine { number: Int, text: List<u8>, is_added: Bool }
@@ -78,7 +79,7 @@ fn Parser.read_file(edit self) -> FileDiff? {
 
   var lines = @read_hunk()
   while @rest.starts_with("@@") { lines.append(@read_hunk()) }
-  if is_deleted { none } else { FileDiff { path, lines } }
+  if is_deleted { none } else { FileDiff { path: locate.simplify(path), lines } }
 }
 
 // Each of these header lines tells of a change that needs no hunk.

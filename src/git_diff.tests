@@ -43,6 +43,7 @@ fn new_path(written: Str) -> Text {
 }
 
 test new_path {
+  "b/./src//a.c"              => "src/a.c"
   "b/b/a.c"                   => "b/a.c"
   "src/a.c"                   => "src/a.c"
   "b/new name.c\t"            => "new name.c"

@@ -138,7 +138,7 @@ fn Page.add_suites(edit self, suites: [Suite]) {
 fn Page.add_checked_files(edit self, check: Check) {
   top = @top
   @add_table(
-    "Coverage of the project",
+    if check.is_of_change { "Coverage of the change" } else { "Coverage of the project" },
     tally_columns + [("File and what's untested", :left)],
     check.files,
     top,

@@ -2,7 +2,9 @@
 import cli
 import io
 import system
+import ./change { Change }
 import ./check { Check, Minimums }
+import ./git_diff { FileDiff }
 import ./layout
 import ./lcov { Record }
 import ./locate { Locator, Move }
@@ -24,7 +26,7 @@ data Options {
 type Command =
   // merge the jobs' tracefiles, and print the report
   | report(tracefiles: Tracefiles, ReportOptions)
-  // merge them in the same way, and pass or fail by their coverage
+  // merge them in the same way, and pass or fail a change or the project by its coverage
   | check(tracefiles: Tracefiles, CheckOptions, ReportOptions)
   // print a job's tracefile with each file's revision added (run this in the job)
   | stamp(tracefile: cli.File, StampOptions)
@@ -41,6 +43,7 @@ data ReportOptions {
 }
 
 data CheckOptions {
+  diff: cli.FileOrDash?,   // count only the lines that this git diff adds (- is standard input)
   min_lines: Minimum?,     // fail unless at least P percent of the lines are covered
   min_branches: Minimum?,  // fail unless at least P percent of the branches are covered
 } where min_lines is not none or min_branches is not none, "--min-lines or --min-branches is needed"
@@ -53,7 +56,7 @@ type SuiteName = Text
   where not it.is_blank() and not it.has_controls(), "has to be one line of text"
 
 CheckOptions is cli.Cli {
-  min_lines as "--min-lines P", min_branches as "--min-branches P"
+  diff as "--diff FILE", min_lines as "--min-lines P", min_branches as "--min-branches P"
 }
 
 StampOptions is cli.Cli { suite as "--suite NAME" }
@@ -84,6 +87,8 @@ fn run(options: Options) -> Outcome {
   }
 }
 
+fn ReportOptions.selection(self) -> Selection { Selection { include: @include, exclude: @exclude } }
+
 fn ReportOptions.row_limit(self) -> Size? {
   if @all { none } else { @top }
 }
@@ -94,7 +99,7 @@ fn merge_tracefiles(
   tracefiles: [cli.File],
   options: ReportOptions,
 ) -> Merge {
-  selection = Selection { include: options.include, exclude: options.exclude }
+  selection = options.selection()
   sources = folder.paths.filter(path => selection.counts(path)).map(path => folder.read(path))
   if sources.is_empty() {
     fail BadInput { message: "found no source files (check --source, --include and --exclude)" }
@@ -130,12 +135,45 @@ fn run_check(
   options: CheckOptions,
   report_options: ReportOptions,
 ) -> Outcome {
+  diff = options.diff.map(file => read_diff(file))
   merged = merge_tracefiles(folder, locator, tracefiles, report_options)
-  checked = Check.of(merged, Minimums { lines: options.min_lines, branches: options.min_branches })
+  added = diff.map(parts => find_change(parts, merged, folder, report_options.selection()))
+  minimums = Minimums { lines: options.min_lines, branches: options.min_branches }
+  checked = Check.of(merged, added, minimums)
   Outcome {
     output: layout.check_text(checked, report_options.row_limit()).into_bytes(),
     has_problems: checked.verdict is :undecided,
     misses_minimum: checked.verdict is :missed(_),
+  }
+}
+
+fn read_diff(file: cli.FileOrDash) -> List<FileDiff> {
+  contents = io.reader_or_stdin(file.path()).read_all()
+  git_diff.parse(contents) catch e {
+    name = if file.file() is none { "standard input" } else { file.text() }
+    part: Text = if e.path is some(path) { " (in the changes to {path})" } else { "" }
+    fail BadInput { message: "{name}:{e.line_number}: {e.problem.message}{part}" }
+  }
+}
+
+fn find_change(
+  diff: [FileDiff],
+  merged: Merge,
+  folder: SourceFolder,
+  selection: Selection,
+) -> Change {
+  missing = diff
+    .map(part => part.path)
+    .filter(path => not selection.excludes(path) and not folder.has(path))
+  Change.of(diff, merged.files, Set.of(missing)) catch misfit {
+    message: Text = match misfit {
+      :missing(path) => "{path}: the diff adds lines to this file, but it isn't in the source"
+        + " folder (check --source, or use git diff --relative)"
+      :differs(path, line_number) =>
+        "{path}:{line_number}: this line differs in the diff, which must be of another revision"
+    }
+
+    fail BadInput { message }
   }
 }
 

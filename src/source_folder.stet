@@ -34,6 +34,12 @@ fn read_gitignore(folder: io.Folder, below: Str, edit ignored: glob.GitignoreTre
 
 pub fn SourceFolder.read(self, path: Str) -> Source { Source(path, @folder.read(path)) }
 
+// Says whether anything is at this simplified path, even if it isn't listed in `paths`.
+pub fn SourceFolder.has(self, path: Str) -> Bool {
+  if path.cut('/').0 is "" | ".." { return false }
+  @folder.exists(path) catch io.Error { reason: :link, .. } { false }
+}
+
 // The user's changes to which files count.
 pub data Selection { include: List<Pattern> = [], exclude: List<Pattern> = [] }
 
