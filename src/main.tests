@@ -2,7 +2,7 @@
 import codec
 import server/scenarios { CommandResult, run_command, start_command, write_file }
 import ./md5
-import ./model { File, Load, Run, World, job_name }
+import ./model { File, Load, Patch, Run, World, job_name }
 import ./samples { record_text }
 
 const sign_source = """
@@ -840,12 +840,15 @@ fn check_out(world: World, edited: File? = none) {
   }
 }
 
-fn expect_report_of(world: World) {
+fn arguments_of(world: World) -> List<Text> {
   var arguments = List.filled_by(world.runs.size, at => job_name(at))
   if world.assume_current { arguments.push("--assume-current") }
   if world.exclusion is some(exclusion) { arguments.push("--exclude {exclusion.pattern}") }
+  arguments
+}
 
-  outcome = run_command("report --all {arguments.join(" ")}")
+fn expect_report_of(world: World) {
+  outcome = run_command("report --all {arguments_of(world).join(" ")}")
   expect outcome.stdout == layout.report_text(world.report(), none)
   expect outcome.exit_code == if world.has_problems() { 1 } else { 0 }
 }
@@ -913,5 +916,56 @@ test "jobs that stamp different revisions are never combined, even if they're st
     }
 
     expect_report_of(World { ..world, runs: stamped })
+  })
+}
+
+// Nearly every generated world has a problem, which would hide what the minimums decide.
+fn without_problems(take world: World) -> World {
+  for edit kinds in world.project {
+    for edit kind in kinds {
+      if kind.text.contains("_ST") { kind = :code }
+    }
+  }
+
+  world.runs = world.runs.map(run => as_stamped(run, none))
+  for edit run in world.runs {
+    run.loads.push(Load { file: :deep, version: none, clue: none, sightings: [] })
+  }
+
+  world
+}
+
+test "the command prints the model's check, with the jobs in either order" (
+  generated: World,
+  first: Run,
+  patch: Patch?,
+  minimums: Minimums,
+  allows_problems: Bool,
+) with scenarios {
+  var world = with_jobs(generated, first)
+  if not allows_problems { world = without_problems(world) }
+
+  var command = "check --all"
+  if patch is not none { command.add(" --diff change.diff") }
+  if minimums.lines is some(least) { command.add(" --min-lines {least}") }
+  if minimums.branches is some(least) { command.add(" --min-branches {least}") }
+
+  scenarios.run(main, autostart: false, () => {
+    check_out(world)
+    for at, run in world.runs { write_file(job_name(at), world.tracefile(run)) }
+    if patch is some(known) { write_file("change.diff", world.diff(known)) }
+
+    outcome = run_command("{command} {arguments_of(world).join(" ")}")
+    expect run_command("{command} {arguments_of(world).reversed().join(" ")}") == outcome
+    if command.contains("--min") and world.check(patch, minimums) is some(expected) {
+      expect outcome.stdout == layout.check_text(expected, none)
+      expect outcome.exit_code == match expected.verdict {
+        :undecided => 1
+        :missed(_) => 4
+        :passed => 0
+      }
+    } else {
+      expect outcome.exit_code == 2 and outcome.stdout == ""
+    }
   })
 }

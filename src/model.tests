@@ -2,10 +2,12 @@
 // program's types for its answer, but none of the program's code apart from MD5.
 import codec
 import sha256
+import ./check { Check, CheckedFile, Minimums, Verdict }
 import ./folders { Folder }
 import ./functions { FunctionCoverage }
 import ./marks { StrayMark }
 import ./md5
+import ./minimum { Minimum }
 import ./omissions { Omission, Reason }
 import ./report { Report, UnloadedFile, UntestedStretch }
 import ./stretches { Stretch }
@@ -373,4 +375,91 @@ pub fn World.report(self) -> Report {
 // Each reason that a generated job can be left out for is a problem.
 pub fn World.has_problems(self) -> Bool {
   not @omissions().is_empty() or @files().any(file => not @stray_marks(file).is_empty())
+}
+
+// The rest of this file is the model of `check`.
+
+pub type Role = unseen | context | added
+
+// How a diff shows each line of each File. If it shows the `stale` line, it has other text there.
+pub data Patch { roles: [[Role; line_count]; 3], stale: (File, LineNumber)? }
+
+fn Patch.role(self, file: File, line: Int) -> Role { @roles[Int(file)][line - 1] }
+
+// Each run of lines is a hunk, which also removes a line.
+pub fn World.diff(self, patch: Patch) -> Text {
+  var text = ""
+  for file in File.all {
+    var hunks = "", run = List<Text>()
+    for line in 1..=line_count {
+      if patch.role(file, line) is :unseen { continue }
+      mark = if patch.role(file, line) is :added { "+" } else { " " }
+      is_stale = patch.stale is some(stale) and stale.0 == file and stale.1 == line
+      run.push("{mark}{if is_stale { "g();" } else { @kind(file, line).text }}\n")
+      if line == line_count or patch.role(file, line + 1) is :unseen {
+        first = line + 1 - run.size
+        old_count = 1 + run.count(each => each.starts_with(" "))
+        hunks.add("@@ -{first},{old_count} +{first},{run.size} @@\n-gone();\n{run.join("")}")
+        run.clear()
+      }
+    }
+
+    if hunks.is_empty() { continue }
+    path = file.path
+    text.add("diff --git a/{path} b/{path}\n--- a/{path}\n+++ b/{path}\n{hunks}")
+  }
+
+  text
+}
+
+fn World.checked_items(self, patch: Patch?, file: File, entry: Entry) -> List<Item> {
+  known = patch else return @items(file, entry)
+  @items(file, entry).filter(item => known.role(file, item.line) is :added)
+}
+
+fn untested(items: [Item]) -> List<Int> {
+  items.filter(item => item.teams.is_empty()).map(item => item.line)
+}
+
+// A minimum is a whole number of tenths, so rounding a share down to those loses nothing.
+fn unmet(minimum: Minimum?, items: [Item]) -> Minimum? {
+  if items.is_empty() { return none }
+  if 1000 * tally(items).covered / items.size < (try minimum).per_mille { minimum } else { none }
+}
+
+// Returns none if the diff doesn't fit the source.
+pub fn World.check(self, patch: Patch?, minimums: Minimums) -> Check? {
+  if patch is some(known) and known.stale is some((file, line)) {
+    if @files().has(file) and known.role(file, line) is not :unseen { return none }
+  }
+
+  files = @files().map(file => CheckedFile {
+    path: file.path,
+    lines: tally(@checked_items(patch, file, :line)),
+    branches: tally(@checked_items(patch, file, :branch)),
+    untested_lines: untested(@checked_items(patch, file, :line)),
+    untested_branch_lines: untested(@checked_items(patch, file, :branch)),
+  })
+
+  lines = @files().flat_map(file => @checked_items(patch, file, :line))
+  branches = @files().flat_map(file => @checked_items(patch, file, :branch))
+  missed = Minimums {
+    lines: unmet(minimums.lines, lines),
+    branches: unmet(minimums.branches, branches),
+  }
+
+  var verdict = Verdict.passed
+  if missed != (Minimums {}) { verdict = :missed(missed) }
+  if @has_problems() { verdict = :undecided }
+
+  Check {
+    is_of_change: patch is not none,
+    lines: tally(lines),
+    branches: tally(branches),
+    files: files
+      .filter(each => each.lines.total + each.branches.total > 0)
+      .sorted_by(each => (-each.untested_lines.size, -each.untested_branch_lines.size)),
+    report: @report(),
+    verdict,
+  }
 }
