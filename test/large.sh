@@ -38,3 +38,13 @@ grep -qxF " $((files * 148))/$((files * 200)) 74.0% $((files * 14))/$((files * 4
 grep -qxF " 52 part0/file0.c:149-200" report
 grep -qxF " $files $files 1 job10.info" report
 grep -qxF " $files 0 1 job48.info" report
+
+# A change that adds every line has the whole project's numbers.
+for path in $(cd project && echo */*.c); do
+  printf 'diff --git a/%s b/%s\n--- /dev/null\n+++ b/%s\n@@ -0,0 +1,200 @@\n' $path $path $path
+  sed 's/^/+/' project/$path
+done > change.diff
+
+"$PROGRAM" check --source project --assume-current --diff change.diff \
+  --min-lines 74 --min-branches 35 job*.info > checked
+tr -s ' ' < checked | grep -qxF "$(grep -F '(total)' report)"

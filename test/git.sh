@@ -1,0 +1,77 @@
+#!/bin/sh
+# Checks a change as the real git writes it, with every kind of file and many of git's options.
+set -eu
+
+if ! command -v git > /dev/null; then
+  echo "needs git" > "$SKIP_FILE"
+  exit 0
+fi
+
+# Neither the user's settings nor a repository that's running a hook may affect this one.
+unset $(git rev-parse --local-env-vars)
+export GIT_CONFIG_GLOBAL=/dev/null GIT_CONFIG_NOSYSTEM=1
+git init -q repository
+mkdir repository/app
+cd repository/app
+
+printf 'a();\n\nb();\nc();\nd();\ne();\nf();\ng();\nh();\ni();' > edited.c
+printf 'j();\nk();\nl();\nm();\n' > 'old name.c'
+printf 'n();\r\n' > windows.c
+printf '\0a' > picture.png
+for name in deleted moved mode now_a_link; do echo "$name();" > $name.c; done
+git add -A
+base=$(git write-tree)
+
+printf 'a();\n\n++ i;\nb();\nc();\nd();\ne();\nf();\ng();\nh();\nlast();' > edited.c
+mv 'old name.c' 'new name.c'
+echo 'o();' >> 'new name.c'
+printf 'p();\r\n' >> windows.c
+printf '\0b' > picture.png
+rm deleted.c
+mv moved.c elsewhere.c
+chmod +x mode.c
+ln -sf nowhere now_a_link.c
+echo 'q();' > 'ß "1".c'
+: > empty.c
+mkdir .hidden submodule
+echo 'r();' > .hidden/a.c
+git add -A
+git update-index --add --cacheinfo "160000,$base,app/submodule"
+
+printf 'SF:/ci/edited.c\nDA:1,0\nDA:3,1\nDA:11,0\nend_of_record\n' > ../../unit.info
+cat > ../../expected <<'END'
+Coverage of the change
+  Lines         Branches     File and what's untested
+    1/5  20.0%       0/0  -  (total)
+    1/2  50.0%       0/0  -  edited.c:11
+    0/1   0.0%       0/0  -  new name.c:5
+    0/1   0.0%       0/0  -  windows.c:2
+    0/1   0.0%       0/0  -  ß "1".c:1
+
+PASS
+END
+
+# Takes the exit code to expect, and then options for git.
+check() {
+  expected_code=$1
+  shift
+  code=0
+  git diff --cached "$@" "$base" |
+    "$PROGRAM" check --diff - --min-lines 20 --assume-current ../../unit.info > ../../out 2>&1 ||
+    code=$?
+  [ "$code" = "$expected_code" ] || { echo "$*: exit code $code"; cat ../../out; exit 1; }
+}
+
+for option in -U0 -U1 -U3 -U99 -W -B -C -D --binary --full-index --no-prefix; do
+  check 0 --relative $option
+  diff ../../expected ../../out
+done
+
+check 2
+grep -qF 'app/.hidden/a.c: the diff adds lines' ../../out
+
+# Git never goes through a link, so this diff is of another revision.
+mv .hidden .moved
+ln -s .moved .hidden
+check 2 --relative
+grep -qF '.hidden/a.c: the diff adds lines' ../../out
