@@ -1,6 +1,7 @@
 // The lines that a diff adds. There's a Change only for a diff that fits the source folder.
-import ./git_diff { FileDiff }
+import ./git_diff { FileDiff, NewLine }
 import ./merged_file { MergedFile }
+import ./source { empty_revision }
 
 pub type Change { added: Map<Text, Set<Int>> }
 
@@ -8,8 +9,25 @@ pub type Misfit = missing(Text) | differs(path: Text, line_number: Int)
 
 // `missing` has the diff's paths that neither exist nor are excluded.
 pub fn Change.of(diff: [FileDiff], files: Map<Text, MergedFile>, missing: Set<Text>) -> Change {
+  claim succeeds == every part in diff { fits(part, files, missing) }
+  claim if succeeds {
+    every path: Text {
+      every number: Int {
+        result.adds(path, number)
+          == any part in diff { part.path == path and is_added(part.lines, number) }
+      }
+    }
+  }
+
   var change = Change { added: Map() }
-  for part in diff {
+  for done, part in diff {
+    invariant every path: Text {
+      every number: Int {
+        change.adds(path, number)
+          == any each in diff[..done] { each.path == path and is_added(each.lines, number) }
+      }
+    }
+
     if misfit_of(part, files, missing) is some(misfit) { fail misfit }
     change.add(part)
   }
@@ -18,6 +36,8 @@ pub fn Change.of(diff: [FileDiff], files: Map<Text, MergedFile>, missing: Set<Te
 }
 
 fn misfit_of(part: FileDiff, files: Map<Text, MergedFile>, missing: Set<Text>) -> Misfit? {
+  claim (result is none) == fits(part, files, missing)
+
   if missing.has(part.path) and part.lines.any(line => line.is_added) { return :missing(part.path) }
 
   file = try files.get(part.path)
@@ -26,6 +46,13 @@ fn misfit_of(part: FileDiff, files: Map<Text, MergedFile>, missing: Set<Text>) -
 }
 
 fn Change.add(edit self, part: FileDiff) {
+  claim every path: Text {
+    every number: Int {
+      @adds(path, number)
+        == ((old self).adds(path, number) or (part.path == path and is_added(part.lines, number)))
+    }
+  }
+
   edit numbers = @added.get_or_insert(part.path, Set())
   for line in part.lines {
     if line.is_added { numbers.add(line.number) }
@@ -34,4 +61,21 @@ fn Change.add(edit self, part: FileDiff) {
 
 pub fn Change.adds(self, path: Str, line_number: Int) -> Bool {
   @added.get(path) is some(numbers) and numbers.has(line_number)
+}
+
+// The rest of this file defines the terms of the claims above.
+
+spec fn is_added(lines: [NewLine], number: Int) -> Bool {
+  any line in lines { line.is_added and line.number == number }
+}
+
+spec fn fits(part: FileDiff, files: Map<Text, MergedFile>, missing: Set<Text>) -> Bool {
+  every line in part.lines {
+    not (line.is_added and missing.has(part.path))
+      and if files.get(part.path) is some(file) {
+        file.source.revision != empty_revision
+          and file.source.lines.get(line.number - 1) is some(own)
+          and own.text == line.text
+      }
+  }
 }

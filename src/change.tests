@@ -1,4 +1,3 @@
-import ./git_diff { NewLine }
 import ./source { Source }
 
 fn change_of(contents: Str, diff: [FileDiff]) -> Change {

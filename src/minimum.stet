@@ -22,5 +22,10 @@ pub Minimum is FromText {
 
 // This can't go by `Tally.per_mille`, which rounds the smallest shares up.
 pub fn Minimum.is_met_by(self, tally: Tally) -> Bool {
+  claim result == (tally.total == 0 or tally.covered * 1000 / tally.total >= @per_mille)
+
+  // However large the project is, one untested line misses 100%.
+  claim if @per_mille == 1000 { result == (tally.covered == tally.total) }
+
   tally.covered * 1000 >= @per_mille * tally.total
 }

@@ -32,6 +32,7 @@ pub fn Report.of(merge: Merge) -> Report {
   }
 
   claim result.stray_marks == list_stray_marks(merge)
+  claim result.has_problems() == has_problem(merge)
 
   Report {
     folders: folders.tally_folders(merge.files),
@@ -42,6 +43,11 @@ pub fn Report.of(merge: Merge) -> Report {
     omissions: merge.omissions.keys().sorted_by(each => (each.job[..], each.path[..])),
     stray_marks: list_stray_marks(merge),
   }
+}
+
+pub spec fn has_problem(merge: Merge) -> Bool {
+  (any omission in merge.omissions { omission.reason.is_problem })
+    or any _, file in merge.files { file.source.stray_marks.size > 0 }
 }
 
 spec fn lines_of_code(file: MergedFile) -> Int {
@@ -126,6 +132,8 @@ fn list_stray_marks(merge: Merge) -> List<(Text, StrayMark)> {
   claim every path, file in merge.files {
     every stray in file.source.stray_marks { result.has((path, stray)) }
   }
+
+  claim result.is_empty() == every _, file in merge.files { file.source.stray_marks.size == 0 }
 
   var found = List<(Text, StrayMark)>()
   for path, file in merge.files {

@@ -57,7 +57,7 @@ pub fn Source.has_line(self, number: Int, text: [u8]) -> Bool {
   1 <= number <= @lines.size and @lines[number - 1].text == text and @revision != empty_revision
 }
 
-const empty_revision = revision_of("")
+pub const empty_revision = revision_of("")
 
 // A checkout with Windows line endings is the same revision as one without.
 fn revision_of(contents: [u8]) -> Text {
