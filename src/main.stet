@@ -43,7 +43,7 @@ data ReportOptions {
 }
 
 data CheckOptions {
-  diff: cli.FileOrDash?,   // count only the lines that this git diff adds (- is standard input)
+  diff: cli.FileOrDash?,   // count only the lines that this git diff adds
   min_lines: Minimum?,     // fail unless at least P percent of the lines are covered
   min_branches: Minimum?,  // fail unless at least P percent of the branches are covered
 } where min_lines is not none or min_branches is not none, "--min-lines or --min-branches is needed"
