@@ -1,5 +1,5 @@
 # covmerge
-Merges the line and branch coverage of many test jobs. It reports coverage by folder and function, ranks the longest untested stretches, and shows what each suite alone reaches. It reads LCOV tracefiles, and changes no file.
+Merges the line and branch coverage of many test jobs. It reports coverage by folder and function, ranks the longest untested stretches, and shows what each suite alone reaches. It can also pass or fail a change by its coverage. It reads LCOV tracefiles, and changes no file.
 
 Build it, and try it on the example:
 
@@ -67,16 +67,40 @@ The exclusion marks are lcov's: `LCOV_EXCL_LINE`, and `LCOV_EXCL_START` to `LCOV
 
 | Exit code | |
 |-|-|
-| 0 | The output is complete. |
+| 0 | The output is complete, and a `check` passed. |
 | 1 | There's output, but also something marked PROBLEM, such as a record from another revision, or of a file in no known language that neither `--include` nor `--exclude` names. |
 | 2 | An option or an input can't be used, and nothing was printed. |
 | 3 | The output couldn't be written. |
+| 4 | A `check` missed a minimum. |
 | 141 | The output's reader went away, as `head` does. |
 
 Branches are matched by their line and the numbers that the coverage tool gave them. Node's built-in reporter numbers them differently from run to run, so its merged branch counts are unreliable, though its lines are fine. [NOTES.md](NOTES.md) has the finer rules.
 
+## Passing or failing a change
+    covmerge check [--diff FILE] [--min-lines P] [--min-branches P] TRACEFILES...
+
+`check` takes `report`'s options too, and merges in the same way. With `--diff`, it counts just the lines that the diff adds, and their branches, wherever `report` would count them. So new code in a file that no job loaded is untested. Without `--diff`, it counts the whole project. Make it a pipeline's last step, in a checkout of the revision that the jobs tested:
+
+    git diff origin/main...HEAD > out/change.diff &&
+      out/covmerge check --diff out/change.diff --min-lines 80 --min-branches 62.5 out/*.info
+
+That prints something like this, and here exits with 4:
+
+    Coverage of the change
+      Lines         Branches         File and what's untested
+        3/4  75.0%       3/4  75.0%  (total)
+        3/4  75.0%       3/4  75.0%  src/fee.c:8 and branches on 7
+
+    FAIL: lines are below 80.0%
+
+At least one minimum is required. Each is from 0 to 100, with one decimal place at most. It's met if the total's exact share is at least that, or if there's nothing of its kind to count, and the last line is `PASS` if each is met. But if `report` would list any PROBLEM, so does `check`, and it ends with `UNDECIDED` and exit code 1. `--top` and `--all` never affect the total.
+
+The diff's paths have to start from the source folder. If that's below the repository's top, use `git diff --relative` in it, or `git diff --relative=app` for `--source app`. `--map` doesn't apply to them, and changes to files that aren't source are passed over. `check` prints nothing and exits with 2 if the diff is damaged, if it adds lines to a path that doesn't exist and isn't excluded, or if an added or context line differs from the source file's.
+
+`--diff -` reads standard input. An empty diff passes, so use `set -o pipefail` with it, or a `git diff` that fails will go unnoticed.
+
 ## What's proved, and what's only tested
-The proofs run from the parsed records and the lines of the source files to the report's numbers. Each point says what's proved, and then where that proof stops.
+The proofs run from the parsed records and the lines of the source files to the report's numbers and `check`'s verdict. Each point says what's proved, and then where that proof stops.
 
 - **Exclusion marks.** A line or its branches are excluded just when it has its own mark, or lies in a section from a start mark to the next stop mark, short of any code on that mark's line. Any other start or stop mark is listed as a stray. An excluded line or branch never counts, and a function whose first line is excluded isn't listed. Splitting a file into lines, and recognizing code or a mark on a line, are only tested.
 - **Paths.** All of a job's paths are read with one prefix. The longest `--map` that fits a path places it. Any other path counts for a file only if the prefix leads there, or if it's that file's whole name. A path with neither a `--map` nor the prefix that ends like a source file's is never taken for a library's. Once `--map FROM=.` has placed one of the job's files, no other prefix is guessed. If any of a job's records has no stamp, and the vote on its prefix is tied, then none of its paths leads to a file without `--map`. A prefix wins a vote just when it has more votes than any other or, where stamps allow a tie to be settled, is the outer one of those with the most, with no `..` on the way to a rival. That a stamped tracefile needs no `--map`, normalizing a path, adding a package's folder, and gathering the votes are only tested.
@@ -88,15 +112,18 @@ The proofs run from the parsed records and the lines of the source files to the 
 - **Functions.** A function's numbers are those of the lines from its first to its last, and those with the most untested lines come first. Gathering the functions from the records, and choosing each one's name and last line, are only tested.
 - **Stretches.** A stretch has no tested line in it, none is cut in two, and together a file's stretches have each of its untested lines once. The report has all of them, with the longest first.
 - **Suites.** In each file, a suite is credited with just the lines and branches that it alone reaches. Adding up the files, and ranking the suites, are only tested.
+- **Diffs.** A parsed diff is accepted just when each of its added and context lines in a source file is that file's line, and it adds no line to a path that was found missing. The change is then just the added lines. Parsing the diff, finding which paths are missing, and stopping the command for a diff that's refused are only tested.
+- **Checking.** `check` counts just the lines and branches that `report` does, on the lines that the change adds if there is one, and agrees with it on which are covered. Its total takes in every source file once. It's undecided just when there's a problem. It passes just when there's none, and the total's exact share meets each minimum. Reading a minimum, saying which was missed, and listing the files and what's untested in them are only tested.
 
 The proofs are about calls that return, so none rules out a crash. Reading tracefiles, the command line, the order of tied rows, the printed text and the exit code are only tested too.
 
-The tests compare whole reports with a [plain model of the spec](src/model.tests), on generated projects that have sections, stray marks, `--exclude`, and records with every kind of version and checksum. They do that through the command as well, with jobs that `stamp` different revisions. Shuffling the jobs must change no byte of the report. Other generated jobs have packages, lookalikes and `--map`, and no path may count for a file that it isn't, short of the cases below. In projects full of namesakes, the vote is compared with trying every prefix. Generated files with known and unknown extensions check the total and the exit code. Generated source files have functions whose ends are known, and comments and strings. Scripts run the built program on Node's real output, and on 48 jobs over 200,000 lines. By hand, 48 jobs over a million lines (590 MB of tracefiles) took 6 seconds and 280 MB.
+The tests compare whole reports with a [plain model of the spec](src/model.tests), on generated projects that have sections, stray marks, `--exclude`, and records with every kind of version and checksum. They do that through the command as well, with jobs that `stamp` different revisions. Shuffling the jobs must change no byte of the report. `check` is compared with the model too, on generated diffs, with the jobs in both orders. Other generated jobs have packages, lookalikes and `--map`, and no path may count for a file that it isn't, short of the cases below. In projects full of namesakes, the vote is compared with trying every prefix. Generated files with known and unknown extensions check the total and the exit code. Generated source files have functions whose ends are known, and comments and strings. Scripts run the built program on Node's and git's real output, and on 48 jobs over 200,000 lines. By hand, 48 jobs over a million lines (590 MB of tracefiles) took 6 to 8 seconds and 280 MB. Checking a diff that adds all those lines took about as long, and 340 MB.
 
 Nothing can check these:
 - With no `--map FROM=.`, a job that has more of one library's lookalikes than of its own files takes the library's folder for its prefix. Its own files outside that folder, if it has any, are then listed as a problem.
 - A job that had a package at an absolute path, such as web/ at /app, needs `--map /app=web`. Without it, a path that has a namesake at the top of the source folder is counted for that file.
 - A file of an unknown extension that no job has a record of isn't in the totals, and isn't mentioned, unless `--include` names it.
 - Where a record doesn't say where a function ends, the guess can be wrong, as for a Python function with a string at the left margin.
-- A tracefile that was cut short between two records looks whole.
+- A tracefile that was cut short between two records looks whole. So does a diff that was cut between two hunks or files, or in the header of a file that was renamed or had its mode changed.
+- A source file that git calls binary, as it does one marked `-diff` in .gitattributes, adds no lines to a change unless you use `git diff --text`.
 - `stamp` trusts that the source folder is still as the tests saw it, so jobs that are stamped afterward in one checkout are combined even if their `VER:` lines differed. `--assume-current` trusts you.
