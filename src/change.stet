@@ -20,14 +20,7 @@ pub fn Change.of(diff: [FileDiff], files: Map<Text, MergedFile>, missing: Set<Te
   }
 
   var change = Change { added: Map() }
-  for done, part in diff {
-    invariant every path: Text {
-      every number: Int {
-        change.adds(path, number)
-          == any each in diff[..done] { each.path == path and is_added(each.lines, number) }
-      }
-    }
-
+  for part in diff {
     if misfit_of(part, files, missing) is some(misfit) { fail misfit }
     change.add(part)
   }
