@@ -1,7 +1,7 @@
 # Notes
 
 ## Open questions about the spec
-- **Should `check` refuse a source file that the diff calls binary?** Git shows no lines of a file that's in UTF-16, or that .gitattributes marks `-diff`. Today such a change adds nothing, like any binary file's, so it can pass untested unless the diff is made with `--text`. The alternative is to exit with 2 until `--exclude` names the file, which would also stop a change to a bundle that's marked `-diff` on purpose.
+- **Should `--assume-current` combine records whose `VER:` lines give one file different versions?** Read alone, the ticket that let it take another tool's `VER:` line would. But two commits of a file are two revisions, and rule 3 forbids that, so today those records are left out. The cost is that two tools that name one revision differently, as by a commit and by a date, need their jobs stamped.
 
 ## Rules that must always hold
 1. A line counts as covered once, however many jobs reach it, and only if some job did.
@@ -16,6 +16,8 @@
 10. A record that's left out only for its file's extension never passes with exit code 0, unless I excluded the file.
 11. `check` never passes if a minimum is missed, by however little, if there's a problem, or if the diff doesn't fit the source.
 12. `check` agrees with `report` on whether each added line, and each of its branches, counts and is covered. Nothing else counts toward a change.
+13. Without `--assume-current`, no record counts unless it has its file's stamp.
+14. `check` never passes a change to a source file's contents that the diff gives only as binary.
 
 ## Other rules
 Records and suites
@@ -45,7 +47,9 @@ Revisions
 - `stamp` trusts that it's run in the job.
 - CR LF and LF line endings are the same revision.
 - A line's checksum is its MD5, in base64 or hex. Anything else shows another revision.
-- A `VER:` line that isn't a stamp can't be checked, so its record is left out even with `--assume-current`. `stamp` replaces such a line, unless the tracefile gives one file several versions. It never replaces a stamp.
+- A `VER:` value is a stamp if it starts with `sha256:`. Any other is another tool's version, and without `--assume-current` its record is left out, even if it has a stamp too.
+- With `--assume-current`, a record that has only another tool's version is taken as unstamped. But if the records that would count for a file give it several such versions, nothing says which is current. Then each of them that has such a version and no stamp is listed as from another revision, and the file's other records still count. A record that's left out for its own lines or stamp has no say in this.
+- `stamp` replaces another tool's version, unless the tracefile gives one file several versions. It never replaces a stamp.
 - `stamp` rewrites each path to start from the source folder, and leaves out the records that it can't stamp.
 
 Counting
@@ -62,5 +66,7 @@ Checking
 - Each file of a diff starts with its `diff --git` line. So the output of `diff -u`, a commit's message, colors and the combined diff of a merge are refused. Blank lines between files are passed over.
 - A new path with no leading `b/`, as from `--no-prefix`, is taken whole. One that leaves the source folder, or goes through a link, doesn't exist.
 - A link, a submodule, and a hidden or ignored file all exist, so changes to them are passed over. So is a missing file that the diff adds no lines to.
+- A source file that the diff adds or changes as binary is refused, even if another part of the diff shows its lines. One that's only renamed or copied, or has its mode changed, isn't.
+- A binary change's path is that of its `rename to` or `copy to` line, or else the second on its `diff --git` line. If there's no telling where that starts, the diff is refused.
 - Lines are compared without their endings, so it doesn't matter whether the diff and the file agree on a final newline. An excluded file isn't compared.
 - A diff may name a file twice. Each part has to fit the source, and a line that both add counts once.
