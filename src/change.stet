@@ -5,7 +5,7 @@ import ./source { empty_revision }
 
 pub type Change { added: Map<Text, Set<Int>> }
 
-pub type Misfit = missing(Text) | differs(path: Text, line_number: Int)
+pub type Misfit = missing(Text) | binary(Text) | differs(path: Text, line_number: Int)
 
 // `missing` has the diff's paths that neither exist nor are excluded.
 pub fn Change.of(diff: [FileDiff], files: Map<Text, MergedFile>, missing: Set<Text>) -> Change {
@@ -34,6 +34,8 @@ fn misfit_of(part: FileDiff, files: Map<Text, MergedFile>, missing: Set<Text>) -
   if missing.has(part.path) and part.lines.any(line => line.is_added) { return :missing(part.path) }
 
   file = try files.get(part.path)
+  if part.is_binary { return :binary(part.path) }
+
   differing = try part.lines.first_where(line => not file.source.has_line(line.number, line.text))
   :differs(part.path, differing.number)
 }
@@ -63,7 +65,7 @@ spec fn is_added(lines: [NewLine], number: Int) -> Bool {
 }
 
 spec fn fits(part: FileDiff, files: Map<Text, MergedFile>, missing: Set<Text>) -> Bool {
-  every line in part.lines {
+  not (part.is_binary and files.has(part.path)) and every line in part.lines {
     not (line.is_added and missing.has(part.path))
       and if files.get(part.path) is some(file) {
         file.source.revision != empty_revision

@@ -28,3 +28,9 @@ expect change_of("\n", [showing("a.c", 1, "+")]) succeeds
 expect change_of("", [showing("README.md", 1, "+a")]) succeeds
 expect change_of("", [showing("gone.c", 1, " a")]) succeeds
 expect change_of("", [showing("gone.c", 1, "+a")]) fails :missing("gone.c")
+
+fn binary(path: Str) -> FileDiff { FileDiff { path, lines: [], is_binary: true } }
+
+expect change_of("a\n", [binary("a.c")]) fails :binary("a.c")
+expect change_of("a\n", [showing("a.c", 1, "+a"), binary("a.c")]) fails :binary("a.c")
+expect change_of("a\n", [binary(each("logo.png", "gone.c"))]) succeeds

@@ -5,8 +5,8 @@ import ./locate
 // An added line or a line of context. Its number is from 1, and its text has no line ending.
 pub data NewLine { number: Int, text: List<u8>, is_added: Bool }
 
-// What a diff shows of one file, as that is after the change.
-pub data FileDiff { path: Text, lines: List<NewLine> }
+// What a diff shows of one file, as that is after the change. A binary change shows no lines.
+pub data FileDiff { path: Text, lines: List<NewLine>, is_binary: Bool = false }
 
 pub table Problem | message: Str {
   not_git_diff    | "this isn't what git diff writes"
@@ -19,7 +19,7 @@ pub table Problem | message: Str {
 // `path` is the file whose part of the diff was being read, if that's known.
 pub data Malformed { line_number: Int, problem: Problem, path: Text? }
 
-// Returns the files that have hunks, apart from those that are deleted.
+// Returns the files that have hunks or a binary change, apart from those that are deleted.
 pub fn parse(diff: [u8]) -> List<FileDiff> {
   var parser = Parser { rest: diff }, files = List<FileDiff>()
   while parser.peek() is some(line) {
@@ -65,11 +65,16 @@ const file_start = "diff --git "
 const no_file = "/dev/null"
 
 fn Parser.read_file(edit self) -> FileDiff? {
-  if not @skip(file_start) { fail @malformed(:not_git_diff) }
-  @path = none
+  header = @read_header()
+  if @skip_binary() {
+    if header.is_deleted { return none }
+    named = header.new_path
+      else fail Malformed { line_number: header.line_number, problem: :bad_path, path: none }
+    path = locate.simplify(system.decode_file_name(named))
+    return FileDiff { path, lines: [], is_binary: true }
+  }
 
-  may_end = @read_header()
-  if @skip_binary() or (may_end and @after("--- ") is none) { return none }
+  if header.may_end and @after("--- ") is none { return none }
 
   old_path = @read_path("--- ")
   new_path = @read_path("+++ ")
@@ -101,20 +106,61 @@ const empty_blobs: List<Text> = [
   "473a0f4c3be8a93681a267e3b1e9a7dcda1185436fe141f7749120a303721813",
 ]
 
-// Returns whether the file's part of the diff may end with its header.
-fn Parser.read_header(edit self) -> Bool {
-  var may_end = false
+data Header {
+  line_number: Int,
+  new_path: List<u8>?,  // for a binary change, which has no +++ line
+  is_deleted: Bool = false,
+  may_end: Bool = false,  // whether the file's part of the diff may end with its header
+}
+
+fn Parser.read_header(edit self) -> Header {
+  paths = @after(file_start) else fail @malformed(:not_git_diff)
+  var header = Header { line_number: @line_number, new_path: second_path(paths) }
+  @path = none
+  @advance()
+
   while @peek() is some(line) {
-    if whole_changes.any(header => line.starts_with(header)) or is_index_of_empty_file(line) {
-      may_end = true
-    } else if not other_headers.any(header => line.starts_with(header)) {
+    if whole_changes.any(start => line.starts_with(start)) or is_index_of_empty_file(line) {
+      header.may_end = true
+    } else if not other_headers.any(start => line.starts_with(start)) {
       break
+    }
+
+    if line.starts_with("deleted file mode ") { header.is_deleted = true }
+    if (line.strip_prefix("rename to ") else line.strip_prefix("copy to ")) is some(target) {
+      header.new_path = unquote(target)
     }
 
     @advance()
   }
 
-  may_end
+  header
+}
+
+// Reads "a/x.c b/x.c". Git doesn't quote a path for its spaces, so any of them may part the two.
+fn second_path(paths: [u8]) -> List<u8>? {
+  gap = try (gap_between_namesakes(paths) else only_gap(paths))
+  (first, second) = (paths[..gap], paths[gap + 1..])
+  path = try unquote(second)
+
+  // With --no-prefix the two are the same, and a leading b/ is a real folder.
+  if first == second { path } else { copy (path.strip_prefix("b/") else path) }
+}
+
+// Finds the space between two paths that differ in nothing but their prefixes.
+fn gap_between_namesakes(paths: [u8]) -> Int? {
+  middle = paths.size / 2
+  (first, second) = (paths[..middle], try paths[middle..].strip_prefix(" "))
+  if (first.cut('/').1 else first) == (second.cut('/').1 else second) { middle } else { none }
+}
+
+// Finds the space between any two paths, as from `git diff --no-index`, if just one could be it.
+fn only_gap(paths: [u8]) -> Int? {
+  for start in [` "b/`, " b/", " "] {
+    if paths.split_bytes(start) is [first, _] { return first.size }
+  }
+
+  none
 }
 
 fn is_index_of_empty_file(line: [u8]) -> Bool {

@@ -30,12 +30,49 @@ test "a change that leaves no lines to show hides none of the next file's" {
     "new file mode 100644\nindex 0000000..473a0f4\n",
     "deleted file mode 100644\nindex e69de29..0000000\n",
     "deleted file mode 100644\nindex d481b56..0000000\n--- a/x\n+++ /dev/null\n@@ -1 +0,0 @@\n-a\n",
-    "index 1b2c3d4..d481b56 100644\nBinary files a/x and b/x differ\n",
-    "index 1b2c3d4..d481b56 100644\nGIT binary patch\nliteral 1\nIcmZPo000310RR91\n\n",
+    "deleted file mode 100644\nindex 1b2c3d4..0000000\nBinary files a/x and /dev/null differ\n",
+    "deleted file mode 100644\nindex 1b2c3d4..0000000\nGIT binary patch\nliteral 0\nHcmV?d00001\n\n",
   )
 
   expect parse("diff --git a/x b/x\n{first}").is_empty()
   expect parse("diff --git a/x b/x\n{first}{header}{hunk}") == parse("{header}{hunk}")
+}
+
+const binary_patch = "GIT binary patch\nliteral 1\nIcmZPo000310RR91\n\n"
+
+test "a binary change is kept, and hides none of the next file's lines" {
+  body = each("Binary files a/x and b/x differ\n", binary_patch)
+  first = "diff --git a/x b/x\nindex 1b2c3d4..d481b56 100644\n{body}"
+  binary = FileDiff { path: "x", lines: [], is_binary: true }
+  expect parse(first) == [binary]
+  expect parse("{first}{header}{hunk}") == [binary] + parse("{header}{hunk}")
+}
+
+fn binary_path(written: Str) -> Text { parse("diff --git {written}\n{binary_patch}")[0].path }
+
+test binary_path {
+  "a/./src//a.c b/./src//a.c"                           => "src/a.c"
+  "a/a.c b/a.c\r"                                       => "a.c"
+  "a/a.c b/a.c\nnew file mode 100644"                   => "a.c"
+  "a/a.c b/a.c\nold mode 100644\nnew mode 100755"       => "a.c"
+  `"a/caf\303\251.c" "b/caf\303\251.c"`                 => "café.c"
+  "a/x b/b/y b/z.c\nrename from x\nrename to b/y b/z.c" => "b/y b/z.c"
+  "x \"y \\t.c\"\ncopy from x\ncopy to \"y \\t.c\""     => "y \t.c"
+  "a/old name.c b/a new name.c"                         => "a new name.c"
+  `a/old name.c "b/caf\303\251.c"`                      => "café.c"
+  "before/a.c src/a.c"                                  => "src/a.c"
+}
+
+test "a binary change's path is found, however much of it looks like a second path" {
+  pieces = ["", "a/x", "b/x", " ", " b/x", " and "]
+  path = "{each(pieces)}{each(pieces)}{each(pieces)}.c"
+  expect binary_path(each("a/{path} b/{path}", "{path} {path}")) == path
+}
+
+expect binary_path(each("", "a/x", "a/x b/y b/z.c", `"a/\q" "b/\q"`)) fails Malformed {
+  line_number: 1,
+  problem: :bad_path,
+  ..,
 }
 
 fn new_path(written: Str) -> Text {

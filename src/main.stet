@@ -169,6 +169,8 @@ fn find_change(
     message: Text = match misfit {
       :missing(path) => "{path}: the diff adds lines to this file, but it isn't in the source"
         + " folder (check --source, or use git diff --relative)"
+      :binary(path) => "{path}: the diff gives this source file as binary, so its lines can't be"
+        + " checked (use git diff --text)"
       :differs(path, line_number) =>
         "{path}:{line_number}: this line differs in the diff, which must be of another revision"
     }

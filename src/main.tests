@@ -831,6 +831,80 @@ test "a path that gains lines has to exist or be excluded, even if it isn't sour
   })
 }
 
+const short_fee_hits = "DA:1,1 DA:2,1 DA:3,0 DA:4,1 BRDA:2,0,0,0 BRDA:2,0,1,1"
+
+// It has no tracefiles yet.
+fn in_short_project(scene: fn()) {
+  scenarios.run(main, autostart: false, () => {
+    write_file("src/fee.c", "int fee(int n) \{\n  if (n < 0)\n    return 0;\n  return n / 10;\n}\n")
+    write_file("src/tax.c", "int tax(int n) \{\n  return n / 5;\n}\n")
+    scene()
+  })
+}
+
+const short_fee_diff = """
+  diff --git a/src/fee.c b/src/fee.c
+  index cdaaedc..575ed61 100644
+  --- a/src/fee.c
+  +++ b/src/fee.c
+  @@ -1,5 +1,5 @@
+   int fee(int n) \{
+     if (n < 0)
+       return 0;
+  -  return n / 20;
+  +  return n / 10;
+   }
+
+  """
+
+const short_fee_check = """
+  Coverage of the change
+    Lines          Branches     File and what's untested
+      1/1  100.0%       0/0  -  (total)
+      1/1  100.0%       0/0  -  src/fee.c
+
+  """
+
+const binary_diff = """
+  diff --git a/logo.png b/logo.png
+  index daa8f61..ebc43fd 100644
+  Binary files a/logo.png and b/logo.png differ
+  {short_fee_diff}diff --git a/src/old.c b/src/old.c
+  deleted file mode 100644
+  index 04707a4..0000000
+  Binary files a/src/old.c and /dev/null differ
+  diff --git a/src/tax.c b/src/tax.c
+  index 4ca4c68..5b840ba 100644
+  Binary files a/src/tax.c and b/src/tax.c differ
+
+  """
+
+test "a binary change is refused just if it's to a source file" with scenarios {
+  (path, options, is_source) = each(
+    ("src/tax.c", "", true),
+    ("src/tax.c", "--exclude src/tax.c", false),
+    ("rates.inl", "--include '*.inl'", true),
+    ("rates.inl", "", false),
+    (".hidden/a.c", "", false),
+    ("src/gone.c", "", false),
+  )
+
+  version = "VER:sha256:4e3c8aba4f374ec139f0b7015391d0f7450bd0bdecfd725ba39a361c80c0f8da"
+  complaint = "the diff gives this source file as binary, so its lines can't be checked"
+  in_short_project(() => {
+    for other in ["logo.png", "rates.inl", ".hidden/a.c"] { write_file(other, "picture") }
+    write_file("unit.info", record_text("src/fee.c", "{version} {short_fee_hits}"))
+    write_file("change.diff", binary_diff.replace("src/tax.c", path))
+    outcome = run_command("check --diff change.diff --min-lines 80 {options} unit.info")
+    expect outcome
+      == if is_source {
+        refused("{path}: {complaint} (use git diff --text)")
+      } else {
+        CommandResult { stdout: "{short_fee_check}\nPASS\n" }
+      }
+  })
+}
+
 // The rest of this file compares the command with the model, on generated projects and jobs.
 
 fn check_out(world: World, edited: File? = none) {
