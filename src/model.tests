@@ -381,8 +381,11 @@ pub fn World.has_problems(self) -> Bool {
 
 pub type Role = unseen | context | added
 
-// How a diff shows each line of each File. If it shows the `stale` line, it has other text there.
-pub data Patch { roles: [[Role; line_count]; 3], stale: (File, LineNumber)? }
+// If a diff shows a stale line, it has other text there. It shows no line of a binary file.
+pub type Flaw = stale(File, LineNumber) | binary(File)
+
+// How a diff shows each line of each File.
+pub data Patch { roles: [[Role; line_count]; 3], flaw: Flaw? }
 
 fn Patch.role(self, file: File, line: Int) -> Role { @roles[Int(file)][line - 1] }
 
@@ -390,11 +393,17 @@ fn Patch.role(self, file: File, line: Int) -> Role { @roles[Int(file)][line - 1]
 pub fn World.diff(self, patch: Patch) -> Text {
   var text = ""
   for file in File.all {
+    path = file.path
+    if patch.flaw is some(:binary(flawed)) and flawed == file {
+      text.add("diff --git a/{path} b/{path}\nBinary files a/{path} and b/{path} differ\n")
+      continue
+    }
+
     var hunks = "", run = List<Text>()
     for line in 1..=line_count {
       if patch.role(file, line) is :unseen { continue }
       mark = if patch.role(file, line) is :added { "+" } else { " " }
-      is_stale = patch.stale is some(stale) and stale.0 == file and stale.1 == line
+      is_stale = patch.flaw is some(:stale(flawed, at)) and flawed == file and at == line
       run.push("{mark}{if is_stale { "g();" } else { @kind(file, line).text }}\n")
       if line == line_count or patch.role(file, line + 1) is :unseen {
         first = line + 1 - run.size
@@ -405,7 +414,6 @@ pub fn World.diff(self, patch: Patch) -> Text {
     }
 
     if hunks.is_empty() { continue }
-    path = file.path
     text.add("diff --git a/{path} b/{path}\n--- a/{path}\n+++ b/{path}\n{hunks}")
   }
 
@@ -429,7 +437,8 @@ fn unmet(minimum: Minimum?, items: [Item]) -> Minimum? {
 
 // Returns none if the diff doesn't fit the source.
 pub fn World.check(self, patch: Patch?, minimums: Minimums) -> Check? {
-  if patch is some(known) and known.stale is some((file, line)) {
+  if patch?.flaw is some(:binary(file)) and @files().has(file) { return none }
+  if patch is some(known) and known.flaw is some(:stale(file, line)) {
     if @files().has(file) and known.role(file, line) is not :unseen { return none }
   }
 

@@ -75,3 +75,43 @@ mv .hidden .moved
 ln -s .moved .hidden
 check 2 --relative
 grep -qF '.hidden/a.c: the diff adds lines' ../../out
+
+# Takes a source file's name, and then options for git. The change can be checked only as text.
+check_binary() {
+  name=$1
+  shift
+  git add -A
+  for option in -p --binary --no-prefix; do
+    check 2 --relative $option "$@"
+    grep -qF "covmerge: $name: the diff gives this source file as binary" ../../out
+  done
+
+  check 4 --relative --text "$@"
+  base=$(git write-tree)
+}
+
+git add -A
+base=$(git write-tree)
+
+# Git calls UTF-16 binary.
+mkdir b 'a b'
+for name in wide.c b/wide.c 'a b/this and that.c' 'ß "2".c'; do
+  printf '%s\n\0s\0(\0)\0;\0\n\0' "$name" > "$name"
+  check_binary "$name"
+done
+
+echo '*.c -diff' > .gitattributes
+mv 'new name.c' 'a b/newer name.c'
+echo 't();' >> 'a b/newer name.c'
+check_binary 'a b/newer name.c'
+
+{ cat 'a b/newer name.c'; echo 'u();'; } > 'ß copy.c'
+check_binary 'ß copy.c' --find-copies-harder
+
+# None of these changes the contents of a source file that's still there.
+rm wide.c
+mv b/wide.c b/moved.c
+chmod +x windows.c
+printf '\0c' > picture.png
+git add -A
+for option in -p --binary -D; do check 0 --relative $option; done
