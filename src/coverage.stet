@@ -88,6 +88,18 @@ pub fn Coverage.add(edit self, hits: [Hit], suite: Str) {
   }
 }
 
+// Adds all that was merged into `other`.
+pub fn Coverage.add_all(edit self, other: Coverage) {
+  for point, theirs in other.points {
+    edit reach = @points.get_or_insert(point, :nobody)
+    match theirs {
+      :nobody => {}
+      :only(suite) => reach.add(suite)
+      :several => reach = :several
+    }
+  }
+}
+
 // The rest of this file states the merge's laws, from any starting point. Only proofs and tests
 // call these functions.
 

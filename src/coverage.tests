@@ -17,3 +17,18 @@ test "a line that one job lists twice is reached if either entry says so" {
   coverage = with_job(Coverage.new(), job("unit", [(1, true), (1, false), (2, false), (2, true)]))
   expect coverage.points.values() == [:only("unit"), :only("unit")]
 }
+
+fn any_job() -> Job {
+  job(each("unit", "browser"), [(each(1, 2), each(false, true))])
+}
+
+test "jobs that were merged apart add up to the same as if they'd been merged together" {
+  (a, b, c) = (any_job(), any_job(), any_job())
+  first = with_job(Coverage.new(), a)
+  rest = with_job(with_job(Coverage.new(), b), c)
+  (start, other) = each((first, rest), (rest, first))
+
+  var sum = copy start
+  sum.add_all(other)
+  expect sum == with_job(with_job(first, b), c)
+}
