@@ -114,6 +114,7 @@ fn merge_tracefiles(
     merged.add(Job { name, suite, records: parse(name, io.read(tracefile.path())) })
   }
 
+  merged.finish()
   merged
 }
 

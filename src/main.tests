@@ -277,6 +277,13 @@ test "a job that fits both the top and a package is neither counted nor stamped"
   })
 }
 
+test "another tool's version doesn't settle a tie" with scenarios {
+  in_project_with_namesakes(() => {
+    write_file("web.info", record_text("src/index.js", "VER:9f2c1ab DA:1,1 DA:2,1"))
+    expect run_command("report --assume-current web.info") == with_problems(tied_report)
+  })
+}
+
 const nested_tie_report = """
   Coverage by folder
     Lines        Branches     Folder
@@ -832,6 +839,7 @@ test "a path that gains lines has to exist or be excluded, even if it isn't sour
 }
 
 const short_fee_hits = "DA:1,1 DA:2,1 DA:3,0 DA:4,1 BRDA:2,0,0,0 BRDA:2,0,1,1"
+const other_short_fee_hits = "DA:1,1 DA:2,1 DA:3,1 DA:4,0 BRDA:2,0,0,1 BRDA:2,0,1,0"
 
 // It has no tracefiles yet.
 fn in_short_project(scene: fn()) {
@@ -902,6 +910,126 @@ test "a binary change is refused just if it's to a source file" with scenarios {
       } else {
         CommandResult { stdout: "{short_fee_check}\nPASS\n" }
       }
+  })
+}
+
+// Each job's tool has written its own version of fee.c.
+fn write_foreign_jobs(unit_version: Str, e2e_version: Str) {
+  unit = "VER:{unit_version} {short_fee_hits}"
+  e2e = "VER:{e2e_version} {other_short_fee_hits}"
+  write_file("unit.info", "TN:unit\n{record_text("/ci/1/src/fee.c", unit)}")
+  write_file("e2e.info", "TN:e2e\n{record_text("/build/src/fee.c", e2e)}")
+}
+
+const foreign_report = """
+  Coverage by folder
+    Lines         Branches          Folder
+      4/6  66.6%       2/2  100.0%  (total)
+      4/6  66.6%       2/2  100.0%  src/
+
+  Longest untested stretches
+    Lines  Where
+        2  src/tax.c:1-2
+
+  Files that no job loaded
+    Lines  File
+        2  src/tax.c
+
+  What each suite alone reaches
+    Lines  Branches  Jobs  Suite
+        1         1     1  e2e
+        1         1     1  unit
+
+  Only in e2e
+    Lines  Branches  Where
+        1         1  src/fee.c:3 and branches on 2
+
+  Only in unit
+    Lines  Branches  Where
+        1         1  src/fee.c:4 and branches on 2
+
+  """
+
+const undecided = "UNDECIDED: see each PROBLEM above\n"
+const other_revision_problem = "PROBLEM: left out records from another revision of the file\n"
+const both_jobs = "  Job        Path\n  e2e.info   /build/src/fee.c\n  unit.info  /ci/1/src/fee.c\n"
+
+const unloaded_check = """
+  Coverage of the project
+    Lines        Branches     File and what's untested
+      0/6  0.0%       0/0  -  (total)
+      0/4  0.0%       0/0  -  src/fee.c:1-4
+      0/2  0.0%       0/0  -  src/tax.c:1-2
+
+  """
+
+test "records with another tool's version count only if the user vouches for them" with scenarios {
+  problem = "PROBLEM: left out records with a VER line that isn't a stamp"
+    + " (stamp them in their job, or pass --assume-current)\n"
+  in_short_project(() => {
+    write_foreign_jobs("9f2c1ab", "9f2c1ab")
+    expect run_command("report --assume-current unit.info e2e.info")
+      == CommandResult { stdout: foreign_report }
+    expect run_command("check --min-lines 50 unit.info e2e.info")
+      == with_problems("{unloaded_check}\n{problem}{both_jobs}\n{undecided}")
+  })
+}
+
+test "two versions of a file aren't combined, even if the user vouches for them" with scenarios {
+  in_short_project(() => {
+    write_foreign_jobs("9f2c1ab", "41d07ee")
+    jobs = each("unit.info e2e.info", "e2e.info unit.info")
+    expect run_command("check --assume-current --min-lines 50 {jobs}")
+      == with_problems("{unloaded_check}\n{other_revision_problem}{both_jobs}\n{undecided}")
+  })
+}
+
+const covered_check = """
+  Coverage of the project
+    Lines          Branches          File and what's untested
+      6/6  100.0%       2/2  100.0%  (total)
+      4/4  100.0%       2/2  100.0%  src/fee.c
+      2/2  100.0%       0/0       -  src/tax.c
+
+  PASS
+
+  """
+
+test "each file may have its own version, and records with none beside it" with scenarios {
+  in_short_project(() => {
+    tax = "SF:src/tax.c\nVER:2026-11-03 14:02:11\nDA:1,1\nDA:2,1\nend_of_record\n"
+    write_file("unit.info", record_text("src/fee.c", "VER:9f2c1ab {short_fee_hits}") + tax)
+    write_file("e2e.info", record_text("src/fee.c", other_short_fee_hits))
+    expect run_command("check --assume-current --min-lines 100 unit.info e2e.info")
+      == CommandResult { stdout: covered_check }
+  })
+}
+
+test "a line number or a checksum refutes a record with another tool's version" with scenarios {
+  in_short_project(() => {
+    write_file(
+      "unit.info",
+      record_text("src/fee.c", "VER:9f2c1ab {short_fee_hits} DA:6,1")
+        + record_text("src/tax.c", "VER:41d07ee DA:1,1 DA:2,1,123cc4167898ae3b707681c7c483a19b"),
+    )
+
+    rows = "  Job        Path\n  unit.info  src/fee.c\n  unit.info  src/tax.c\n"
+    expect run_command("check --assume-current --min-lines 50 unit.info")
+      == with_problems("{unloaded_check}\n{other_revision_problem}{rows}\n{undecided}")
+  })
+}
+
+test "an old stamp is left out where another tool's version is taken" with scenarios {
+  older = "VER:sha256:54b28a2542ae22ec7f0c302dc693d10943c5b90f6d270e29347691755fa2f44d"
+  in_short_project(() => {
+    write_file("change.diff", short_fee_diff)
+    write_file("unit.info", record_text("src/fee.c", "VER:9f2c1ab {short_fee_hits}"))
+    write_file("e2e.info", record_text("src/tax.c", "{older} DA:1,1 DA:2,1"))
+
+    rows = "  Job       Path\n  e2e.info  src/tax.c\n"
+    expect run_command(
+      "check --assume-current --diff change.diff --min-lines 50 unit.info e2e.info"
+    ) == with_problems("{short_fee_check}\n{other_revision_problem}{rows}\n{undecided}")
   })
 }
 

@@ -43,6 +43,10 @@ pub fn Job.places(self, locator: Locator) -> Map<Text, Place> {
   locator.places(@records.map(record => record.path), ties)
 }
 
+// A record that `file` holds, and how it's listed if that file turns out to be disputed.
+data HeldRecord { file: Text, omission: Omission }
+
+// Add each job, and then call `finish`.
 pub type Merge {
   pub readonly files: Map<Text, MergedFile>,
   pub readonly jobs_by_suite: Map<Text, Set<Text>> = Map(),
@@ -50,6 +54,7 @@ pub type Merge {
   locator: Locator,
   excluded: Set<Text>,
   unstamped: Unstamped,
+  held: List<HeldRecord> = [],
 }
   claim every path, file in @files { file.source.path == path }
 
@@ -127,10 +132,9 @@ fn Merge.add_record(edit self, job: Job, record: Record, place: Place) {
     @omissions == old @omissions
   }
 
-  suite = job.suite_of(record)
-  @jobs_by_suite.get_or_insert(suite, Set()).add(job.name)
+  @jobs_by_suite.get_or_insert(job.suite_of(record), Set()).add(job.name)
   left_out_for: Reason? = match place {
-    :file(path) => @add_to_file(path, record, suite)
+    :file(path) => @add_to_file(path, job, record)
     :elsewhere => :elsewhere
     :uncertain => :uncertain
   }
@@ -140,10 +144,29 @@ fn Merge.add_record(edit self, job: Job, record: Record, place: Place) {
   }
 }
 
-fn Merge.add_to_file(edit self, path: Str, record: Record, suite: Str) -> Reason? {
+fn Merge.add_to_file(edit self, path: Str, job: Job, record: Record) -> Reason? {
   if @excluded.has(path) { return none }
   edit file = @files.get(path) else return :not_source
-  file.add(record, suite, @unstamped).map(refusal => Reason.of(refusal))
+  if file.add(record, job.suite_of(record), @unstamped) is some(refusal) {
+    return Reason.of(refusal)
+  }
+
+  if revision.has_only_foreign_versions(record) {
+    omission = Omission { reason: :other_revision, job: job.name, path: record.path }
+    @held.push(HeldRecord { file: path, omission })
+  }
+
+  none
+}
+
+// Merges or lists each record that was held until every job was in.
+pub fn Merge.finish(edit self) {
+  for held in @held {
+    if @files[held.file].is_disputed() { @omissions.add(held.omission) }
+  }
+
+  @held.clear()
+  for _, edit file in @files { file.finish() }
 }
 
 // The rest of this file defines the terms of the claims above, and states the merge's laws.

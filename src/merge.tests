@@ -5,6 +5,7 @@ fn merge_of(jobs: [Job]) -> Merge {
   sources = ["src/a.c", "src/b.c"].map(path => Source(path, "a;\nb;\n"))
   var merge = Merge(locator, sources, Set.of(["test/t.c"]), :assume_current)
   for each_job in jobs { merge.add(each_job) }
+  merge.finish()
   merge
 }
 
@@ -43,6 +44,46 @@ test "every record that's left out is accounted for, unless the user excluded it
     (:no_source_file, "empty", ""),
   ]
   expect merge.files.all((_, file) => not file.is_loaded)
+}
+
+// Each body is a job's record of src/a.c. The jobs are named 0, 1 and so on, and come in any order.
+fn merge_of_bodies(bodies: [Text]) -> Merge {
+  var jobs = List<Job>()
+  for at, body in bodies {
+    jobs.insert(each(0..=at), job("{at}", [record_text("src/a.c", body)]))
+  }
+
+  merge_of(jobs)
+}
+
+fn left_out(merge: Merge) -> List<Text> {
+  expect merge.omissions.all(omission => omission.reason is :other_revision)
+  merge.omissions.map(omission => omission.job).sorted()
+}
+
+fn own_stamp() -> Text { "VER:{Source("src/a.c", "a;\nb;\n").revision}" }
+
+test "a record with another tool's version joins any that doesn't contradict it" {
+  other: Text = each("VER:r1", "", own_stamp(), "{own_stamp()} VER:r1")
+  merge = merge_of_bodies(["VER:r1 DA:1,1 DA:2,1", "{other} DA:1,1 DA:2,0"])
+  expect merge.files["src/a.c"].lines() == [:several, :only("0")] and left_out(merge).is_empty()
+}
+
+test "if other tools give a file two versions, only its other records count" {
+  other: Text = each("", own_stamp(), "{own_stamp()} VER:r3")
+  merge = merge_of_bodies(["VER:r1 DA:1,1", "VER:r1 FN:1,f", "VER:r2 DA:2,1", "{other} DA:2,1"])
+  expect merge.files["src/a.c"].lines() == [none, :only("3")]
+  expect merge.files["src/a.c"].functions.is_empty()
+  expect left_out(merge) == ["0", "1", "2"]
+}
+
+expect left_out(merge_of_bodies(["VER:r1 VER:r2 DA:1,1"])) == ["0"]
+expect left_out(merge_of_bodies(["VER:r1 DA:1,1", "{own_stamp()} VER:r2"])) == ["0"]
+
+test "a record that's shown to be of another revision doesn't dispute a file's version" {
+  merge =
+    merge_of_bodies(["VER:r2 DA:1,1", "VER:r1 {each("DA:3,1", "DA:2,1,00", "VER:sha256:00")}"])
+  expect merge.files["src/a.c"].lines() == [:only("0"), none] and left_out(merge) == ["1"]
 }
 
 // The rest of this file draws projects that are full of namesakes, and places a job in each.

@@ -4,11 +4,17 @@ import ./lcov { Function, Record }
 import ./revision { Refusal, Unstamped }
 import ./source { Source }
 
+// The records that have only another tool's version are merged apart from the rest, since a later
+// job may give the file a different one.
+pub data Held { coverage: Coverage = Coverage.new(), functions: Set<Function> = Set() }
+
 pub type MergedFile {
   pub readonly source: Source,
   pub readonly is_loaded: Bool = false,
   pub readonly coverage: Coverage = Coverage.new(),
   pub readonly functions: Set<Function> = Set(),
+  pub readonly foreign_versions: Set<Text> = Set(),
+  pub readonly held: Held? = none,
 }
   claim @is_loaded or @coverage.points.is_empty()
   // Nothing is ever merged from past the end of the file, which only another revision can have.
@@ -20,7 +26,7 @@ pub fn MergedFile.new(take source: Source) -> MergedFile {
   MergedFile { source }
 }
 
-// Merges the record, or else returns why it was refused.
+// Merges or holds the record, or else returns why it was refused.
 pub fn MergedFile.add(edit self, record: Record, suite: Str, unstamped: Unstamped) -> Refusal? {
   claim (result is none)
     == (revision.is_vouched_for(record, @source, unstamped) and revision.fits(record, @source))
@@ -41,10 +47,32 @@ pub fn MergedFile.add(edit self, record: Record, suite: Str, unstamped: Unstampe
 
   if revision.refusal(record, @source, unstamped) is some(refusal) { return refusal }
 
-  @is_loaded = true
-  @coverage.add(record.hits, suite)
-  @functions.extend(record.functions)
+  @foreign_versions.extend(record.versions.filter(version => not revision.is_stamp(version)))
+  if revision.has_only_foreign_versions(record) {
+    var held = @held.take() else Held {}
+    held.coverage.add(record.hits, suite)
+    held.functions.extend(record.functions)
+    @held = held
+  } else {
+    @is_loaded = true
+    @coverage.add(record.hits, suite)
+    @functions.extend(record.functions)
+  }
+
   none
+}
+
+// Two versions are two revisions, and nothing says which of them is the current one.
+pub fn MergedFile.is_disputed(self) -> Bool { @foreign_versions.size > 1 }
+
+// Merges the records that were held, or drops them if the file is disputed.
+pub fn MergedFile.finish(edit self) {
+  held = @held.take() else return
+  if @is_disputed() { return }
+
+  @is_loaded = true
+  @coverage.add_all(held.coverage)
+  @functions.add_all(held.functions)
 }
 
 // Two records that name different revisions are never both merged into a file, whatever the user

@@ -53,7 +53,7 @@ pub type Variant = Int where 0 <= it <= 2
 pub data Sighting { entry: Entry, line: LineNumber, variant: Variant, is_reached: Bool }
 
 // What a record's VER line says, if it isn't the file's own stamp.
-pub type Version = unstamped | older | foreign
+pub type Version = unstamped | older | foreign | other_foreign
 
 // What its lines say of its revision, if anything.
 pub type Clue = right_checksums | wrong_checksums | line_past_the_end
@@ -103,6 +103,7 @@ fn World.record(self, load: Load) -> Text {
     some(:unstamped) => ""
     some(:older) => "VER:sha256:00\n"
     some(:foreign) => "VER:r12\n"
+    some(:other_foreign) => "VER:r13\n"
   }
 
   for at, seen in load.sightings {
@@ -136,16 +137,32 @@ pub fn Run.is_tied(self) -> Bool {
       or (@prefix is :relative and paths.all(path => is_file("{folder}{path}")))
   })
 
-  has_rival and @loads.any(load => load.version is some(:unstamped | :foreign))
+  has_rival and @loads.any(load => load.version is some(:unstamped | :foreign | :other_foreign))
 }
+
+fn Load.is_foreign(self) -> Bool { @version is some(:foreign | :other_foreign) }
 
 // Returns why a record of this job doesn't count, or none if it does.
 fn World.refusal(self, run: Run, load: Load) -> Reason? {
+  if @refusal_alone(run, load) is some(reason) { return reason }
+
+  has_rival = load.is_foreign() and @runs.any(other_run => other_run.loads.any(other => {
+    other.file == load.file
+      and other.is_foreign()
+      and other.version != load.version
+      and @refusal_alone(other_run, other) is none
+  }))
+
+  if has_rival { :other_revision } else { none }
+}
+
+// Returns the same, whatever versions the file's other records have.
+fn World.refusal_alone(self, run: Run, load: Load) -> Reason? {
   if run.is_tied() { return :uncertain }
 
   is_refuted = load.clue is some(:line_past_the_end)
     or (load.clue is some(:wrong_checksums) and load.sightings.any(seen => seen.entry is :line))
-  if load.version is some(:foreign) { return :unknown_version }
+  if load.is_foreign() and not @assume_current { return :unknown_version }
   if load.version is some(:older) or is_refuted { return :other_revision }
   if load.version is some(:unstamped) and not @assume_current { :unstamped } else { none }
 }

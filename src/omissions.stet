@@ -4,7 +4,7 @@ import ./revision { Refusal }
 // A problem means that the report may be missing real coverage.
 pub table Reason  | is_problem: Bool | heading: Str {
   other_revision  | true             | "records from another revision of the file"
-  unknown_version | true             | "records with a VER line that isn't a stamp (stamp them in their job)"
+  unknown_version | true             | "records with a VER line that isn't a stamp (stamp them in their job, or pass --assume-current)"
   unstamped       | true             | "records with no stamp (stamp them in their job, or pass --assume-current)"
   uncertain       | true             | "records whose source file is uncertain (say where they belong with --map)"
   no_source_file  | true             | "jobs that name no source file (check --source and --map)"

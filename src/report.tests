@@ -24,6 +24,7 @@ fn report_on(world: World, jobs: [Job]) -> Report {
     if world.assume_current { :assume_current } else { :leave_out },
   )
   for job in jobs { merge.add(job) }
+  merge.finish()
   Report.of(merge)
 }
 
@@ -33,10 +34,22 @@ test "a report agrees with the model" (world: World) {
   expect report.has_problems() == world.has_problems()
 }
 
+// The team's records stay, since their versions may be why another team's are left out.
+fn without_hits_of(take world: World, team: Team) -> World {
+  for edit run in world.runs {
+    if run.team != team { continue }
+    for edit load in run.loads {
+      for edit seen in load.sightings { seen.is_reached = false }
+    }
+  }
+
+  world
+}
+
 test "a suite has to itself just what would be untested without it" (world: World) {
   suites = report_on(world, jobs_of(world)).suites
   for team in Team.all {
-    without = World { ..world, runs: world.runs.filter(run => run.team != team) }
+    without = without_hits_of(world, team)
     lost = [Entry.line, Entry.branch].map(entry => {
       world.tally_below("", entry).covered - without.tally_below("", entry).covered
     })

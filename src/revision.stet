@@ -5,27 +5,38 @@ import ./lcov { Checksum, Record }
 import ./md5
 import ./source { Source, revision_prefix }
 
-// What to make of a record that doesn't say which revision it's from.
+// What to make of a record that has no stamp.
 pub type Unstamped = leave_out | assume_current
 
 pub type Refusal = other_revision | unknown_version | unstamped
 
 // Another tool's version isn't a stamp, since it can't be checked against a file.
-pub fn has_stamp(record: Record) -> Bool {
-  record.versions.any(version => version.starts_with(revision_prefix))
+pub fn is_stamp(version: Str) -> Bool { version.starts_with(revision_prefix) }
+
+pub fn has_stamp(record: Record) -> Bool { record.versions.any(version => is_stamp(version)) }
+
+pub fn has_only_foreign_versions(record: Record) -> Bool {
+  not record.versions.is_empty() and not has_stamp(record)
 }
 
 pub spec fn is_vouched_for(record: Record, source: Source, unstamped: Unstamped) -> Bool {
-  (record.versions.size > 0 or unstamped is :assume_current)
-    and every version in record.versions { version == source.revision }
+  match unstamped {
+    :leave_out => record.versions.size > 0
+      and every version in record.versions { version == source.revision }
+    :assume_current => every version in record.versions {
+      version == source.revision or not version.starts_with(revision_prefix)
+    }
+  }
 }
 
 // Returns why `record` can't be counted for `source`, or none if it can.
 pub fn refusal(record: Record, source: Source, unstamped: Unstamped) -> Refusal? {
   claim (result is none) == (is_vouched_for(record, source, unstamped) and fits(record, source))
 
-  if record.versions.first_where(version => version != source.revision) is some(version) {
-    return if version.starts_with(revision_prefix) { :other_revision } else { :unknown_version }
+  for version in record.versions {
+    if version == source.revision { continue }
+    if is_stamp(version) { return :other_revision }
+    if unstamped is :leave_out { return :unknown_version }
   }
 
   if not fits(record, source) { return :other_revision }

@@ -8,11 +8,18 @@ test "a record with the file's own stamp is counted" {
   expect refusal(stamped([current().revision]), current(), either()) is none
 }
 
-test "a record with any other version is refused, even if the user vouches for it" {
+test "a record with any other stamp is refused, even if the user vouches for it" {
   older = Source("a.c", "abc\nxyz\n").revision
   expect refusal(stamped([older]), current(), either()) == :other_revision
   expect refusal(stamped([current().revision, older]), current(), either()) == :other_revision
-  expect refusal(stamped(["r1234"]), current(), either()) == :unknown_version
+  expect refusal(stamped(["r1234", older]), current(), :assume_current) == :other_revision
+  expect refusal(stamped(["sha256:"]), current(), either()) == :other_revision
+}
+
+test "a record with another tool's version is counted only if the user vouches for it" {
+  record = each(stamped(["r1234"]), stamped(["SHA256:00"]), stamped([current().revision, "r1234"]))
+  expect refusal(record, current(), :leave_out) == :unknown_version
+  expect refusal(record, current(), :assume_current) is none
 }
 
 test "a record with no stamp is counted only if the user vouches for it" {

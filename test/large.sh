@@ -48,3 +48,12 @@ done > change.diff
 "$PROGRAM" check --source project --assume-current --diff change.diff \
   --min-lines 74 --min-branches 35 job*.info > checked
 tr -s ' ' < checked | grep -qxF "$(grep -F '(total)' report)"
+
+# Another tool's version on the records of half the jobs changes nothing.
+for job in job*[13579].info; do
+  awk '{ print } /^SF:/ { print "VER:r" ++file }' $job > versioned
+  mv versioned $job
+done
+
+"$PROGRAM" report --source project --assume-current --all job*.info > mixed
+cmp forward mixed
