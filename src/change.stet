@@ -10,6 +10,10 @@ pub type Misfit = missing(Text) | binary(Text) | differs(path: Text, line_number
 // `missing` has the diff's paths that neither exist nor are excluded.
 pub fn Change.of(diff: [FileDiff], files: Map<Text, MergedFile>, missing: Set<Text>) -> Change {
   claim succeeds == every part in diff { fits(part, files, missing) }
+
+  // No source file's change slips through unseen, as binary.
+  claim if any part in diff { part.is_binary and files.has(part.path) } { fails }
+
   claim if succeeds {
     every path: Text {
       every number: Int {

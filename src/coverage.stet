@@ -88,8 +88,22 @@ pub fn Coverage.add(edit self, hits: [Hit], suite: Str) {
   }
 }
 
+// Says whether `sum` is reached by just the suites that reach `a` or `b`.
+pub spec fn is_sum(sum: Reach?, a: Reach?, b: Reach?) -> Bool {
+  (sum is none) == (a is none and b is none)
+    and is_reached(sum) == (is_reached(a) or is_reached(b))
+    and every suite: Text {
+      is_reached_by_another(sum, suite)
+        == (is_reached_by_another(a, suite) or is_reached_by_another(b, suite))
+    }
+}
+
 // Adds all that was merged into `other`.
 pub fn Coverage.add_all(edit self, other: Coverage) {
+  claim every point: Point {
+    is_sum(@points.get(point), (old @points).get(point), other.points.get(point))
+  }
+
   for point, theirs in other.points {
     edit reach = @points.get_or_insert(point, :nobody)
     match theirs {

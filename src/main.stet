@@ -99,6 +99,11 @@ fn merge_tracefiles(
   tracefiles: [cli.File],
   options: ReportOptions,
 ) -> Merge {
+  // No record is still held, where it would neither count nor be listed.
+  claim if succeeds {
+    every _, file in result.files { file.held is none }
+  }
+
   selection = options.selection()
   sources = folder.paths.filter(path => selection.counts(path)).map(path => folder.read(path))
   if sources.is_empty() {

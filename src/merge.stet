@@ -2,7 +2,7 @@
 import ./coverage { Point, Reach, is_merged, is_reached, is_reached_by_another, mentions, reaches }
 import ./lcov { Record }
 import ./locate { Locator, Place, Ties }
-import ./merged_file { MergedFile }
+import ./merged_file { MergedFile, Pile, has_foreign_version, pile_of }
 import ./omissions { Omission, Reason }
 import ./revision { Unstamped }
 import ./source { Source, revision_prefix }
@@ -69,6 +69,7 @@ pub fn Merge.new(
   // Every source file is there from the start, and so is reported even if no job loads it.
   claim every source in old sources { result.files.has(source.path) }
   claim every _, file in result.files { (old sources).has(file.source) and not file.is_loaded }
+  claim every _, file in result.files { file.held is none and file.foreign_versions.is_empty() }
 
   // The claims below judge each record by these, so they have to be what the user asked for.
   claim identical(result.locator, old locator) and identical(result.excluded, old excluded)
@@ -85,6 +86,7 @@ pub fn Merge.add(edit self, job: Job) {
   // Each file gains all that its own records say, and nothing from any other record.
   claim if job.places(old @locator) returns places {
     @has_merged(old self, job, job.records, places)
+      and @has_noted_versions(old self, job.records, places)
   }
 
   // No record goes missing without being listed, and nothing drops off the list.
@@ -96,7 +98,12 @@ pub fn Merge.add(edit self, job: Job) {
     }
   }
 
-  claim every omission in old @omissions { @omissions.has(omission) }
+  claim @keeps_lists_of(old self)
+
+  // A record that's held is remembered, so that `finish` can list it.
+  claim if job.places(old @locator) returns places {
+    every record in job.records { @remembers(old self, job, record, places.get(record.path)) }
+  }
 
   places = job.places(@locator)
   if places.all((_, place) => place is :elsewhere) {
@@ -105,7 +112,11 @@ pub fn Merge.add(edit self, job: Job) {
 
   for done, record in job.records {
     invariant @has_setup_of(old self)
-    invariant every omission in old @omissions { @omissions.has(omission) }
+    invariant @keeps_lists_of(old self)
+    invariant every each in job.records[..done] {
+      @remembers(old self, job, each, places.get(each.path))
+    }
+
     invariant every each in job.records[..done] {
       if (old self).leaves_out(each, places.get(each.path)) {
         @lists(job, each, would_miss(places.get(each.path)))
@@ -113,6 +124,7 @@ pub fn Merge.add(edit self, job: Job) {
     }
 
     invariant @has_merged(old self, job, job.records[..done], places)
+    invariant @has_noted_versions(old self, job.records[..done], places)
 
     spec before = self
     @add_record(job, record, places[record.path])
@@ -123,9 +135,17 @@ pub fn Merge.add(edit self, job: Job) {
 fn Merge.add_record(edit self, job: Job, record: Record, place: Place) {
   claim @has_setup_of(old self)
   claim @has_added(old self, job, record, place)
+  claim @remembers(old self, job, record, place)
+  claim every path: Text {
+    every version: Text {
+      @has_version(path, version)
+        == ((old self).has_version(path, version)
+          or ((old self).takes(record, place, path) and has_foreign_version(record, version)))
+    }
+  }
 
   // Just a record that's left out is listed.
-  claim every omission in old @omissions { @omissions.has(omission) }
+  claim @keeps_lists_of(old self)
   claim if (old self).leaves_out(record, place) {
     @lists(job, record, would_miss(place))
   } else {
@@ -161,6 +181,18 @@ fn Merge.add_to_file(edit self, path: Str, job: Job, record: Record) -> Reason? 
 
 // Merges or lists each record that was held until every job was in.
 pub fn Merge.finish(edit self) {
+  claim every path: Text { @has_finished(old self, path) }
+
+  // The list gains just the records that are dropped.
+  claim every omission: Omission {
+    @omissions.has(omission)
+      == ((old @omissions).has(omission) or any held in old @held {
+        held.omission == omission
+          and (old @files).get(held.file) is some(file)
+          and file.has_two_versions()
+      })
+  }
+
   for held in @held {
     if @files[held.file].is_disputed() { @omissions.add(held.omission) }
   }
@@ -198,13 +230,30 @@ spec fn Merge.lists(self, job: Job, record: Record, is_problem: Bool) -> Bool {
   }
 }
 
-spec fn Merge.reach(self, path: Str, point: Point) -> Reach? {
-  file = try @files.get(path)
-  file.coverage.points.get(point)
+spec fn Merge.keeps_lists_of(self, before: Merge) -> Bool {
+  (every omission in before.omissions { @omissions.has(omission) })
+    and every held in before.held { @held.has(held) }
 }
 
-spec fn Merge.has_loaded(self, path: Str) -> Bool {
-  @files.get(path) is some(file) and file.is_loaded
+// Says whether `record` is ready to be listed as a problem, if it's one that `start` would hold.
+spec fn Merge.remembers(self, start: Merge, job: Job, record: Record, place: Place?) -> Bool {
+  if place is some(:file(path)) and start.takes(record, place, path) and pile_of(record) is :held {
+    omission = Omission { reason: :other_revision, job: job.name, path: record.path }
+    @held.has(HeldRecord { file: path, omission })
+  }
+}
+
+spec fn Merge.reach(self, path: Str, pile: Pile, point: Point) -> Reach? {
+  file = try @files.get(path)
+  file.reach(pile, point)
+}
+
+spec fn Merge.has_records(self, path: Str, pile: Pile) -> Bool {
+  @files.get(path) is some(file) and file.has_records(pile)
+}
+
+spec fn Merge.has_version(self, path: Str, version: Text) -> Bool {
+  @files.get(path) is some(file) and file.foreign_versions.has(version)
 }
 
 // Says whether the two have the same source files, and would treat a record in the same way.
@@ -215,14 +264,30 @@ spec fn Merge.has_setup_of(self, other: Merge) -> Bool {
     and every path: Text { @files.get(path)?.source == other.files.get(path)?.source }
 }
 
-// Returns those of `records` that count for the file at `path`.
+// Returns those of `records` that go on this pile of the file at `path`.
 spec fn Merge.records_for(
   self,
   path: Str,
+  pile: Pile,
   records: [Record],
   places: Map<Text, Place>,
 ) -> [Record] {
-  records.filter(record => @takes(record, places.get(record.path), path))
+  records.filter(
+    record => @takes(record, places.get(record.path), path) and pile_of(record) == pile
+  )
+}
+
+// Says whether one of `records` that the file at `path` takes has this version of another tool's.
+spec fn Merge.takes_version(
+  self,
+  path: Str,
+  version: Text,
+  records: [Record],
+  places: Map<Text, Place>,
+) -> Bool {
+  any record in records {
+    @takes(record, places.get(record.path), path) and has_foreign_version(record, version)
+  }
 }
 
 // Says what a point's entry has to be after these records of `job` are merged.
@@ -254,9 +319,12 @@ spec fn Merge.has_merged(
   places: Map<Text, Place>,
 ) -> Bool {
   every path: Text {
-    own = start.records_for(path, records, places)
-    @has_loaded(path) == (start.has_loaded(path) or own.size > 0) and every point: Point {
-      has_gained(start.reach(path, point), @reach(path, point), point, job, own)
+    every pile: Pile {
+      own = start.records_for(path, pile, records, places)
+      @has_records(path, pile) == (start.has_records(path, pile) or own.size > 0)
+        and every point: Point {
+          has_gained(start.reach(path, pile, point), @reach(path, pile, point), point, job, own)
+        }
     }
   }
 }
@@ -264,15 +332,40 @@ spec fn Merge.has_merged(
 // Says the same of one record.
 spec fn Merge.has_added(self, before: Merge, job: Job, record: Record, place: Place?) -> Bool {
   every path: Text {
-    is_taken = before.takes(record, place, path)
-    @has_loaded(path) == (before.has_loaded(path) or is_taken) and every point: Point {
-      (was, now) = (before.reach(path, point), @reach(path, point))
-      if is_taken {
-        is_merged(was, now, record.hits, point, job.suite_of(record))
-      } else {
-        now == was
-      }
+    every pile: Pile {
+      is_taken = before.takes(record, place, path) and pile_of(record) == pile
+      @has_records(path, pile) == (before.has_records(path, pile) or is_taken)
+        and every point: Point {
+          (was, now) = (before.reach(path, pile, point), @reach(path, pile, point))
+          if is_taken {
+            is_merged(was, now, record.hits, point, job.suite_of(record))
+          } else {
+            now == was
+          }
+        }
     }
+  }
+}
+
+// Says whether each file has gained just the versions that its own records give it.
+spec fn Merge.has_noted_versions(
+  self,
+  start: Merge,
+  records: [Record],
+  places: Map<Text, Place>,
+) -> Bool {
+  every path: Text {
+    every version: Text {
+      @has_version(path, version)
+        == (start.has_version(path, version) or start.takes_version(path, version, records, places))
+    }
+  }
+}
+
+spec fn Merge.has_finished(self, before: Merge, path: Str) -> Bool {
+  match before.files.get(path) {
+    some(was) => @files.get(path) is some(file) and file.has_finished(was)
+    none => not @files.has(path)
   }
 }
 
@@ -299,11 +392,11 @@ proof fn merges_one_more(
     every point: Point {
       if start.takes(record, place, path) {
         has_gained(
-          start.reach(path, point),
-          after.reach(path, point),
+          start.reach(path, pile_of(record), point),
+          after.reach(path, pile_of(record), point),
           point,
           job,
-          start.records_for(path, job.records[..done], places) + [record],
+          start.records_for(path, pile_of(record), job.records[..done], places) + [record],
         )
       }
     }
@@ -315,13 +408,27 @@ fn with_job(start: Merge, take merge: Merge, job: Job, path: Str, point: Point) 
   proved require merge.has_setup_of(start)
   claim result.has_setup_of(start)
   claim if job.places(start.locator) returns places {
-    own = start.records_for(path, job.records, places)
-    result.has_loaded(path) == ((old merge).has_loaded(path) or own.size > 0)
-      and has_gained((old merge).reach(path, point), result.reach(path, point), point, job, own)
+    every pile: Pile {
+      own = start.records_for(path, pile, job.records, places)
+      (was, now) = ((old merge).reach(path, pile, point), result.reach(path, pile, point))
+      result.has_records(path, pile) == ((old merge).has_records(path, pile) or own.size > 0)
+        and has_gained(was, now, point, job, own)
+    }
+  }
+
+  claim if job.places(start.locator) returns places {
+    every version: Text {
+      result.has_version(path, version)
+        == ((old merge).has_version(path, version)
+          or start.takes_version(path, version, job.records, places))
+    }
   }
 
   prove every places: Map<Text, Place> {
-    merge.records_for(path, job.records, places) == start.records_for(path, job.records, places)
+    every pile: Pile {
+      merge.records_for(path, pile, job.records, places)
+        == start.records_for(path, pile, job.records, places)
+    }
   } by {
     takes_the_same(merge, start, path, job.records, places)
   }
@@ -350,11 +457,50 @@ proof fn takes_the_same(
   places: Map<Text, Place>,
 ) {
   require a.has_setup_of(b)
-  claim a.records_for(path, records, places) == b.records_for(path, records, places)
+  claim every pile: Pile {
+    a.records_for(path, pile, records, places) == b.records_for(path, pile, records, places)
+  }
 
   prove a.files.get(path)?.source == b.files.get(path)?.source
   prove every record in records {
     a.takes(record, places.get(record.path), path) == b.takes(record, places.get(record.path), path)
+  }
+}
+
+proof fn finishes_the_same(
+  a: Merge,
+  b: Merge,
+  a_after: Merge,
+  b_after: Merge,
+  path: Str,
+  point: Point,
+) {
+  require a_after.has_finished(a, path), b_after.has_finished(b, path)
+  require a.files.has(path) == b.files.has(path)
+  require every pile: Pile { a.has_records(path, pile) == b.has_records(path, pile) }
+  require every pile: Pile { a.reach(path, pile, point) == b.reach(path, pile, point) }
+  require every version: Text { a.has_version(path, version) == b.has_version(path, version) }
+  claim a_after.has_records(path, :counted) == b_after.has_records(path, :counted)
+  claim a_after.reach(path, :counted, point) == b_after.reach(path, :counted, point)
+
+  if a.files.get(path) is some(first) and b.files.get(path) is some(second) {
+    prove every version in first.foreign_versions {
+      a.has_version(path, version) and second.foreign_versions.has(version)
+    }
+
+    prove every version in second.foreign_versions {
+      b.has_version(path, version) and first.foreign_versions.has(version)
+    }
+
+    prove first.has_two_versions() == second.has_two_versions()
+    prove a.has_records(path, :held) == b.has_records(path, :held)
+    prove a.has_records(path, :counted) == b.has_records(path, :counted)
+    prove a.reach(path, :held, point) == b.reach(path, :held, point)
+    prove a.reach(path, :counted, point) == b.reach(path, :counted, point)
+    is_known_by_its_suites(
+      a_after.reach(path, :counted, point),
+      b_after.reach(path, :counted, point),
+    )
   }
 }
 
@@ -369,11 +515,29 @@ pub fn order_never_matters(
   claim result
 
   _ = (a.places(start.locator), b.places(start.locator))
-  forward = with_job(start, with_job(start, start, a, path, point), b, path, point)
-  backward = with_job(start, with_job(start, start, b, path, point), a, path, point)
-  proof is_known_by_its_suites(forward.reach(path, point), backward.reach(path, point))
+  var forward = with_job(start, with_job(start, start, a, path, point), b, path, point)
+  var backward = with_job(start, with_job(start, start, b, path, point), a, path, point)
+  prove every pile: Pile {
+    forward.reach(path, pile, point) == backward.reach(path, pile, point)
+  } by {
+    is_known_by_its_suites(forward.reach(path, pile, point), backward.reach(path, pile, point))
+  }
+
+  prove every pile: Pile {
+    forward.has_records(path, pile) == backward.has_records(path, pile)
+  }
+
+  prove every version: Text {
+    forward.has_version(path, version) == backward.has_version(path, version)
+  }
+
+  spec first = forward
+  spec second = backward
+  forward.finish()
+  backward.finish()
+  proof finishes_the_same(first, second, forward, backward, path, point)
   proof_only(
-    forward.has_loaded(path) == backward.has_loaded(path)
-      and forward.reach(path, point) == backward.reach(path, point)
+    forward.has_records(path, :counted) == backward.has_records(path, :counted)
+      and forward.reach(path, :counted, point) == backward.reach(path, :counted, point)
   )
 }

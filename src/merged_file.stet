@@ -1,8 +1,8 @@
 // One source file, and what the jobs that loaded it have seen of it.
-import ./coverage { Branch, Coverage, Point, Reach, is_merged }
+import ./coverage { Branch, Coverage, Point, Reach, is_merged, is_sum }
 import ./lcov { Function, Record }
 import ./revision { Refusal, Unstamped }
-import ./source { Source }
+import ./source { Source, revision_prefix }
 
 // The records that have only another tool's version are merged apart from the rest, since a later
 // job may give the file a different one.
@@ -19,11 +19,39 @@ pub type MergedFile {
   claim @is_loaded or @coverage.points.is_empty()
   // Nothing is ever merged from past the end of the file, which only another revision can have.
   claim every point, _ in @coverage.points { point.line_number() <= @source.lines.size }
+  claim if @held is some(held) {
+    every point, _ in held.coverage.points { point.line_number() <= @source.lines.size }
+  }
 
 pub fn MergedFile.new(take source: Source) -> MergedFile {
   claim not result.is_loaded and result.source == old source
+  claim result.held is none and result.foreign_versions.is_empty()
 
   MergedFile { source }
+}
+
+// Claims speak of the records that already count, and of those that are held, as two piles.
+pub type Pile = counted | held
+
+pub spec fn pile_of(record: Record) -> Pile {
+  if record.versions.size > 0
+      and every version in record.versions { not version.starts_with(revision_prefix) } {
+    :held
+  } else {
+    :counted
+  }
+}
+
+pub spec fn MergedFile.has_records(self, pile: Pile) -> Bool {
+  if pile is :held { @held is not none } else { @is_loaded }
+}
+
+pub spec fn MergedFile.reach(self, pile: Pile, point: Point) -> Reach? {
+  if pile is :held { (try @held).coverage.points.get(point) } else { @coverage.points.get(point) }
+}
+
+pub spec fn has_foreign_version(record: Record, version: Text) -> Bool {
+  record.versions.has(version) and not version.starts_with(revision_prefix)
 }
 
 // Merges or holds the record, or else returns why it was refused.
@@ -32,16 +60,23 @@ pub fn MergedFile.add(edit self, record: Record, suite: Str, unstamped: Unstampe
     == (revision.is_vouched_for(record, @source, unstamped) and revision.fits(record, @source))
   claim if result is not none { identical(self, old self) }
   claim if result is none {
-    @is_loaded and every point: Point {
-      is_merged(
-        (old @coverage).points.get(point),
-        @coverage.points.get(point),
-        record.hits,
-        point,
-        suite,
-      )
+    every pile: Pile {
+      is_own = pile == pile_of(record)
+      @has_records(pile) == ((old self).has_records(pile) or is_own) and every point: Point {
+        (was, now) = ((old self).reach(pile, point), @reach(pile, point))
+        if is_own { is_merged(was, now, record.hits, point, suite) } else { now == was }
+      }
     }
   }
+
+  claim every version: Text {
+    @foreign_versions.has(version)
+      == ((old @foreign_versions).has(version)
+        or (result is none and has_foreign_version(record, version)))
+  }
+
+  // Unless the user vouches for it, no record gets in without its file's stamp.
+  claim if result is none and unstamped is :leave_out { record.versions.has(@source.revision) }
 
   claim @source == old @source
 
@@ -63,10 +98,37 @@ pub fn MergedFile.add(edit self, record: Record, suite: Str, unstamped: Unstampe
 }
 
 // Two versions are two revisions, and nothing says which of them is the current one.
-pub fn MergedFile.is_disputed(self) -> Bool { @foreign_versions.size > 1 }
+pub fn MergedFile.is_disputed(self) -> Bool {
+  claim result == @has_two_versions()
+
+  @foreign_versions.size > 1
+}
+
+pub spec fn MergedFile.has_two_versions(self) -> Bool {
+  any a in @foreign_versions {
+    any b in @foreign_versions { a != b }
+  }
+}
+
+// Says whether this is what `before` has to be once every job is in.
+pub spec fn MergedFile.has_finished(self, before: MergedFile) -> Bool {
+  @source == before.source
+    and @held is none
+    and if before.has_two_versions() {
+      @is_loaded == before.is_loaded
+        and identical(@coverage, before.coverage)
+        and identical(@functions, before.functions)
+    } else {
+      @is_loaded == (before.is_loaded or before.has_records(:held)) and every point: Point {
+        is_sum(@reach(:counted, point), before.reach(:counted, point), before.reach(:held, point))
+      }
+    }
+}
 
 // Merges the records that were held, or drops them if the file is disputed.
 pub fn MergedFile.finish(edit self) {
+  claim @has_finished(old self)
+
   held = @held.take() else return
   if @is_disputed() { return }
 
@@ -75,8 +137,8 @@ pub fn MergedFile.finish(edit self) {
   @functions.add_all(held.functions)
 }
 
-// Two records that name different revisions are never both merged into a file, whatever the user
-// vouches for.
+// Two records with different stamps are never both merged into a file, whatever the user vouches
+// for. Nor are two with any different versions, if the user vouches for nothing.
 pub fn revisions_never_meet(
   take file: MergedFile,
   a: Record,
@@ -84,11 +146,31 @@ pub fn revisions_never_meet(
   unstamped: Unstamped,
 ) -> Bool {
   require a.versions.size > 0, b.versions.size > 0, a.versions[0] != b.versions[0]
+  require unstamped is :leave_out
+    or (revision.is_stamp(a.versions[0]) and revision.is_stamp(b.versions[0]))
   claim result
 
   is_first_refused = file.add(a, "first", unstamped) is not none
   is_second_refused = file.add(b, "second", unstamped) is not none
   is_first_refused or is_second_refused
+}
+
+// Nor does vouching for them combine two records that have only other tools' versions, if those
+// differ: one is refused, or else neither counts.
+pub fn foreign_versions_never_meet(start: MergedFile, a: Record, b: Record) -> ProofOnly<Bool> {
+  require a.versions.size > 0, b.versions.size > 0, a.versions[0] != b.versions[0]
+  require not revision.has_stamp(a), not revision.has_stamp(b)
+  claim result
+
+  var file = copy start
+  is_first_refused = file.add(a, "first", :assume_current) is not none
+  is_second_refused = file.add(b, "second", :assume_current) is not none
+  file.finish()
+  proof_only(
+    is_first_refused
+      or is_second_refused
+      or (file.is_loaded == start.is_loaded and identical(file.coverage, start.coverage))
+  )
 }
 
 // Returns who reaches each line, from the first. It's none for a line that doesn't count.
