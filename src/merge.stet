@@ -484,17 +484,7 @@ proof fn finishes_the_same(
   claim a_after.reach(path, :counted, point) == b_after.reach(path, :counted, point)
 
   if a.files.get(path) is some(first) and b.files.get(path) is some(second) {
-    prove every version in first.foreign_versions {
-      a.has_version(path, version) and second.foreign_versions.has(version)
-    }
-
-    prove every version in second.foreign_versions {
-      b.has_version(path, version) and first.foreign_versions.has(version)
-    }
-
     prove first.has_two_versions() == second.has_two_versions()
-    prove a.has_records(path, :held) == b.has_records(path, :held)
-    prove a.has_records(path, :counted) == b.has_records(path, :counted)
     prove a.reach(path, :held, point) == b.reach(path, :held, point)
     prove a.reach(path, :counted, point) == b.reach(path, :counted, point)
     is_known_by_its_suites(
@@ -521,14 +511,6 @@ pub fn order_never_matters(
     forward.reach(path, pile, point) == backward.reach(path, pile, point)
   } by {
     is_known_by_its_suites(forward.reach(path, pile, point), backward.reach(path, pile, point))
-  }
-
-  prove every pile: Pile {
-    forward.has_records(path, pile) == backward.has_records(path, pile)
-  }
-
-  prove every version: Text {
-    forward.has_version(path, version) == backward.has_version(path, version)
   }
 
   spec first = forward
