@@ -67,6 +67,6 @@ Checking
 - A new path with no leading `b/`, as from `--no-prefix`, is taken whole. One that leaves the source folder, or goes through a link, doesn't exist.
 - A link, a submodule, and a hidden or ignored file all exist, so changes to them are passed over. So is a missing file that the diff adds no lines to.
 - A source file that the diff adds or changes as binary is refused, even if another part of the diff shows its lines. One that's only renamed or copied, or has its mode changed, isn't.
-- A binary change's path is that of its `rename to` or `copy to` line, or else the second on its `diff --git` line. If there's no telling where that starts, the diff is refused.
+- A binary change's path is that of its `rename to` or `copy to` line, or else the second on its `diff --git` line, which keeps a leading `b/` if the first is the same. If there's no telling where that starts, the diff is refused.
 - Lines are compared without their endings, so it doesn't matter whether the diff and the file agree on a final newline. An excluded file isn't compared.
 - A diff may name a file twice. Each part has to fit the source, and a line that both add counts once.

@@ -52,6 +52,8 @@ Then gather the stamped files, and report in a checkout of the revision that you
 
 A record is counted only if its stamp matches the file in that checkout. Any other is left out and listed. With `--assume-current` you vouch for the records that have no stamp, and those are then left out only if a line number or a line's checksum shows another revision.
 
+That takes in records with another tool's `VER:` line, such as the file's last commit. But if those lines give one file different versions, they can't all be current. The records that have only such a line are then listed as from another revision, until you drop the stale tracefile or stamp each in its job.
+
 Each job's prefix is worked out from its paths: it's the one that turns the most of them into files of the source folder. No prefix wins a tie. So if the project has src/index.js and web/src/index.js, and a job names only `src/index.js`, both `stamp` and `report` leave its records out as a problem until `--map` says where it ran. Give that to the job's own `stamp`, since `report` applies it to every job. A stamped tracefile needs no `--map`.
 
 | Option | |
@@ -97,6 +99,8 @@ At least one minimum is required. Each is from 0 to 100, with one decimal place 
 
 The diff's paths have to start from the source folder. If that's below the repository's top, use `git diff --relative` in it, or `git diff --relative=app` for `--source app`. `--map` doesn't apply to them, and changes to files that aren't source are passed over. `check` prints nothing and exits with 2 if the diff is damaged, if it adds lines to a path that doesn't exist and isn't excluded, or if an added or context line differs from the source file's.
 
+It does the same if the diff adds or changes a source file as binary, as git does for one that's in UTF-16 or marked `-diff` in .gitattributes. Use `git diff --text` for those. A binary change to a file that's deleted, missing, excluded or not source is passed over.
+
 `--diff -` reads standard input. An empty diff passes, so use `set -o pipefail` with it, or a `git diff` that fails will go unnoticed.
 
 ## What's proved, and what's only tested
@@ -104,7 +108,7 @@ The proofs run from the parsed records and the lines of the source files to the 
 
 - **Exclusion marks.** A line or its branches are excluded just when it has its own mark, or lies in a section from a start mark to the next stop mark, short of any code on that mark's line. Any other start or stop mark is listed as a stray. An excluded line or branch never counts, and a function whose first line is excluded isn't listed. Splitting a file into lines, and recognizing code or a mark on a line, are only tested.
 - **Paths.** All of a job's paths are read with one prefix. The longest `--map` that fits a path places it. Any other path counts for a file only if the prefix leads there, or if it's that file's whole name. A path with neither a `--map` nor the prefix that ends like a source file's is never taken for a library's. Once `--map FROM=.` has placed one of the job's files, no other prefix is guessed. If any of a job's records has no stamp, and the vote on its prefix is tied, then none of its paths leads to a file without `--map`. A prefix wins a vote just when it has more votes than any other or, where stamps allow a tie to be settled, is the outer one of those with the most, with no `..` on the way to a rival. That a stamped tracefile needs no `--map`, normalizing a path, adding a package's folder, and gathering the votes are only tested.
-- **Revisions.** A record changes no coverage if it has a version other than the file's, or has none and you didn't vouch for it. Two records with different versions are never both merged into a file, and nor is a line past its end. Working out the hash, and the check of line checksums, are only tested.
+- **Revisions.** A record changes no coverage if it has a stamp other than the file's. Unless you vouch for it, it has to have the file's stamp and no other version. Two records with different stamps never both count for a file, and nor do two unstamped ones with different versions from another tool, or a line past the file's end. Working out the hash, and the check of line checksums, are only tested.
 - **Stamping.** `stamp` never gives a new version to a record that has a stamp, or stamps a file to which the tracefile gives two versions. It writes or lists as many records as it read. That the stamp is the file's own hash, and the text that's written, are only tested.
 - **Merging.** Each record is merged into the file that its path leads to and no other, or else it's listed as left out, unless you excluded that file. It's listed as a problem if its path leads to a file in the source folder, whatever the extension, or is uncertain. A line, branch or function is covered just when some merged record reached it. It belongs to one suite just when that suite reached it and no other did. Swapping two jobs, or repeating a record, changes nothing about who reached it. Choosing a record's suite is only tested.
 - **Files that no job loaded.** Every source file stays in the merge. If no job loaded it, each line of code that isn't excluded is uncovered, and it's listed if it has any. Choosing the source files, by .gitignore, `--include` and `--exclude`, is only tested.
@@ -112,12 +116,12 @@ The proofs run from the parsed records and the lines of the source files to the 
 - **Functions.** A function's numbers are those of the lines from its first to its last, and those with the most untested lines come first. Gathering the functions from the records, and choosing each one's name and last line, are only tested.
 - **Stretches.** A stretch has no tested line in it, none is cut in two, and together a file's stretches have each of its untested lines once. The report has all of them, with the longest first.
 - **Suites.** In each file, a suite is credited with just the lines and branches that it alone reaches. Adding up the files, and ranking the suites, are only tested.
-- **Diffs.** A parsed diff is accepted just when each of its added and context lines in a source file is that file's line, and it adds no line to a path that was found missing. The change is then just the added lines. Parsing the diff, finding which paths are missing, and stopping the command for a diff that's refused are only tested.
+- **Diffs.** A parsed diff is accepted just when each of its added and context lines in a source file is that file's line, it gives no source file as binary, and it adds no line to a path that was found missing. The change is then just the added lines. Parsing the diff, which includes recognizing a binary change and its path, finding which paths are missing, and stopping the command for a diff that's refused are only tested.
 - **Checking.** `check` counts just the lines and branches that `report` does, on the lines that the change adds if there is one, and agrees with it on which are covered. Its total takes in every source file once. It's undecided just when there's a problem. It passes just when there's none, and the total's exact share meets each minimum. Reading a minimum, saying which was missed, and listing the files and what's untested in them are only tested.
 
 The proofs are about calls that return, so none rules out a crash. Reading tracefiles, the command line, the order of tied rows, the printed text and the exit code are only tested too.
 
-The tests compare whole reports with a [plain model of the spec](src/model.tests), on generated projects that have sections, stray marks, `--exclude`, and records with every kind of version and checksum. They do that through the command as well, with jobs that `stamp` different revisions. Shuffling the jobs must change no byte of the report. `check` is compared with the model too, on generated diffs, with the jobs in both orders. Other generated jobs have packages, lookalikes and `--map`, and no path may count for a file that it isn't, short of the cases below. In projects full of namesakes, the vote is compared with trying every prefix. Generated files with known and unknown extensions check the total and the exit code. Generated source files have functions whose ends are known, and comments and strings. Scripts run the built program on Node's and git's real output, and on 48 jobs over 200,000 lines. By hand, 48 jobs over a million lines (590 MB of tracefiles) took 6 to 8 seconds and 280 MB. Checking a diff that adds all those lines took about as long, and 340 MB.
+The tests compare whole reports with a [plain model of the spec](src/model.tests), on generated projects that have sections, stray marks, `--exclude`, and records with every kind of version and checksum. They do that through the command as well, with jobs that `stamp` different revisions. Shuffling the jobs must change no byte of the report. `check` is compared with the model too, on generated diffs, with the jobs in both orders. Other generated jobs have packages, lookalikes and `--map`, and no path may count for a file that it isn't, short of the cases below. In projects full of namesakes, the vote is compared with trying every prefix. Generated files with known and unknown extensions check the total and the exit code. Generated source files have functions whose ends are known, and comments and strings. Scripts run the built program on Node's and git's real output, and on 48 jobs over 200,000 lines. By hand, 48 jobs over a million lines (590 MB of tracefiles) took 6 to 8 seconds and 280 MB. Checking a diff that adds all those lines took about as long, and 340 MB. Mixing jobs that have another tool's versions with jobs that don't took 400 MB.
 
 Nothing can check these:
 - With no `--map FROM=.`, a job that has more of one library's lookalikes than of its own files takes the library's folder for its prefix. Its own files outside that folder, if it has any, are then listed as a problem.
@@ -125,5 +129,5 @@ Nothing can check these:
 - A file of an unknown extension that no job has a record of isn't in the totals, and isn't mentioned, unless `--include` names it.
 - Where a record doesn't say where a function ends, the guess can be wrong, as for a Python function with a string at the left margin.
 - A tracefile that was cut short between two records looks whole. So does a diff that was cut between two hunks or files, or in the header of a file that was renamed or had its mode changed.
-- A source file that git calls binary, as it does one marked `-diff` in .gitattributes, adds no lines to a change unless you use `git diff --text`.
+- If a diff's paths don't start from the source folder, as when it lacks `--relative`, its files look missing. That's refused only if it adds a line, so a diff with nothing but binary changes then passes.
 - `stamp` trusts that the source folder is still as the tests saw it, so jobs that are stamped afterward in one checkout are combined even if their `VER:` lines differed. `--assume-current` trusts you.
