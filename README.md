@@ -104,30 +104,35 @@ It does the same if the diff adds or changes a source file as binary, as git doe
 `--diff -` reads standard input. An empty diff passes, so use `set -o pipefail` with it, or a `git diff` that fails will go unnoticed.
 
 ## What's proved, and what's only tested
-The proofs run from the parsed records and the lines of the source files to the report's numbers and `check`'s verdict. Each point says what's proved, and then where that proof stops.
+The proofs run from the parsed records and the lines of the source files to the report's numbers and `check`'s verdict. They're about calls that return, so none rules out a crash. These jobs are only tested, and every rule below relies on them:
 
-- **Exclusion marks.** A line or its branches are excluded just when it has its own mark, or lies in a section from a start mark to the next stop mark, short of any code on that mark's line. Any other start or stop mark is listed as a stray. An excluded line or branch never counts, and a function whose first line is excluded isn't listed. Splitting a file into lines, and recognizing code or a mark on a line, are only tested.
-- **Paths.** All of a job's paths are read with one prefix. The longest `--map` that fits a path places it. Any other path counts for a file only if the prefix leads there, or if it's that file's whole name. A path with neither a `--map` nor the prefix that ends like a source file's is never taken for a library's. Once `--map FROM=.` has placed one of the job's files, no other prefix is guessed. If any of a job's records has no stamp, and the vote on its prefix is tied, then none of its paths leads to a file without `--map`. A prefix wins a vote just when it has more votes than any other or, where stamps allow a tie to be settled, is the outer one of those with the most, with no `..` on the way to a rival. That a stamped tracefile needs no `--map`, normalizing a path, adding a package's folder, and gathering the votes are only tested.
-- **Revisions.** A record changes no coverage if it has a stamp other than the file's. Unless you vouch for it, it has to have the file's stamp and no other version. Two records with different stamps never both count for a file, and nor do two unstamped ones with different versions from another tool, or a line past the file's end. Working out the hash, and the check of line checksums, are only tested.
-- **Stamping.** `stamp` never gives a new version to a record that has a stamp, or stamps a file to which the tracefile gives two versions. It writes or lists as many records as it read. That the stamp is the file's own hash, and the text that's written, are only tested.
-- **Merging.** Each record is merged into the file that its path leads to and no other, or else it's listed as left out, unless you excluded that file. It's listed as a problem if its path leads to a file in the source folder, whatever the extension, or is uncertain. A line, branch or function is covered just when some merged record reached it. It belongs to one suite just when that suite reached it and no other did. Swapping two jobs, or repeating a record, changes nothing about who reached it. Choosing a record's suite is only tested.
-- **Files that no job loaded.** Every source file stays in the merge. If no job loaded it, each line of code that isn't excluded is uncovered, and it's listed if it has any. Choosing the source files, by .gitignore, `--include` and `--exclude`, is only tested.
-- **Folders.** A folder's lines and branches are the sums over just the files below it, and the total takes in every file. A share is rounded to 100% only if it's everything, or to 0% only if it's nothing. Which other folders get a row is only tested.
+- Reading the tracefiles and the options, such as `--assume-current` and the minimums, and passing them to the proved code.
+- Choosing the source files, by .gitignore, `--include` and `--exclude`.
+- Splitting a source file into lines, and recognizing the code and the marks on them.
+- The printed text, the order of tied rows, and the exit code.
+
+Each point says what's proved, and then what else is only tested. [REVIEWS.md](REVIEWS.md) has the known bugs.
+
+- **Exclusion marks.** A line or its branches are excluded just when it has its own mark, or lies in a section. A section runs from a start mark to the next stop mark, short of any code on that mark's line. A start or stop mark with no partner is listed as a problem. An excluded line or branch never counts, and a function whose first line is excluded isn't listed.
+- **Paths.** The longest `--map` that fits a path places it. A job's other paths are all read with one prefix, and each counts for a file only if that prefix leads there, or if it's the file's whole name. A path outside the prefix that ends like a source file's is never passed over as a library's. Once `--map FROM=.` has placed one of the job's files, no other prefix is guessed. If prefixes tie, and any of the job's records has no stamp, none of its paths counts without `--map`. Choosing the prefix is only tested, apart from counting the votes for each, so no proof says that a record finds the right file. Tidying a path, adding a package's folder, and placing a stamped tracefile with no `--map` are only tested too.
+- **Revisions.** A record never counts if it has a stamp other than its file's, or a line past the file's end. Without `--assume-current`, it has to have the file's stamp and no other version. With it, two unstamped records that give a file different versions never both count. Working out the hash, and checking a line's checksum, are only tested.
+- **Stamping.** `stamp` never changes a record's stamp, or stamps a file to which the tracefile gives two versions. It writes or lists as many records as it read. That it stamps every record that it should, and with the file's own hash, is only tested.
+- **Merging.** Each record is merged into the file that its path leads to and no other, or else it's listed as left out, unless you excluded that file. Leaving a record out is a problem if its file is uncertain, or is in the source folder, whatever the extension. A line, branch or function is covered just when some merged record reached it. It belongs to one suite just when that suite reached it and no other did. Swapping two jobs, or repeating a record, changes nothing about who reached it. Choosing a record's suite, and noticing a job that's empty or names no source file, are only tested.
+- **Files that no job loaded.** Every source file stays in the merge. If no job loaded it, each line that was recognized as code and isn't excluded is uncovered, and the file is listed if it has any.
+- **Folders.** A folder's lines and branches are the sums over just the files below it, and the total takes in every file. A share is rounded to 100% only if it's everything, or to 0% only if it's nothing. Which folders get a row, besides the total, is only tested.
 - **Functions.** A function's numbers are those of the lines from its first to its last, and those with the most untested lines come first. Gathering the functions from the records, and choosing each one's name and last line, are only tested.
 - **Stretches.** A stretch has no tested line in it, none is cut in two, and together a file's stretches have each of its untested lines once. The report has all of them, with the longest first.
 - **Suites.** In each file, a suite is credited with just the lines and branches that it alone reaches. Adding up the files, and ranking the suites, are only tested.
-- **Diffs.** A parsed diff is accepted just when each of its added and context lines in a source file is that file's line, it gives no source file as binary, and it adds no line to a path that was found missing. The change is then just the added lines. Parsing the diff, which includes recognizing a binary change and its path, finding which paths are missing, and stopping the command for a diff that's refused are only tested.
-- **Checking.** `check` counts just the lines and branches that `report` does, on the lines that the change adds if there is one, and agrees with it on which are covered. Its total takes in every source file once. It's undecided just when there's a problem. It passes just when there's none, and the total's exact share meets each minimum. Reading a minimum, saying which was missed, and listing the files and what's untested in them are only tested.
-
-The proofs are about calls that return, so none rules out a crash. Reading tracefiles, the command line, the order of tied rows, the printed text and the exit code are only tested too.
+- **Diffs.** A parsed diff is refused just when it gives a source file as binary, adds a line to a missing file, or has an added or context line that differs from the source file's. Otherwise the change is just the added lines. Parsing the diff, which includes noticing damage and finding a binary change and its path, is only tested. So are finding which files are missing, and stopping the command for a diff that's refused.
+- **Checking.** `check` counts just the lines and branches that `report` does, or those of them that the change adds, and agrees with it on which are covered. Its total takes in every source file once. It's undecided just when there's a problem. It passes just when there's none, and the total's exact share meets each minimum. Saying which minimum was missed, and listing the files and what's untested in them, are only tested.
 
 The tests compare whole reports with a [plain model of the spec](src/model.tests), on generated projects that have sections, stray marks, `--exclude`, and records with every kind of version and checksum. They do that through the command as well, with jobs that `stamp` different revisions. Shuffling the jobs must change no byte of the report. `check` is compared with the model too, on generated diffs, with the jobs in both orders. Other generated jobs have packages, lookalikes and `--map`, and no path may count for a file that it isn't, short of the cases below. In projects full of namesakes, the vote is compared with trying every prefix. Generated files with known and unknown extensions check the total and the exit code. Generated source files have functions whose ends are known, and comments and strings. Scripts run the built program on Node's and git's real output, and on 48 jobs over 200,000 lines. By hand, 48 jobs over a million lines (590 MB of tracefiles) took 6 to 8 seconds and 280 MB. Checking a diff that adds all those lines took about as long, and 340 MB. Mixing jobs that have another tool's versions with jobs that don't took 400 MB.
 
 Nothing can check these:
 - With no `--map FROM=.`, a job that has more of one library's lookalikes than of its own files takes the library's folder for its prefix. Its own files outside that folder, if it has any, are then listed as a problem.
-- A job that had a package at an absolute path, such as web/ at /app, needs `--map /app=web`. Without it, a path that has a namesake at the top of the source folder is counted for that file.
+- A job that had a package at an absolute path, such as web/ at /app, needs `--map /app=web`. Without it, a path that has a namesake at the top of the source folder is counted for that file. The same goes for a job that ran in web/test/ and wrote paths such as `../src/a.js`, which needs `--map ..=web`.
 - A file of an unknown extension that no job has a record of isn't in the totals, and isn't mentioned, unless `--include` names it.
 - Where a record doesn't say where a function ends, the guess can be wrong, as for a Python function with a string at the left margin.
 - A tracefile that was cut short between two records looks whole. So does a diff that was cut between two hunks or files, or in the header of a file that was renamed or had its mode changed.
-- If a diff's paths don't start from the source folder, as when it lacks `--relative`, its files look missing. That's refused only if it adds a line, so a diff with nothing but binary changes then passes.
+- If a diff's paths don't start from the source folder, as when it lacks `--relative` or git's `diff.mnemonicPrefix` is set, its files look missing. That's refused only if it adds a line, so a diff with nothing but binary changes then passes.
 - `stamp` trusts that the source folder is still as the tests saw it, so jobs that are stamped afterward in one checkout are combined even if their `VER:` lines differed. `--assume-current` trusts you.
