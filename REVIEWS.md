@@ -52,3 +52,44 @@ README.md or NOTES.md gives each of these, and I saw each happen.
 - **Is a hidden file source?** `check` fails on a new .eslintrc.js, though NOTES.md says under Checking that changes to a hidden file are passed over. Elsewhere it speaks only of hidden folders.
 
 These limits, which you've already kept, still give a wrong answer with exit code 0: a package at `/app`, a library's lookalikes, and stamping two revisions afterward. So do a diff that's cut between files, and the guessed end of a Python function.
+
+## 2027-01-06, at 556a50f
+The code is as it was for the review above, so its findings stand, and this one looked elsewhere. Three jobs of real C++ (gcov's data, which I turned into LCOV) gave the covered lines, branches, calls and suites' shares that I counted independently, in every order. So did the added lines of 3,750 real diffs, with renames, copies, rewrites, odd names and 15 sets of git's options. Dangling links, and a .gitignore with CR LF and a byte-order mark, were fine. Nothing took over 5 seconds: not 1,500 packages of namesakes, 20,000 suites, 100,000 functions in a file, or 10 million checksums. I didn't try the real output of lcov, llvm-cov or coverage.py.
+
+### Bugs, worst first
+`ok.info` is as above.
+
+**6. The coverage of a hidden or ignored file is credited to a namesake, and `stamp` certifies that.**
+- Input: the project has .github/bot/index.js, and a change adds an untested index.js at the top. The bot's job runs at the top, and writes `SF:.github/bot/index.js`, `DA:1,1` and `end_of_record`. Stamp that, and run `check --diff - --min-lines 100` on the change. The same happens with a dist/index.js that .gitignore ignores.
+- Right: the record is listed as hidden or ignored, or as uncertain, and `check` doesn't pass. No job loaded index.js (rules 1 and 4). This is near README.md's limit on a library's lookalikes, but here the path is exactly that of a file in the checkout. If dist/ isn't ignored, the same record is a problem.
+- Seen: `stamp` writes it as `SF:index.js`, with no warning. `check` prints 1/1 and PASS. Both exit with 0.
+
+**7. Code on a line that only starts like a line comment is hidden from `check`.**
+- Input: no job loads page.py. Change `n * 2` to `1 / 0`, so that `page` raises an error, and run `git diff | covmerge check --diff - --min-lines 100 ok.info`.
+
+      def page(n):
+          return f"""
+      # Total: {n * 2}
+      """
+
+- Right: 0/1 and FAIL. The line is no comment, so it's uncovered (rule 4). Unlike bug 2, this needs no `/*`.
+- Seen: 0/0, PASS and exit code 0. A line `#{charge(n)}` in a Ruby heredoc doesn't count either. Nor does `--[[ old ]] charge(1)` in Lua or `#= x =# charge(1)` in Julia, though NOTES.md says that such comments count as code.
+
+**8. A text diff that's cut inside a hunk's last line passes, if that file isn't source.**
+- Input: a commit adds data.json (one line, of 23 KB) and an untested new.c. Run `git diff HEAD~ | head -c 8192 | covmerge check --diff - --min-lines 100 ok.info`.
+- Right: exit code 2, for a damaged diff. It ends in the middle of a line, which git never does, and not between two hunks or files. The whole diff gives FAIL. Unlike bug 3, this needs no `--binary`.
+- Seen: 0/0, PASS and exit code 0.
+
+**9. PHP's `#` comments count as untested code.**
+- Input: add the line `# A note.` to a .php file that no job loads, and check that diff with `--min-lines 100`.
+- Right: 0/0 and PASS, as for `// A note.`. PHP is a known language, and NOTES.md says that a line with only comments doesn't count.
+- Seen: 0/1, FAIL and exit code 4.
+
+### For the owner to decide
+I saw each of these. The documents allow them, or don't say.
+- **Does a record with no `DA:` lines mean that a job loaded the file?** Today it does, so a file of untested code drops out of the totals and of every list, and `check` passes a change that adds it. That matters for any tool that writes an empty record for each file that no test loaded.
+- **Should a guessed end of a function be marked as a guess?** It differed from gcov's for 241 of 809 functions in GCC's C++ headers, when the records gave only first lines. A constructor whose `: b(n)` lines up with its name is cut to its first line, and shown as 1/1 and 100% with an untested line in its body. README.md's only example is an odd Python function.
+- **Should a diff's missing path be refused even if `--exclude` matches it?** With `--source tools/lint --exclude tools` and no `--relative`, every path looks excluded, and a new untested file passes. README.md's limits suggest that such a diff is refused once it adds a line. Likewise, with `--no-prefix`, a new b/ok.c that's a copy of ok.c passes on ok.c's coverage.
+- **Should options that conflict be refused?** Given `--diff` twice, `check` judges only the last. Given `--map /app=web --map /app=api`, `report` credits both jobs to web/. Neither warns.
+- **Should `--min-branches` alone pass code that no job loaded?** A new file with an `if` has 0/3 lines and 0/0 branches, and passes `--min-branches 100`.
+- **Should `check` count code that arrives with no added line?** It passes an untested function that's brought back by deleting its `/*` and `*/` lines, n.txt renamed to n.c, and an untested copy of a file under `git diff -C -C`.
