@@ -1033,6 +1033,50 @@ test "an old stamp is left out where another tool's version is taken" with scena
   })
 }
 
+fn hits_on(paths: [Str]) -> Text { paths.map(path => record_text(path, "DA:1,1")).join("") }
+
+// A job has run in web/test/, and one of its files has a namesake at the top.
+fn in_project_with_job_below(scene: fn()) {
+  scenarios.run(main, autostart: false, () => {
+    write_file("src/index.js", "top();\n")
+    write_file("src/main.js", "main();\n")
+    write_file("web/src/index.js", "web();\n")
+    write_file("web/src/a.js", "a();\n")
+    write_file("web/src/b.js", "b();\n")
+    write_file("web.info", hits_on(["../src/index.js", "../src/a.js", "../src/b.js"]))
+    scene()
+  })
+}
+
+const uncertain_problem =
+  "PROBLEM: left out records whose source file is uncertain (say where they belong with --map)\n"
+
+test "a job whose .. may be a package is left out until --map places it" with scenarios {
+  rows = "  Job       Path\n  web.info  ../src/a.js\n  web.info  ../src/b.js\n"
+    + "  web.info  ../src/index.js\n"
+  in_project_with_job_below(() => {
+    stamped = run_command("stamp web.info")
+    expect stamped.exit_code == 1 and stamped.stdout == "" and stamped.stderr.contains("uncertain")
+
+    merged = run_command("{each("report", "check --min-lines 0")} --assume-current web.info")
+    expect merged.exit_code == 1 and merged.stdout.contains("{uncertain_problem}{rows}")
+
+    stamp_into("web.info", "--map ..=web web.info")
+    expect run_command("report web.info").stdout.contains("3/3  100.0%       0/0  -  web/src/\n")
+  })
+}
+
+test "a job's .. is the top if no package fits as many of its paths" with scenarios {
+  index_stamp = "VER:sha256:07a240e743368bdd7ae79043e28a2b0b1b37ba95a5c7baaedd5fb003eb73d1f3"
+  main_stamp = "VER:sha256:127eea722b11492340850c93eafee349d777c1a140e77abfaa943055317d8413"
+  in_project_with_job_below(() => {
+    write_file("top.info", hits_on(["../src/index.js"]) + record_text("../src/main.js", "DA:1,0"))
+    first = record_text("src/index.js", "{index_stamp} DA:1,1")
+    second = record_text("src/main.js", "{main_stamp} DA:1,0")
+    expect run_command("stamp top.info") == CommandResult { stdout: "TN:\n{first}TN:\n{second}" }
+  })
+}
+
 // The rest of this file compares the command with the model, on generated projects and jobs.
 
 fn check_out(world: World, edited: File? = none) {
