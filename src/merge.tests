@@ -128,6 +128,30 @@ test "no unstamped path counts for another file, whichever folder its job ran in
   }
 }
 
+// Returns the path to a source file from a folder of tests in `home`.
+fn path_from_tests(home: Folder, name: Str) -> Text {
+  shared =
+    Folder.all.count(each => home.path.starts_with(each.path) and name.starts_with(each.path))
+  levels = 2 + home.path.count("/") - shared
+  "{"../".repeat(levels)}{name.split('/').list()[shared - 1..].join("/")}"
+}
+
+expect path_from_tests(:web_src, "web/page.js") == "../../page.js"
+
+test "no unstamped path counts for another file, however far it climbs from its job's folder" (
+  others: List<File>,
+  loaded: List<File>,
+  home: Folder,
+) {
+  own = loaded.first_items(4).map(file => file.path())
+  paths = own.map(name => path_from_tests(home, name))
+  project = Set.of(own + others.map(file => file.path())).keys()
+  places = places_in(project, paths.map(path => (path, Version.missing)))
+  for at, path in paths {
+    if places[path] is :file(name) { expect name == own[at] }
+  }
+}
+
 // Tries every prefix that these jobs could have, and returns the file that each makes of each path.
 fn readings(project: [Text], paths: [Text]) -> List<Map<Text, Text>> {
   removed = Folder.all.flat_map(folder => ["{folder.path}", "/ci/{folder.path}"])
