@@ -34,6 +34,7 @@ Source files
 
 Paths
 - Each tracefile is taken to have one prefix: the one that turns more of its paths into files of the source folder than any other does. That's a guess, so a library's lookalikes can outvote the job's own files. Relative paths may instead lack a prefix, as when a job runs in one package. A path that starts with `..` has no say in which package.
+- A guessed prefix that starts with `..` is tied if reading its leading `..`s as some package's folder, as `--map ..=web` does, would place at least as many of the job's paths. Any folder below the top is a package, unless it's hidden or ignored.
 - An absolute path is never read as a package's. A job that had web/ at /app needs `--map /app=web`.
 - If `--map FROM=.` places any of a tracefile's paths in a source file, FROM is its prefix, however many paths have another.
 - A path that any other `--map` places in a source file still counts toward its tracefile's prefix. So if the mapped paths are the most, any other folder needs its own `--map`.

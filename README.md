@@ -56,6 +56,8 @@ That takes in records with another tool's `VER:` line, such as the file's last c
 
 Each job's prefix is worked out from its paths: it's the one that turns the most of them into files of the source folder. No prefix wins a tie. So if the project has src/index.js and web/src/index.js, and a job names only `src/index.js`, both `stamp` and `report` leave its records out as a problem until `--map` says where it ran. Give that to the job's own `stamp`, since `report` applies it to every job. A stamped tracefile needs no `--map`.
 
+A prefix that starts with `..` also ties with any package that fits as many of the paths, so a job that ran in web/test/ and names `../src/index.js` needs `--map ..=web`.
+
 | Option | |
 |-|-|
 | `--source DIR` | The project's source folder. By default, the current one. |
@@ -130,7 +132,7 @@ The tests compare whole reports with a [plain model of the spec](src/model.tests
 
 Nothing can check these:
 - With no `--map FROM=.`, a job that has more of one library's lookalikes than of its own files takes the library's folder for its prefix. Its own files outside that folder, if it has any, are then listed as a problem.
-- A job that had a package at an absolute path, such as web/ at /app, needs `--map /app=web`. Without it, a path that has a namesake at the top of the source folder is counted for that file. The same goes for a job that ran in web/test/ and wrote paths such as `../src/a.js`, which needs `--map ..=web`.
+- A job that had a package at an absolute path, such as web/ at /app, needs `--map /app=web`. Without it, a path that has a namesake at the top of the source folder is counted for that file.
 - A file of an unknown extension that no job has a record of isn't in the totals, and isn't mentioned, unless `--include` names it.
 - Where a record doesn't say where a function ends, the guess can be wrong, as for a Python function with a string at the left margin.
 - A tracefile that was cut short between two records looks whole. So does a diff that was cut between two hunks or files, or in the header of a file that was renamed or had its mode changed.

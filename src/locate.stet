@@ -48,6 +48,17 @@ pub fn simplify(path: Str) -> Text {
 // This is also true of C:/a and file:/a.
 fn is_absolute(path: Str) -> Bool { path.starts_with("/") or path.cut('/').0.ends_with(":") }
 
+// Returns the number of .. names at the start of a simplified path, and the rest of it.
+fn split_climb(path: Str) -> (Int, Str) {
+  var levels = 0, rest = path
+  while rest.strip_prefix("../") is some(below) {
+    levels += 1
+    rest = below
+  }
+
+  (levels, rest)
+}
+
 // Returns each position at which one of the path's names starts.
 pub fn name_starts(path: Str) -> List<Int> {
   claim every at: Int {
@@ -78,6 +89,7 @@ pub type Ties = refuse | prefer_outer
 pub type Locator {
   pub readonly files: Set<Text>,
   folders_by_ending: Map<Text, List<Text>>,  // for a/b/c, "b/c" has "a/" and "c" has "a/b/"
+  packages: Set<Text>,                       // for a/b/c, "a/" and "a/b/"
   moves: List<Move>,                         // the user's, which overrule the vote
 }
   claim every j in 0..@moves.size {
@@ -88,22 +100,36 @@ pub fn Locator.new(files: [Text], take moves: List<Move>) -> Locator {
   claim every name: Text { result.files.has(name) == files.has(name) }
   claim is_permutation(result.moves, old moves)
 
-  var folders_by_ending = Map<Text, List<Text>>()
+  var folders_by_ending = Map<Text, List<Text>>(), packages = Set<Text>()
   for file in files {
     for at in name_starts(file)[1..] {
       folders_by_ending.get_or_insert(file[at..], []).push(file[..at])
+      packages.add(file[..at])
     }
   }
 
   moves.sort_by(move => -move.from.size)
-  Locator { files: Set.of(files), folders_by_ending, moves }
+  Locator { files: Set.of(files), folders_by_ending, packages, moves }
 }
 
 // Finds the place of each of one job's paths.
 pub fn Locator.places(self, job_paths: [Text], ties: Ties) -> Map<Text, Place> {
-  // Every path has a place, and all of them are read with the same prefix.
-  claim if @infer_move(job_paths, ties) returns inferred {
-    every path in job_paths { result.get(path) == @place(normalize(path), inferred) }
+  // Every path has a place, and all of them are read with the same prefix. But if that has a rival,
+  // then only the user's moves lead to a file.
+  claim if @infer_move(job_paths, ties) returns inferred
+      and @has_rival(inferred, job_paths, ties) returns has_rival {
+    every path in job_paths {
+      if has_rival {
+        result.get(path) is some(place)
+          and if @is_mapped(path) {
+            place == @place(normalize(path), none)
+          } else {
+            place is not :file(_)
+          }
+      } else {
+        result.get(path) == @place(normalize(path), inferred)
+      }
+    }
   }
 
   // Once the user has mapped the job's source folder, nothing is guessed: a path that no move of
@@ -117,7 +143,17 @@ pub fn Locator.places(self, job_paths: [Text], ties: Ties) -> Map<Text, Place> {
   }
 
   inferred = @infer_move(job_paths, ties)
+  if @has_rival(inferred, job_paths, ties) {
+    return Map.of(job_paths, path => (path, @place_among_rivals(normalize(path))))
+  }
+
   Map.of(job_paths, path => (path, @place(normalize(path), inferred)))
+}
+
+// As in any tie, a path is uncertain even if only the rival would place it.
+fn Locator.place_among_rivals(self, path: Str) -> Place {
+  if @users_move(path) is none and @folders_by_ending.has(split_climb(path).1) { return :uncertain }
+  @place(path, none)
 }
 
 fn Locator.place(self, path: Str, inferred: Move?) -> Place {
@@ -237,9 +273,59 @@ fn Locator.infer_move(self, job_paths: [Text], ties: Ties) -> Move? {
   elect(@ballots(job_paths), ties)
 }
 
-// A path has one ballot, however many records have it.
+// A path has one say, however many records have it.
+fn distinct(job_paths: [Text]) -> Set<Text> { Set.of(job_paths.map(path => normalize(path))) }
+
 pub fn Locator.ballots(self, job_paths: [Text]) -> List<Set<Move>> {
-  Set.of(job_paths.map(path => normalize(path))).map(path => @ballot(path))
+  distinct(job_paths).map(path => @ballot(path))
+}
+
+// Some ways to read a job's paths never win the vote. Says whether one of them ties with its
+// winner.
+fn Locator.has_rival(self, inferred: Move?, job_paths: [Text], ties: Ties) -> Bool {
+  guess = inferred else return false
+  if ties is :prefer_outer or @moves.has(guess) { return false }
+
+  paths = distinct(job_paths)
+  score = @score(guess, paths)
+  (levels, _) = split_climb(guess.from)
+  levels > 0 and @package_scores(levels, paths).any(other => other >= score)
+}
+
+// Counts the paths that `move` leads to files.
+fn Locator.score(self, move: Move, paths: Set<Text>) -> Int {
+  paths.count(path => move.apply(path) is some(name) and @files.has(name) and @may_lead(path, name))
+}
+
+// As in the vote, a path that the user has placed speaks only for the moves that put it there.
+fn Locator.may_lead(self, path: Str, name: Str) -> Bool {
+  chosen = @users_move(path) else return true
+  chosen.apply(path) == name
+}
+
+// Returns each package's score, if it's the folder that's `levels` above the job's. Trying each
+// package on each path would be too slow in a large project.
+fn Locator.package_scores(self, levels: Int, paths: Set<Text>) -> List<Int> {
+  // Counts the paths that climb so many levels past the package, and then fit in a folder.
+  var counts = Map<(Int, Text), Int>()
+  for path in paths {
+    (climb, rest) = split_climb(path)
+    if climb < levels { continue }
+    for move in @moves_that_fit(rest) {
+      if move.from.is_empty() and @may_lead(path, move.to + rest) {
+        counts.increment((climb - levels, move.to))
+      }
+    }
+  }
+
+  @packages.map(folder => {
+    var score = 0
+    for further, end in name_starts(folder).reversed() {
+      score += counts.get((further, folder[..end])) else 0
+    }
+
+    score
+  })
 }
 
 pub spec fn Locator.has_mapped_top(self, job_paths: [Text]) -> Bool {

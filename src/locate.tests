@@ -115,6 +115,33 @@ test "a job that ran in src/ doesn't have its util.c counted for the one above i
   expect locate(["util.c", "../util.c"], ties: each(Ties.all)) == [:uncertain, :uncertain]
 }
 
+test "a prefix that starts with .. ties with a package, unless it's mapped or a stamp will check it" {
+  paths: List<Text> = ["../src/main.c", "../src/page.js", "../z.h"]
+  expect locate(paths) == [:uncertain, :uncertain, :elsewhere]
+  expect locate(paths, [Move.between("..", "web")])
+    == [:elsewhere, :file("web/src/page.js"), :elsewhere]
+
+  from_top: List<Place> = [:file("src/main.c"), :elsewhere, :elsewhere]
+  expect locate(paths, ties: :prefer_outer) == from_top
+  expect locate(paths, [Move.between("..", ".")]) == from_top
+}
+
+test "a package scores what mapping the leading .. to it would place" (
+  drawn: List<(Levels, File, Levels)>,
+  levels: Levels,
+  is_mapped: Bool,
+) {
+  paths = Set.of(drawn.map(((climb, file, names)) => {
+    "{"../".repeat(climb)}{project[file].split('/').list().last_items(names).join("/")}"
+  }))
+
+  locator = Locator(project, if is_mapped { [Move.between("../src", "api/src")] } else { [] })
+  expect locator.package_scores(levels, paths) == ["src", "web", "web/src", "api", "api/src"].map(
+    folder => locator.score(Move.between("../".repeat(levels), folder), paths)
+  )
+}
+
+type Levels = Int where 1 <= it <= 3
 type Name = a | b | src | web | up
 
 test "the order of a job's records doesn't matter" (
