@@ -1077,6 +1077,50 @@ test "a job's .. is the top if no package fits as many of its paths" with scenar
   })
 }
 
+// A stamped job has wholly covered ok.c.
+fn in_covered_project(scene: fn()) {
+  ok_stamp = "VER:sha256:6b94e919366d6067cdb3ed8362096884ea27627278260c77a3d52c71735aebbb"
+  scenarios.run(main, autostart: false, () => {
+    write_file("ok.c", "ok();\n")
+    write_file("ok.info", "TN:\n{record_text("ok.c", "{ok_stamp} DA:1,1")}")
+    scene()
+  })
+}
+
+fn write_unlisted_namesakes() {
+  write_file(".gitignore", "dist/\n")
+  write_file(".github/bot/index.js", "bot();\n")
+  write_file("dist/index.js", "built();\n")
+  write_file("index.js", "top();\n")
+}
+
+const unlisted_check = """
+  Coverage of the project
+    Lines          Branches     File and what's untested
+      1/2   50.0%       0/0  -  (total)
+      0/1    0.0%       0/0  -  index.js:1
+      1/1  100.0%       0/0  -  ok.c
+
+  {uncertain_problem}  Job        Path
+    bot.info   .github/bot/index.js
+    dist.info  /ci/dist/index.js
+
+  {undecided}
+  """
+
+test "a hidden or ignored file's record isn't counted or stamped as a namesake's" with scenarios {
+  in_covered_project(() => {
+    write_unlisted_namesakes()
+    write_file("bot.info", hits_on([".github/bot/index.js"]))
+    write_file("dist.info", hits_on(["/ci/dist/index.js"]))
+    expect run_command("check --assume-current --min-lines 100 ok.info bot.info dist.info")
+      == with_problems(unlisted_check)
+
+    stamped = run_command("stamp {each("bot.info", "dist.info")}")
+    expect stamped.exit_code == 1 and stamped.stdout == "" and stamped.stderr.contains("uncertain")
+  })
+}
+
 // The rest of this file compares the command with the model, on generated projects and jobs.
 
 fn check_out(world: World, edited: File? = none) {
