@@ -1121,6 +1121,42 @@ test "a hidden or ignored file's record isn't counted or stamped as a namesake's
   })
 }
 
+table Namesake      | path: Str           | is_source: Bool {
+  top               | "index.js"          | true
+  in_package        | "web/index.js"      | true
+  in_kept_dist      | "web/dist/index.js" | true
+  hidden            | ".bot/index.js"     | false
+  hidden_package    | ".old/web/index.js" | false
+  hidden_in_package | "web/.bot/index.js" | false
+  in_ignored_dist   | "dist/index.js"     | false
+  ignored           | "gen/index.js"      | false
+}
+
+test "a job that had the whole checkout has no record stamped as another file's" with scenarios {
+  untested = each(Namesake.all.filter(file => file.is_source))
+  first = each(Namesake.all)
+  loaded: List<Namesake> = [first, each(Namesake.all[Int(first)..])]
+  prefix = each("", "/ci/", "../")
+  scenarios.run(main, autostart: false, () => {
+    write_file(".gitignore", "/dist/\n/gen/index.js\n")
+    for file in loaded + [untested] { write_file(file.path, "f();\n") }
+
+    // A record's suite says which file it's really of.
+    records = loaded.map(file => "TN:{file.name}\n{hits_on(["{prefix}{file.path}"])}")
+    write_file("job.info", records.join(""))
+    outcome = run_command("stamp job.info")
+    stamped = lcov.parse(outcome.stdout)
+    for record in stamped {
+      expect loaded.any(
+        file => file.is_source and record.suite == file.name and record.path == file.path
+      )
+    }
+
+    expect outcome.exit_code
+      == if 0 < stamped.size == loaded.count(file => file.is_source) { 0 } else { 1 }
+  })
+}
+
 // The rest of this file compares the command with the model, on generated projects and jobs.
 
 fn check_out(world: World, edited: File? = none) {
