@@ -35,12 +35,13 @@ Source files
 Paths
 - Each tracefile is taken to have one prefix: the one that turns more of its paths into files of the source folder than any other does. That's a guess, so a library's lookalikes can outvote the job's own files. Relative paths may instead lack a prefix, as when a job runs in one package. A path that starts with `..` has no say in which package.
 - A guessed prefix that starts with `..` is tied if reading its leading `..`s as some package's folder, as `--map ..=web` does, would place at least as many of the job's paths. Any folder below the top is a package, unless it's hidden or ignored.
+- A guessed prefix or package is also tied if removing less, or nothing, would lead at least as many of the job's paths to files in the source folder. Hidden and ignored files count on both sides, except for a package, and a hidden or ignored folder that can't be read is taken to have the file.
 - An absolute path is never read as a package's. A job that had web/ at /app needs `--map /app=web`.
 - If `--map FROM=.` places any of a tracefile's paths in a source file, FROM is its prefix, however many paths have another.
 - A path that any other `--map` places in a source file still counts toward its tracefile's prefix. So if the mapped paths are the most, any other folder needs its own `--map`.
 - In a tracefile with an absolute prefix for the whole source folder, a relative path is read from the top of that folder.
 - A tie between prefixes is a problem, even if the files are excluded, and so is a path outside the prefix that ends like a source file's. Those records are left out until `--map` places them, even if only in a folder that doesn't exist. A `--map` such as `/ci/src=src` is a part of the prefix /ci, and doesn't tie with it.
-- Only if every record of a tracefile has a stamp does the outer of two nested prefixes win a tie, and do paths from the top of the source folder beat a package or an absolute prefix. Any other tie is still a problem, as between the job's folder and `..`.
+- Only if every record of a tracefile has a stamp does the outer of two nested prefixes win a tie, and do paths from the top of the source folder beat a package or an absolute prefix. Nor does its prefix tie with a package read for its `..`s, or on account of a hidden or ignored file. Any other tie is still a problem, as between the job's folder and `..`.
 - A record of a file that isn't in the source folder is listed, but isn't a problem. A tracefile with no other records is one.
 
 Revisions

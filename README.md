@@ -56,7 +56,7 @@ That takes in records with another tool's `VER:` line, such as the file's last c
 
 Each job's prefix is worked out from its paths: it's the one that turns the most of them into files of the source folder. No prefix wins a tie. So if the project has src/index.js and web/src/index.js, and a job names only `src/index.js`, both `stamp` and `report` leave its records out as a problem until `--map` says where it ran. Give that to the job's own `stamp`, since `report` applies it to every job. A stamped tracefile needs no `--map`.
 
-A prefix that starts with `..` also ties with any package that fits as many of the paths, so a job that ran in web/test/ and names `../src/index.js` needs `--map ..=web`.
+A prefix that starts with `..` also ties with any package that fits as many of the paths, so a job that ran in web/test/ and names `../src/index.js` needs `--map ..=web`. And any prefix ties with a shorter one, or none, that leads to as many files when hidden and ignored ones are counted. So a record of an ignored dist/index.js isn't taken for the top's index.js.
 
 | Option | |
 |-|-|

@@ -112,12 +112,18 @@ pub fn Locator.new(files: [Text], take moves: List<Move>) -> Locator {
   Locator { files: Set.of(files), folders_by_ending, packages, moves }
 }
 
-// Finds the place of each of one job's paths.
-pub fn Locator.places(self, job_paths: [Text], ties: Ties) -> Map<Text, Place> {
+// Finds the place of each of one job's paths. `unlisted` has the hidden and ignored files that
+// those end in.
+pub fn Locator.places(
+  self,
+  job_paths: [Text],
+  unlisted: Set<Text>,
+  ties: Ties,
+) -> Map<Text, Place> {
   // Every path has a place, and all of them are read with the same prefix. But if that has a rival,
   // then only the user's moves lead to a file.
   claim if @infer_move(job_paths, ties) returns inferred
-      and @has_rival(inferred, job_paths, ties) returns has_rival {
+      and @has_rival(inferred, job_paths, unlisted, ties) returns has_rival {
     every path in job_paths {
       if has_rival {
         result.get(path) is some(place)
@@ -143,7 +149,7 @@ pub fn Locator.places(self, job_paths: [Text], ties: Ties) -> Map<Text, Place> {
   }
 
   inferred = @infer_move(job_paths, ties)
-  if @has_rival(inferred, job_paths, ties) {
+  if @has_rival(inferred, job_paths, unlisted, ties) {
     return Map.of(job_paths, path => (path, @place_among_rivals(normalize(path))))
   }
 
@@ -274,7 +280,7 @@ fn Locator.infer_move(self, job_paths: [Text], ties: Ties) -> Move? {
 }
 
 // A path has one say, however many records have it.
-fn distinct(job_paths: [Text]) -> Set<Text> { Set.of(job_paths.map(path => normalize(path))) }
+pub fn distinct(job_paths: [Text]) -> Set<Text> { Set.of(job_paths.map(path => normalize(path))) }
 
 pub fn Locator.ballots(self, job_paths: [Text]) -> List<Set<Move>> {
   distinct(job_paths).map(path => @ballot(path))
@@ -282,19 +288,36 @@ pub fn Locator.ballots(self, job_paths: [Text]) -> List<Set<Move>> {
 
 // Some ways to read a job's paths never win the vote. Says whether one of them ties with its
 // winner.
-fn Locator.has_rival(self, inferred: Move?, job_paths: [Text], ties: Ties) -> Bool {
+fn Locator.has_rival(
+  self,
+  inferred: Move?,
+  job_paths: [Text],
+  unlisted: Set<Text>,
+  ties: Ties,
+) -> Bool {
   guess = inferred else return false
   if ties is :prefer_outer or @moves.has(guess) { return false }
 
   paths = distinct(job_paths)
-  score = @score(guess, paths)
+  score = @score(guess, paths, unlisted)
+  for end in name_starts(guess.from) {
+    shorter = Move { from: guess.from[..end], to: "" }
+    if shorter != guess and @score(shorter, paths, unlisted) >= score { return true }
+  }
+
+  // A package is scored by its listed files alone, so the guess has to be too.
   (levels, _) = split_climb(guess.from)
-  levels > 0 and @package_scores(levels, paths).any(other => other >= score)
+  levels > 0
+    and @package_scores(levels, paths).max() is some(best)
+    and best >= @score(guess, paths, Set())
 }
 
-// Counts the paths that `move` leads to files.
-fn Locator.score(self, move: Move, paths: Set<Text>) -> Int {
-  paths.count(path => move.apply(path) is some(name) and @files.has(name) and @may_lead(path, name))
+// Counts the paths that `move` leads to files, whether or not they're listed.
+fn Locator.score(self, move: Move, paths: Set<Text>, unlisted: Set<Text>) -> Int {
+  paths.count(path => {
+    name = move.apply(path) else return false
+    (@files.has(name) or unlisted.has(name)) and @may_lead(path, name)
+  })
 }
 
 // As in the vote, a path that the user has placed speaks only for the moves that put it there.

@@ -10,7 +10,7 @@ const project: List<Text> = [
 ]
 
 fn locate(paths: [Text], moves: List<Move> = [], ties: Ties = :refuse) -> List<Place> {
-  places = Locator(project, moves).places(paths, ties)
+  places = Locator(project, moves).places(paths, Set(), ties)
   paths.map(path => places[path])
 }
 
@@ -126,6 +126,41 @@ test "a prefix that starts with .. ties with a package, unless it's mapped or a 
   expect locate(paths, [Move.between("..", ".")]) == from_top
 }
 
+fn first_place(
+  paths: [Text],
+  unlisted: [Text],
+  moves: List<Move> = [],
+  ties: Ties = :refuse,
+) -> Place {
+  Locator(project, moves).places(paths, Set.of(unlisted), ties)[paths[0]]
+}
+
+test "an unlisted file ties with its namesake, unless that's mapped or a stamp will check it" {
+  (path, unlisted, move, namesake) = each(
+    ("/ci/out/util.c", "out/util.c", Move.between("/ci/out", "."), "util.c"),
+    ("src/page.js", "src/page.js", Move.between(".", "web"), "web/src/page.js"),
+  )
+
+  expect first_place([path], [unlisted]) == :uncertain
+  expect first_place([path], [unlisted], [move]) == :file(namesake)
+  expect first_place([path], [unlisted], ties: :prefer_outer) == :file(namesake)
+}
+
+test "a prefix that leads to more files than any shorter one isn't tied" {
+  paths: List<Text> = ["out/util.c", each("out/src/main.c", "out/.gen/a.c")]
+  expect first_place(paths, ["out/util.c", ".gen/a.c"]) == :file("util.c")
+}
+
+test "mapping an unlisted file away settles its tie" {
+  paths: List<Text> = ["/ci/util.c", "out/a.c"]
+  expect first_place(paths, ["out/a.c"]) == :uncertain
+  expect first_place(paths, ["out/a.c"], [Move.between("out", "nowhere")]) == :file("util.c")
+}
+
+test "an unlisted file doesn't settle a tie with a package" {
+  expect first_place(["../src/main.c", "../src/page.js", "../out/a.c"], ["out/a.c"]) == :uncertain
+}
+
 test "a package scores what mapping the leading .. to it would place" (
   drawn: List<(Levels, File, Levels)>,
   levels: Levels,
@@ -137,7 +172,7 @@ test "a package scores what mapping the leading .. to it would place" (
 
   locator = Locator(project, if is_mapped { [Move.between("../src", "api/src")] } else { [] })
   expect locator.package_scores(levels, paths) == ["src", "web", "web/src", "api", "api/src"].map(
-    folder => locator.score(Move.between("../".repeat(levels), folder), paths)
+    folder => locator.score(Move.between("../".repeat(levels), folder), paths, Set())
   )
 }
 
@@ -155,10 +190,10 @@ test "the order of a job's records doesn't matter" (
   })
 
   locator = Locator(project, [])
-  before = locator.places(paths, ties)
+  before = locator.places(paths, Set(), ties)
   var rng = random.new(seed)
   rng.shuffle(edit paths)
-  expect locator.places(paths, ties) == before
+  expect locator.places(paths, Set(), ties) == before
 }
 
 // The rest of this file makes jobs whose true files are known, and checks that no other is counted.

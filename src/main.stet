@@ -6,7 +6,7 @@ import ./change { Change }
 import ./check { Check, Minimums }
 import ./git_diff { FileDiff }
 import ./layout
-import ./lcov { Record }
+import ./lcov
 import ./locate { Locator, Move }
 import ./merge { Job, Merge }
 import ./minimum { Minimum }
@@ -116,7 +116,7 @@ fn merge_tracefiles(
   for tracefile in tracefiles {
     name = locate.normalize(tracefile.text())
     suite = options.suites.first_where(((_, pattern)) => pattern.matches(name))?.0
-    merged.add(Job { name, suite, records: parse(name, io.read(tracefile.path())) })
+    merged.add(read_job(folder, name, suite, io.read(tracefile.path())))
   }
 
   merged.finish()
@@ -193,7 +193,7 @@ fn run_stamp(
 ) -> Outcome {
   name = locate.normalize(tracefile.text())
   contents = io.read(tracefile.path())
-  job = Job { name, suite: options.suite, records: parse(name, contents) }
+  job = read_job(folder, name, options.suite, contents)
   stamped = stamp_job(job, contents, locator, path => folder.read(path))
   if not stamped.omissions.is_empty() {
     io.print_error(layout.omissions_text(stamped.omissions).trim_end())
@@ -203,10 +203,13 @@ fn run_stamp(
   Outcome { output: stamped.tracefile, has_problems }
 }
 
-fn parse(name: Str, tracefile: [u8]) -> List<Record> {
-  lcov.parse(tracefile) catch e {
+fn read_job(folder: SourceFolder, name: Str, take suite: Text?, tracefile: [u8]) -> Job {
+  records = lcov.parse(tracefile) catch e {
     fail BadInput { message: "{name}:{e.line_number}: {e.problem.message}" }
   }
+
+  unlisted = folder.find_unlisted(records.map(record => record.path))
+  Job { name, suite, records, unlisted }
 }
 
 fn complain(exit_code: u8, message: Str) -> u8 {

@@ -11,6 +11,7 @@ pub data Job {
   name: Text,    // the path of its tracefile
   suite: Text?,  // if the user chose one
   records: List<Record>,
+  unlisted: Set<Text> = Set(),  // the hidden and ignored files that its paths end in
 }
 
 // Two jobs are only ever one suite because someone gave them the same name.
@@ -40,7 +41,7 @@ pub fn Job.places(self, locator: Locator) -> Map<Text, Place> {
     :refuse
   }
 
-  locator.places(@records.map(record => record.path), ties)
+  locator.places(@records.map(record => record.path), @unlisted, ties)
 }
 
 // A record that `file` holds, and how it's listed if that file turns out to be disputed.

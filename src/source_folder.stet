@@ -2,25 +2,42 @@
 import glob
 import io
 import ./languages
+import ./locate
 import ./pattern { Pattern }
 import ./source { Source }
 
-pub type SourceFolder { folder: io.Folder, pub readonly paths: List<Text> }
+pub type SourceFolder {
+  folder: io.Folder,
+  pub readonly paths: List<Text>,
+  skipped: Set<Text>,  // the hidden folders, and the ignored folders and files
+}
 
 // Lists the folder's files, apart from links, hidden folders and what a .gitignore file ignores.
 pub fn SourceFolder.open(path: Path) -> SourceFolder {
   folder = io.Folder.open_to_read(path)
-  var ignored = glob.GitignoreTree.new()
+  var ignored = glob.GitignoreTree.new(), skipped = Set<Text>()
   read_gitignore(folder, "", edit ignored)
   entries = folder.walk(enter: below => {
-    if file_name(below).starts_with(".") or ignored.ignores(below, true) { return false }
+    if file_name(below).starts_with(".") or ignored.ignores(below, true) {
+      skipped.add(below)
+      return false
+    }
+
     read_gitignore(folder, below, edit ignored)
     true
   })
 
-  files =
-    entries.filter(entry => entry.stat.kind is :file and not ignored.ignores(entry.name, false))
-  SourceFolder { folder, paths: files.map(file => file.name) }
+  var paths = List<Text>()
+  for entry in entries {
+    if entry.stat.kind is not :file { continue }
+    if ignored.ignores(entry.name, false) {
+      skipped.add(entry.name)
+    } else {
+      paths.push(entry.name)
+    }
+  }
+
+  SourceFolder { folder, paths, skipped }
 }
 
 fn file_name(path: Str) -> Str { path.cut_last('/').1 else path }
@@ -38,6 +55,34 @@ pub fn SourceFolder.read(self, path: Str) -> Source { Source(path, @folder.read(
 pub fn SourceFolder.has(self, path: Str) -> Bool {
   if path.cut('/').0 is "" | ".." { return false }
   @folder.exists(path) catch io.Error { reason: :link, .. } { false }
+}
+
+// Returns the hidden and ignored files that a job's paths end in. It looks for just those, since a
+// folder such as node_modules is too large to list.
+pub fn SourceFolder.find_unlisted(self, job_paths: [Text]) -> Set<Text> {
+  var found = Set<Text>()
+  for path in locate.distinct(job_paths) {
+    for at in locate.name_starts(path) {
+      if @is_skipped(path[at..]) and @may_have_file(path[at..]) { found.add(path[at..]) }
+    }
+  }
+
+  found
+}
+
+fn SourceFolder.is_skipped(self, path: Str) -> Bool {
+  @skipped.has(path) or locate.name_starts(path)[1..].any(at => @skipped.has(path[..at - 1]))
+}
+
+// A skipped folder needn't be readable, and then it may have any file.
+fn SourceFolder.may_have_file(self, path: Str) -> Bool {
+  found = @folder.stat(path) catch e {
+    if e.reason is :link | :invalid { return false }
+    if e.reason is :denied { return true }
+    fail e
+  }
+
+  found?.kind is some(:file)
 }
 
 // The user's changes to which files count.

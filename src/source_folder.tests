@@ -18,6 +18,21 @@ test "hidden folders and ignored files aren't listed" {
     == [".gitignore", "README.md", "a.c", "a.min.js", "web/.gitignore", "web/a.js"]
 }
 
+test "finds the hidden and ignored files that a job's paths end in" {
+  paths: List<Text> = [
+    `D:\ci\out\a.c`,
+    "../.git/a.c",
+    "web/a.min.js",
+    "a.c",
+    "out/gone.c",
+    "out",
+    "out/a.c/b.c",
+    "out/\u{0}",
+  ]
+  expect SourceFolder.open("project").find_unlisted(paths).keys()
+    == ["out/a.c", ".git/a.c", "web/a.min.js"]
+}
+
 test "a file counts if its language is known or it's included, unless it's excluded" {
   selection = Selection {
     include: [Pattern.read("*.inc") else panic("valid")],

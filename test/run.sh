@@ -30,6 +30,12 @@ ln -s ../unit.info src/.gitignore
 expect_exit 0 "$PROGRAM" report --assume-current unit.info
 expect_text out '1/2  50.0%       0/0  -  (total)'
 
+# Looking for a job's files in a hidden folder isn't stopped by a link, or a name that's too long.
+mkdir .cache
+ln -s ../src .cache/link
+printf 'SF:/ci/%s\nDA:1,1\nend_of_record\n' src/a.c .cache/link/a.c ".cache/$(printf %0300d 0)" > odd.info
+expect_exit 0 "$PROGRAM" report --assume-current odd.info
+
 expect_exit 1 "$PROGRAM" report unit.info
 expect_text out 'PROBLEM: left out records with no stamp'
 
