@@ -1157,6 +1157,48 @@ test "a job that had the whole checkout has no record stamped as another file's"
   })
 }
 
+const headers_source = """
+  // One ` opens nothing here.
+  // A note.
+  const headers = `
+  /*
+    X-Frame-Options: DENY
+  `;
+  function charge(n) \{
+    return n * 2;
+  }
+  const sources = "**/x.js";
+  // The end.
+
+  """
+
+const strings_check = """
+  Coverage of the project
+    Lines          Branches     File and what's untested
+     1/17    5.8%       0/0  -  (total)
+      0/7    0.0%       0/0  -  h.js:3-8,10
+      0/4    0.0%       0/0  -  page.py:1-4
+      0/3    0.0%       0/0  -  bill.rb:2-4
+      0/1    0.0%       0/0  -  fee.lua:2
+      0/1    0.0%       0/0  -  tax.jl:2
+      1/1  100.0%       0/0  -  ok.c
+
+  FAIL: lines are below 10.0%
+
+  """
+
+test "code that only looks like a comment is untested if no job loaded it" with scenarios {
+  in_covered_project(() => {
+    write_file("h.js", headers_source)
+    write_file("page.py", "def page(n):\n    return f\"\"\"\n# Total: \{n * 2}\n\"\"\"\n#======\n")
+    write_file("bill.rb", "# A note.\nputs <<TEXT\n#\{charge(1)}\nTEXT\n")
+    write_file("fee.lua", "-- A note.\n--[[ old ]] charge(1)\n")
+    write_file("tax.jl", "# A note.\n#= old =# charge(1)\n")
+    expect run_command("check --min-lines 10 ok.info")
+      == CommandResult { exit_code: 4, stdout: strings_check }
+  })
+}
+
 // The rest of this file compares the command with the model, on generated projects and jobs.
 
 fn check_out(world: World, edited: File? = none) {
