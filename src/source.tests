@@ -68,6 +68,66 @@ test "a line is code or not, whatever is around it" (
     == pieces.map(piece => piece.picture).join("")
 }
 
+table Dialect   | path: Str | quote: Str | comment: Str {
+  template      | "a.js"    | "`"        | "//"
+  go            | "a.go"    | "`"        | "//"
+  kotlin        | "a.kt"    | `"""`      | "//"
+  dart          | "a.dart"  | "'''"      | "//"
+  python        | "a.py"    | `"""`      | "#"
+  python_single | "a.py"    | "'''"      | "#"
+  elm           | "a.elm"   | `"""`      | "--"
+}
+
+// A line of a long string.
+table Filling | text: Str {
+  block_start | "/*"
+  block_end   | "**/a.js"
+  block       | "/* a */"
+  slashes     | "// a"
+  hash        | "# a"
+  dashes      | "-- a"
+  quotes      | `it's "a`
+}
+
+type Part =
+  | long_string(List<Filling>)
+  | empty_string
+  | short_string
+  | statement
+  | note
+  | trailing_note
+  | block
+
+// Returns each line, and whether it's code.
+fn Part.lines(self, dialect: Dialect) -> List<(Text, Bool)> {
+  (quote, comment) = (dialect.quote, dialect.comment)
+  short = if quote.has('"') { "'" } else { `"` }
+  match self {
+    :long_string(fillings) => {
+      inside = fillings.map(filling => "{filling.text}\n").join("")
+      "f({short}{comment}{short}, {quote}\n{inside}{quote})".lines().map(line => (Text(line), true))
+    }
+    :empty_string => [("f({quote}{quote})", true)]
+    :short_string => [("f({short}\\{short} {quote} */ /*{short})", true)]
+    :statement => [("a = b / c", true)]
+    :note => [("{comment} a {quote}", false)]
+    :trailing_note => [("f() {comment} it's a {quote}", true)]
+    :block if comment == "//" => [("/* a", false), (" * {quote}", false), (" */", false)]
+    :block => [("", false)]
+  }
+}
+
+test "a long string hides no code, and a quote in a comment or a short string opens nothing" (
+  dialect: Dialect,
+  first: Part,
+  rest: List<Part>,
+) {
+  lines = ([first] + rest).flat_map(part => part.lines(dialect))
+  expect Source(dialect.path, lines.map(line => "{line.0}\n").join("")).lines
+      .map(line => line.is_code)
+    == lines.map(line => line.1)
+}
+
 test "marks exclude a line or a section" {
   expect excluded(["a; // LCOV_EXCL_LINE", "b;"]) == "x."
   expect excluded(["a;", "b; // LCOV_EXCL_START", "c;", "// LCOV_EXCL_STOP", "d;"]) == ".xxx."
