@@ -18,6 +18,7 @@
 12. `check` agrees with `report` on whether each added line, and each of its branches, counts and is covered. Nothing else counts toward a change.
 13. Without `--assume-current`, no record counts unless it has its file's stamp.
 14. `check` never passes a change to a source file's contents that the diff gives only as binary.
+15. In a file that no job loaded, a string in backticks or triple quotes never hides a line of code.
 
 ## Other rules
 Records and suites
@@ -28,6 +29,8 @@ Source files
 - Links, hidden folders and whatever a .gitignore file in the source folder ignores aren't source.
 - Nor is a file of an unknown extension, or of none, unless `--include` names it. It isn't mentioned if no job has a record of it. `stamp` stamps its records like any others.
 - The records say which lines of a loaded file count. In a file that no job loaded, every line does unless it has only comments and brackets. The only block comment that's known is a `/*` that starts a line and is closed before another starts, so the text of any other counts as code. Such a file's branches and functions are unknown, and aren't counted.
+- Nothing between triple quotes is a comment, nor between backticks in a language with `//` comments. A quote in a comment, a one-line string or a JavaScript regular expression opens nothing. A line that starts with `#{` in Ruby, `#=` in Julia or `--[[` in Lua is code.
+- If it's in doubt where such a string starts or ends, as when one is never closed, then every comment below the file's first such quote counts as code. A quote on a line that's all a line comment isn't the first.
 - A file whose records were all left out counts as not loaded.
 - Only lcov's exclusion marks count.
 - A section's exclusion takes in the line of its start mark, but no code on the line of its stop mark. A start or a stop without its partner excludes nothing, and is a problem.

@@ -18,7 +18,7 @@ pub fn guess_last_line(first_line: Int, lines: [Line], first_lines: Set<Int>) ->
     line = lines[at]
     text = line.text.trim()
     is_bracket = text == "end" or (text.first() is some(byte) and brackets.has(byte))
-    if not is_bracket and (not line.is_code or may_stick_out(text)) { continue }
+    if not is_bracket and (not line.is_plain_code or may_stick_out(text)) { continue }
 
     is_closer = indentation(line) <= depth and text.starts_with("}")
     if indentation(line) <= depth and first_lines.has(at + 1) {
@@ -34,7 +34,7 @@ pub fn guess_last_line(first_line: Int, lines: [Line], first_lines: Set<Int>) ->
     last_line = at + 1
     open = braces_open_after(open, text)
     if open == 0 { if_never_closed = none }
-    if open == 0 and is_closer and not line.is_code { break }
+    if open == 0 and is_closer and not line.is_plain_code { break }
   }
 
   if_never_closed else last_line

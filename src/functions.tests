@@ -50,6 +50,11 @@ fn last_lines(path: Str, lines: [Str], body: Str) -> List<Int> {
   tally_functions(merged(path, lines, [("x", body)])).map(function => function.last_line)
 }
 
+test "a string's line that looks like a comment doesn't end a function" {
+  python = ["def f(n):", `  a = f"""`, `# Total: {n}`, `  """`, "  return a", "b"]
+  expect last_lines("a.py", python, "FN:1,f") == [5]
+}
+
 test "indentation shows where a function ends, if its record doesn't" {
   script = ["function f() \{", "  on(() => \{", "    a;", "  });", "// b", "  c;", "}", "", "f();"]
   expect last_lines("a.js", script, each("FN:1,f FN:2,g", "FN:1,99,f FN:2,1,g")) == [7, 4]

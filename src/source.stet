@@ -7,6 +7,7 @@ import ./marks { StrayMark, is_marked_out, is_stray }
 pub data Line {
   text: List<u8>,  // without its line ending
   is_code: Bool,
+  is_plain_code: Bool,  // it's code, and doesn't look like a comment
   is_excluded: Bool,
   are_branches_excluded: Bool,
 }
@@ -34,7 +35,8 @@ pub fn Source.new(path: Str, contents: [u8]) -> Source {
   }
 
   texts = split_lines(contents)
-  is_code = languages.find_code(texts, languages.syntax_of(path))
+  found = languages.find_code(texts, languages.syntax_of(path))
+  is_code = found.map(content => content is not :no_code)
   for_lines = marks.find_exclusions(texts, is_code, :lines)
   for_branches = marks.find_exclusions(texts, is_code, :branches)
 
@@ -43,6 +45,7 @@ pub fn Source.new(path: Str, contents: [u8]) -> Source {
     lines.push(Line {
       text,
       is_code: is_code[at],
+      is_plain_code: found[at] is :plain_code,
       is_excluded: for_lines.is_excluded[at],
       are_branches_excluded: for_branches.is_excluded[at],
     })

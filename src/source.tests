@@ -128,6 +128,51 @@ test "a long string hides no code, and a quote in a comment or a short string op
     == lines.map(line => line.1)
 }
 
+test "a false comment is code only in its own language" {
+  lines = [`  #{f()}`, "#= a =# f()", "--[[ a ]] f()", "# a", "-- a"]
+  expect code("a.rb", lines) == "x.x.x"
+  expect code("a.jl", lines) == ".xx.x"
+  expect code("a.lua", lines) == "xxxx."
+  expect code("a.py", lines) == "..x.x"
+  expect code("a.hs", lines) == "xx.x."
+}
+
+test "a line that's easy to misread neither opens a long string nor leaves one open" {
+  (path, line, quote, note) = each(
+    ("a.js", "f(`a\\``, `\\\\`)", "`", "// a"),
+    ("a.js", "f(`$\{g(\{a: '`'}, `}`)}`)", "`", "// a"),
+    ("a.js", "f(/[/`]/, /\\/*/)", "`", "// a"),
+    ("a.js", "return /`/.test(a / b) / c", "`", "// a"),
+    ("a.jsx", "<b>it's \{`a`}</b>", "`", "// a"),
+    ("a.go", "f(`C:\\`, '`', `$\{`)", "`", "// a"),
+    ("a.kt", `f("""${g("""a""")}""")`, `"""`, "// a"),
+    ("a.py", `f('''"""''', """a\"""", """"a""")`, `"""`, "# a"),
+    ("a.py", "f(`a)", `"""`, "# a"),
+    ("a.jl", `#= """ =# f()`, `"""`, "# a"),
+    ("a.elm", `{- """ -} f`, `"""`, "-- a"),
+  )
+
+  expect code(path, [line, note, "f({quote}", note, "{quote})", note, line, note]) == "x.xxx.x."
+}
+
+test "if a quote may have been misread, no comment below the first is trusted" {
+  (path, above, start, end, below) = each(
+    ("a.jsx", "<kbd>`</kbd>", "f(`a", "`)", "f()"),
+    ("a.jsx", "<kbd>`</kbd>", "a = html`", "`", "<kbd>`</kbd>"),
+    ("a.jsx", "<b>src/*</b>", "f(`", "`)", "f()"),
+    ("a.jsx", "<b>src/*</b>", "f(`", "`)", "/* a */ f()"),
+    ("a.kt", "f()", `f("""C:\""", """a`, `""", """C:\""")`, "f()"),
+    ("a.cs", "f()", `f($"""" """`, `""" """")`, "f()"),
+    ("a.swift", `f("""`, `\(g("""`, `"""))`, `""")`),
+  )
+
+  expect code(path, ["// a {start}", above, start, "// a", end, below, "// a"]) == ".xxxxxx"
+}
+
+test "the code between a string's /* and a later */ counts, and so does the line of that" {
+  expect code("a.js", ["f(`", "/*", "`);", "// a", "f();", "// **/a.js", "// a"]) == "xxx.xx."
+}
+
 test "marks exclude a line or a section" {
   expect excluded(["a; // LCOV_EXCL_LINE", "b;"]) == "x."
   expect excluded(["a;", "b; // LCOV_EXCL_START", "c;", "// LCOV_EXCL_STOP", "d;"]) == ".xxx."
