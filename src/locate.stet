@@ -149,15 +149,31 @@ pub fn Locator.places(
   }
 
   inferred = @infer_move(job_paths, ties)
-  if @has_rival(inferred, job_paths, unlisted, ties) {
-    return Map.of(job_paths, path => (path, @place_among_rivals(normalize(path))))
+  if @has_rival(inferred, job_paths, unlisted, ties) { return @places_among_rivals(job_paths) }
+  Map.of(job_paths, path => (path, @place(normalize(path), inferred)))
+}
+
+fn Locator.places_among_rivals(self, job_paths: [Text]) -> Map<Text, Place> {
+  claim every path in job_paths {
+    result.get(path) is some(place)
+      and if @is_mapped(path) {
+        place == @place(normalize(path), none)
+      } else {
+        place is not :file(_)
+      }
   }
 
-  Map.of(job_paths, path => (path, @place(normalize(path), inferred)))
+  Map.of(job_paths, path => (path, @place_among_rivals(normalize(path))))
 }
 
 // As in any tie, a path is uncertain even if only the rival would place it.
 fn Locator.place_among_rivals(self, path: Str) -> Place {
+  claim if @users_move(path) is none {
+    result is not :file(_)
+  } else {
+    result == @place(path, none)
+  }
+
   if @users_move(path) is none and @folders_by_ending.has(split_climb(path).1) { return :uncertain }
   @place(path, none)
 }
@@ -295,6 +311,9 @@ fn Locator.has_rival(
   unlisted: Set<Text>,
   ties: Ties,
 ) -> Bool {
+  // A prefix that the user gave is no guess.
+  claim if result { inferred is some(guess) and not @moves.has(guess) }
+
   guess = inferred else return false
   if ties is :prefer_outer or @moves.has(guess) { return false }
 
