@@ -1199,6 +1199,38 @@ test "code that only looks like a comment is untested if no job loaded it" with 
   })
 }
 
+const cut_text_diff = """
+  diff --git a/data.json b/data.json
+  new file mode 100644
+  index 0000000..73ee80f
+  --- /dev/null
+  +++ b/data.json
+  @@ -0,0 +1 @@
+  +[1, 2, 3,
+  """
+
+const cut_binary_diff = """
+  diff --git a/logo.png b/logo.png
+  new file mode 100644
+  index 0000000000000000000000000000000000000000..03b3aa27f2f07765fa06acc5607dd6d667c07cfe
+  GIT binary patch
+  literal 257
+  zcmWO0IROJf48XuZve!Qxzx*NODizb\{r%MbKeOF`|9-YFxT4fIT+B^V<J|!bJbwNx5
+  zMa#=ixK8lBBW4k9p_+YL<vp)#X;1-jl(5MqWvqK2wV4Y`<WysE2f*F3kC>E9N-H@q
+
+  """
+
+test "a diff that's cut inside a line or a binary patch doesn't pass" with scenarios {
+  in_covered_project(() => {
+    write_file("data.json", "[1, 2, 3, 4, 5, 6]\n")
+    write_file("logo.png", "picture")
+    write_file("new.c", "untested();\n")
+    diff = each(cut_text_diff, cut_binary_diff)
+    outcome = run_command("check --diff - --min-lines 100 ok.info", input: diff)
+    expect outcome.exit_code == 2 and outcome.stdout == "" and outcome.stderr.contains("cut short")
+  })
+}
+
 // The rest of this file compares the command with the model, on generated projects and jobs.
 
 fn check_out(world: World, edited: File? = none) {
