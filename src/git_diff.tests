@@ -3,6 +3,7 @@ fn kept(number: Int, text: Str) -> NewLine { NewLine { number, text: text.bytes,
 
 const header = "diff --git a/a.c b/a.c\nindex 575ed61..930c7dd 100644\n--- a/a.c\n+++ b/a.c\n"
 const hunk = "@@ -1,3 +1,3 @@\n a\n-b\n+c\n \n"
+const binary_patch = "GIT binary patch\nliteral 1\nIcmZPo000310RR91\n\nliteral 0\nHcmV?d00001\n\n"
 
 test "numbers the added lines and the context, with either line ending" {
   no_newline = "\\ No newline at end of file\n"
@@ -31,14 +32,12 @@ test "a change that leaves no lines to show hides none of the next file's" {
     "deleted file mode 100644\nindex e69de29..0000000\n",
     "deleted file mode 100644\nindex d481b56..0000000\n--- a/x\n+++ /dev/null\n@@ -1 +0,0 @@\n-a\n",
     "deleted file mode 100644\nindex 1b2c3d4..0000000\nBinary files a/x and /dev/null differ\n",
-    "deleted file mode 100644\nindex 1b2c3d4..0000000\nGIT binary patch\nliteral 0\nHcmV?d00001\n\n",
+    "deleted file mode 100644\nindex 1b2c3d4..0000000\n{binary_patch}",
   )
 
   expect parse("diff --git a/x b/x\n{first}").is_empty()
   expect parse("diff --git a/x b/x\n{first}{header}{hunk}") == parse("{header}{hunk}")
 }
-
-const binary_patch = "GIT binary patch\nliteral 1\nIcmZPo000310RR91\n\n"
 
 test "a binary change is kept, and hides none of the next file's lines" {
   body = each("Binary files a/x and b/x differ\n", binary_patch)
@@ -109,6 +108,41 @@ test "a diff that's cut anywhere before the end of its first hunk is refused" {
   )
 
   for size in 1..diff.size - 1 { expect parse(diff[..size]) fails Malformed { .. } }
+}
+
+// A file's part of a diff, in pieces. A diff looks whole only if it ends where a piece does.
+table Section | pieces: List<Text> {
+  edited      | ["{header}{hunk}", "@@ -9 +9 @@ f()\n-d\n+[1, 2]\n"]
+  unended     | ["{header}@@ -1 +1 @@\n-a\n+b\n", "\\ No newline at end of file\n"]
+  new_mode    | ["diff --git a/x b/x\nold mode 100644\nnew mode 100755\n"]
+  empty       | ["diff --git a/x b/x\nnew file mode 100644\nindex 0000000..e69de29\n"]
+  binary      | ["diff --git a/x b/x\nindex 1b2c3d4..d481b56 100644\nBinary files a/x and b/x differ\n"]
+  literal     | ["diff --git a/x b/x\nindex 1b2c3d4..d481b56 100644\n{binary_patch}"]
+  delta       | ["diff --git a/x b/x\nindex 1b2c3d4..d481b56 100644\n{delta_patch}"]
+  deleted     | ["diff --git a/x b/x\ndeleted file mode 100644\n", "index 1b2c3d4..0000000\n", binary_patch]
+}
+
+const delta_patch = "GIT binary patch\ndelta 9\nzcmWO0IROJf48\nPcmZQ5$V\n\ndelta 7\nOcmZQ5Nl\n\n"
+
+test "a diff is refused as cut short, wherever that would show" {
+  ending = each("\n", "\r\n")
+  pieces =
+    (each(Section.all).pieces + each(Section.all).pieces).map(piece => piece.replace("\n", ending))
+  var whole = ""
+  for piece in pieces {
+    for size in 1..piece.size {
+      cut = whole + piece[..size]
+      expect complaint(cut) is some(message) and message.contains("cut short")
+    }
+
+    whole.add(piece)
+    expect complaint(whole) is none
+  }
+}
+
+fn complaint(diff: Str) -> Text? {
+  _ = parse(diff) catch e { return e.problem.message }
+  none
 }
 
 test "a hunk has to have just the lines that it counts" {
