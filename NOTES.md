@@ -19,6 +19,7 @@
 13. Without `--assume-current`, no record counts unless it has its file's stamp.
 14. `check` never passes a change to a source file's contents that the diff gives only as binary.
 15. In a file that no job loaded, a string in backticks or triple quotes never hides a line of code.
+16. `check` never passes a diff that's cut inside a line or a binary patch.
 
 ## Other rules
 Records and suites
@@ -69,6 +70,7 @@ Checking
 - A minimum is digits, and then perhaps a point and one digit. So `.5`, `80.`, `80.00` and `80%` are refused.
 - A problem anywhere in the project leaves a change undecided, even in a file that the change doesn't touch.
 - Each file of a diff starts with its `diff --git` line. So the output of `diff -u`, a commit's message, colors and the combined diff of a merge are refused. Blank lines between files are passed over.
+- A diff is cut short if it isn't empty and lacks its final newline, or if a binary patch lacks either of its two blocks, or a block's data or closing blank line. The data itself isn't checked.
 - A new path with no leading `b/`, as from `--no-prefix`, is taken whole. One that leaves the source folder, or goes through a link, doesn't exist.
 - A link, a submodule, and a hidden or ignored file all exist, so changes to them are passed over. So is a missing file that the diff adds no lines to.
 - A source file that the diff adds or changes as binary is refused, even if another part of the diff shows its lines. One that's only renamed or copied, or has its mode changed, isn't.

@@ -14,6 +14,8 @@ pub table Problem | message: Str {
   no_hunk         | "expected a hunk, so the diff may have been cut short"
   bad_range       | "expected @@ -LINE,COUNT +LINE,COUNT @@"
   short_hunk      | "a hunk is cut short"
+  short_patch     | "a binary patch is cut short"
+  short_line      | "the last line has no newline, so the diff is cut short"
 }
 
 // `path` is the file whose part of the diff was being read, if that's known.
@@ -21,6 +23,17 @@ pub data Malformed { line_number: Int, problem: Problem, path: Text? }
 
 // Returns the files that have hunks or a binary change, apart from those that are deleted.
 pub fn parse(diff: [u8]) -> List<FileDiff> {
+  // Git ends every line, even one that has no newline in its file.
+  claim if succeeds { diff.is_empty() or diff.last() == '\n' }
+
+  if diff.last() is some(byte) and byte != '\n' {
+    fail Malformed {
+      line_number: diff.count(each => each == '\n') + 1,
+      problem: :short_line,
+      path: none,
+    }
+  }
+
   var parser = Parser { rest: diff }, files = List<FileDiff>()
   while parser.peek() is some(line) {
     if line.is_empty() {
@@ -172,7 +185,23 @@ fn is_index_of_empty_file(line: [u8]) -> Bool {
 
 fn Parser.skip_binary(edit self) -> Bool {
   if not @skip("GIT binary patch") { return @skip("Binary files ") }
-  while not @rest.is_empty() and not @rest.starts_with(file_start) { @advance() }
+  @skip_block()  // the change
+  @skip_block()  // its reverse
+  true
+}
+
+// A block of a binary patch is its size, its data in lines that have no space, and a blank line.
+fn Parser.skip_block(edit self) {
+  if not (@skip("literal ") or @skip("delta ")) { fail @malformed(:short_patch) }
+  if not @skip_data() { fail @malformed(:short_patch) }
+  while @skip_data() {}
+  if @peek() is not some([]) { fail @malformed(:short_patch) }
+  @advance()
+}
+
+fn Parser.skip_data(edit self) -> Bool {
+  if not (@peek() is some(line) and not line.is_empty() and not line.has(' ')) { return false }
+  @advance()
   true
 }
 

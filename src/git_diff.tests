@@ -14,7 +14,12 @@ test "numbers the added lines and the context, with either line ending" {
 
 expect parse(each("", "\n")).is_empty()
 expect parse("{header}{hunk.replace(" \n", "\n")}") == parse("{header}{hunk}")
-expect parse("{header}@@ -0,0 +1 @@\n+a") == [FileDiff { path: "a.c", lines: [added(1, "a")] }]
+
+expect parse("{header}@@ -0,0 +1 @@\n+a") fails Malformed {
+  line_number: 6,
+  problem: :short_line,
+  ..,
+}
 
 test "lines that look like headers stay in their hunk" {
   expect parse(
@@ -45,6 +50,16 @@ test "a binary change is kept, and hides none of the next file's lines" {
   binary = FileDiff { path: "x", lines: [], is_binary: true }
   expect parse(first) == [binary]
   expect parse("{first}{header}{hunk}") == [binary] + parse("{header}{hunk}")
+}
+
+test "a binary patch needs each of its lines, even if another file follows" {
+  var lines = binary_patch.lines()
+  _ = lines.remove(each(1..lines.size))
+  patch = lines.map(line => "{line}\n").join("")
+  expect parse("diff --git a/x b/x\n{patch}{header}{hunk}") fails Malformed {
+    problem: :short_patch,
+    ..,
+  }
 }
 
 fn binary_path(written: Str) -> Text { parse("diff --git {written}\n{binary_patch}")[0].path }

@@ -67,6 +67,16 @@ for option in -U0 -U1 -U3 -U99 -W -B -C -D --binary --full-index --no-prefix; do
   diff ../../expected ../../out
 done
 
+# A binary patch is refused, wherever it's cut.
+git diff --cached --relative --binary "$base" -- picture.png > ../../whole
+for size in $(seq $(($(wc -c < ../../whole) - 1))); do
+  code=0
+  head -c "$size" ../../whole |
+    "$PROGRAM" check --diff - --min-lines 0 --assume-current ../../unit.info > ../../out 2>&1 ||
+    code=$?
+  [ "$code" = 2 ] && grep -qF 'cut short' ../../out || { echo "cut at $size: $code"; exit 1; }
+done
+
 check 2
 grep -qF 'app/.hidden/a.c: the diff adds lines' ../../out
 
