@@ -1231,6 +1231,82 @@ test "a diff that's cut inside a line or a binary patch doesn't pass" with scena
   })
 }
 
+const mnemonic_diff = """
+  diff --git c/src/fee.js w/src/fee.js
+  index 315cb1a..5e8bf01 100644
+  Binary files c/src/fee.js and w/src/fee.js differ
+
+  """
+
+test "a source file's binary change doesn't pass because its path looks missing" with scenarios {
+  in_covered_project(() => {
+    write_file(".gitattributes", "*.js -diff\n")
+    write_file("src/fee.js", "fee();\nuntested();\n")
+    outcome = run_command("check --diff - --min-lines 100 ok.info", input: mnemonic_diff)
+    expect outcome.exit_code == 2 and outcome.stdout == "" and outcome.stderr.contains("src/fee.js")
+  })
+}
+
+const other_binaries_diff = """
+  diff --git a/art/logo.png b/art/logo.png
+  new file mode 100644
+  index 0000000000000000000000000000000000000000..02ad88d187bd7083f43d4d24a284e00bf72c2c56
+  GIT binary patch
+  literal 8
+  PcmZQ5$V@INElLFd3-tp1
+
+  literal 0
+  HcmV?d00001
+
+  diff --git a/gen/table.c b/gen/table.c
+  new file mode 100644
+  index 0000000000000000000000000000000000000000..28a4581302586259b63cfbaef9815f0541d053cb
+  GIT binary patch
+  literal 6
+  NcmZQ5NleN~1po#y0to;B
+
+  literal 0
+  HcmV?d00001
+
+  diff --git a/index.js b/index.js
+  new file mode 100644
+  index 0000000..8b8bd96
+  --- /dev/null
+  +++ b/index.js
+  @@ -0,0 +1 @@
+  +top();
+  diff --git a/z.png b/z.png
+  new file mode 100644
+  index 0000000000000000000000000000000000000000..8fbd3327c85fd49a826901df2efe48982dee3770
+  GIT binary patch
+  literal 2
+  JcmZRm0ssJf0DAxc
+
+  literal 0
+  HcmV?d00001
+
+
+  """
+
+const top_check = """
+  Coverage of the change
+    Lines          Branches     File and what's untested
+      1/1  100.0%       0/0  -  (total)
+      1/1  100.0%       0/0  -  index.js
+
+  PASS
+
+  """
+
+test "missing pictures, an excluded binary and an ignored namesake stop nothing" with scenarios {
+  in_covered_project(() => {
+    write_unlisted_namesakes()
+    write_file("top.info", hits_on(["/ci/index.js", "/ci/ok.c", "/ci/dist/index.js"]))
+    command = "check --assume-current --exclude gen --diff - --min-lines 100 top.info"
+    expect run_command(command, input: other_binaries_diff) == CommandResult { stdout: top_check }
+  })
+}
+
 // The rest of this file compares the command with the model, on generated projects and jobs.
 
 fn check_out(world: World, edited: File? = none) {
