@@ -1307,6 +1307,44 @@ test "missing pictures, an excluded binary and an ignored namesake stop nothing"
   })
 }
 
+// What git may put before a file's old and new paths, with --source app.
+table Prefixes      | before: Str | after: Str {
+  relative          | "a/"        | "b/"
+  bare              | ""          | ""
+  from_the_top      | "a/app/"    | "b/app/"
+  bare_from_the_top | "app/"      | "app/"
+  mnemonic          | "i/"        | "w/"
+  from_above        | "a/../"     | "b/../"
+}
+
+table Binary | path: Str      | is_source: Bool {
+  known      | "src/fee.js"   | true
+  upper_case | "OLD.CPP"      | true
+  hidden     | ".eslintrc.js" | true
+  included   | "rates.inl"    | true
+  excluded   | "gen/table.c"  | false
+  picture    | "logo.png"     | false
+}
+
+test "a binary change passes just if it isn't to source, however git writes its path"
+    with scenarios {
+  (file, prefixes) = (each(Binary.all), each(Prefixes.all))
+  paths = "{prefixes.before}{file.path} {prefixes.after}{file.path}"
+  body = each(
+    "index 315cb1a..5e8bf01 100644\nBinary files {paths.replace(" ", " and ")} differ\n",
+    "new file mode 100644\nGIT binary patch\nliteral 2\nJcmZRm0ssJf0DAxc\n\nliteral 0\nHcmV?d00001\n\n",
+  )
+
+  scenarios.run(main, autostart: false, () => {
+    for path in ["ok.c", file.path] { write_file("app/{path}", "f();\n") }
+    write_file("ok.info", hits_on(["ok.c"]))
+    options = "--source app --include '*.inl' --exclude gen --assume-current --min-lines 100"
+    outcome = run_command("check {options} --diff - ok.info", input: "diff --git {paths}\n{body}")
+    expect outcome.exit_code == if file.is_source { 2 } else { 0 }
+    expect (outcome.stdout == "" and outcome.stderr.contains(file.path)) == file.is_source
+  })
+}
+
 // The rest of this file compares the command with the model, on generated projects and jobs.
 
 fn check_out(world: World, edited: File? = none) {
