@@ -72,7 +72,7 @@ Checking
 - Each file of a diff starts with its `diff --git` line. So the output of `diff -u`, a commit's message, colors and the combined diff of a merge are refused. Blank lines between files are passed over.
 - A diff is cut short if it isn't empty and lacks its final newline, or if a binary patch lacks either of its two blocks, or a block's data or closing blank line. The data itself isn't checked.
 - A new path with no leading `b/`, as from `--no-prefix`, is taken whole. One that leaves the source folder, or goes through a link, doesn't exist.
-- A link, a submodule, and a hidden or ignored file all exist, so changes to them are passed over. So is a missing file that the diff adds no lines to.
+- A link, a submodule, an ignored file and a file in a hidden folder all exist, so changes to them are passed over. So is a missing file that the diff adds no lines to, unless it's added or changed as binary, has a known extension or matches `--include`, and isn't excluded.
 - A source file that the diff adds or changes as binary is refused, even if another part of the diff shows its lines. One that's only renamed or copied, or has its mode changed, isn't.
 - A binary change's path is that of its `rename to` or `copy to` line, or else the second on its `diff --git` line, which keeps a leading `b/` if the first is the same. If there's no telling where that starts, the diff is refused.
 - Lines are compared without their endings, so it doesn't matter whether the diff and the file agree on a final newline. An excluded file isn't compared.

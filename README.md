@@ -101,7 +101,7 @@ At least one minimum is required. Each is from 0 to 100, with one decimal place 
 
 The diff's paths have to start from the source folder. If that's below the repository's top, use `git diff --relative` in it, or `git diff --relative=app` for `--source app`. `--map` doesn't apply to them, and changes to files that aren't source are passed over. `check` prints nothing and exits with 2 if the diff is damaged, if it adds lines to a path that doesn't exist and isn't excluded, or if an added or context line differs from the source file's.
 
-It does the same if the diff adds or changes a source file as binary, as git does for one that's in UTF-16 or marked `-diff` in .gitattributes. Use `git diff --text` for those. A binary change to a file that's deleted, missing, excluded or not source is passed over.
+It does the same if the diff adds or changes a source file as binary, as git does for one that's in UTF-16 or marked `-diff` in .gitattributes. Use `git diff --text` for those. That goes for a missing path too, if it has a known extension or matches `--include`. A binary change to a file that's deleted, excluded or not source is passed over.
 
 `--diff -` reads standard input. An empty diff passes, so use `set -o pipefail` with it, or a `git diff` that fails will go unnoticed.
 

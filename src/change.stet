@@ -5,14 +5,24 @@ import ./source { empty_revision }
 
 pub type Change { added: Map<Text, Set<Int>> }
 
-pub type Misfit = missing(Text) | binary(Text) | differs(path: Text, line_number: Int)
+pub type Misfit =
+  | missing(Text)
+  | binary(Text)
+  | missing_binary(Text)
+  | differs(path: Text, line_number: Int)
 
-// `missing` has the diff's paths that neither exist nor are excluded.
-pub fn Change.of(diff: [FileDiff], files: Map<Text, MergedFile>, missing: Set<Text>) -> Change {
+// The diff's paths that neither exist nor are excluded, and those of them that are named as source.
+pub data Missing { paths: Set<Text>, sources: Set<Text> }
+
+pub fn Change.of(diff: [FileDiff], files: Map<Text, MergedFile>, missing: Missing) -> Change {
   claim succeeds == every part in diff { fits(part, files, missing) }
 
-  // No source file's change slips through unseen, as binary.
-  claim if any part in diff { part.is_binary and files.has(part.path) } { fails }
+  // No source file's change slips through unseen, as binary, even if its path looks missing.
+  claim if any part in diff {
+    part.is_binary and (files.has(part.path) or missing.sources.has(part.path))
+  } {
+    fails
+  }
 
   claim if succeeds {
     every path: Text {
@@ -32,10 +42,14 @@ pub fn Change.of(diff: [FileDiff], files: Map<Text, MergedFile>, missing: Set<Te
   change
 }
 
-fn misfit_of(part: FileDiff, files: Map<Text, MergedFile>, missing: Set<Text>) -> Misfit? {
+fn misfit_of(part: FileDiff, files: Map<Text, MergedFile>, missing: Missing) -> Misfit? {
   claim (result is none) == fits(part, files, missing)
 
-  if missing.has(part.path) and part.lines.any(line => line.is_added) { return :missing(part.path) }
+  if missing.paths.has(part.path) and part.lines.any(line => line.is_added) {
+    return :missing(part.path)
+  }
+
+  if part.is_binary and missing.sources.has(part.path) { return :missing_binary(part.path) }
 
   file = try files.get(part.path)
   if part.is_binary { return :binary(part.path) }
@@ -68,9 +82,10 @@ spec fn is_added(lines: [NewLine], number: Int) -> Bool {
   any line in lines { line.is_added and line.number == number }
 }
 
-spec fn fits(part: FileDiff, files: Map<Text, MergedFile>, missing: Set<Text>) -> Bool {
-  not (part.is_binary and files.has(part.path)) and every line in part.lines {
-    not (line.is_added and missing.has(part.path))
+spec fn fits(part: FileDiff, files: Map<Text, MergedFile>, missing: Missing) -> Bool {
+  is_source = files.has(part.path) or missing.sources.has(part.path)
+  not (part.is_binary and is_source) and every line in part.lines {
+    not (line.is_added and missing.paths.has(part.path))
       and if files.get(part.path) is some(file) {
         file.source.revision != empty_revision
           and file.source.lines.get(line.number - 1) is some(own)

@@ -3,7 +3,10 @@ import ./source { Source }
 fn change_of(contents: Str, diff: [FileDiff]) -> Change {
   var files = Map<Text, MergedFile>()
   files["a.c"] = MergedFile(Source("a.c", contents))
-  Change.of(diff, files, Set.of(["gone.c"]))
+  Change.of(diff, files, Missing {
+    paths: Set.of(["gone.c", "gone.png"]),
+    sources: Set.of(["gone.c"]),
+  })
 }
 
 // `line` starts with its mark, as in a hunk.
@@ -33,4 +36,5 @@ fn binary(path: Str) -> FileDiff { FileDiff { path, lines: [], is_binary: true }
 
 expect change_of("a\n", [binary("a.c")]) fails :binary("a.c")
 expect change_of("a\n", [showing("a.c", 1, "+a"), binary("a.c")]) fails :binary("a.c")
-expect change_of("a\n", [binary(each("logo.png", "gone.c"))]) succeeds
+expect change_of("a\n", [binary("gone.c")]) fails :missing_binary("gone.c")
+expect change_of("a\n", [binary(each("logo.png", "gone.png"))]) succeeds

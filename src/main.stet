@@ -2,7 +2,7 @@
 import cli
 import io
 import system
-import ./change { Change }
+import ./change { Change, Missing }
 import ./check { Check, Minimums }
 import ./git_diff { FileDiff }
 import ./layout
@@ -168,15 +168,19 @@ fn find_change(
   folder: SourceFolder,
   selection: Selection,
 ) -> Change {
-  missing = diff
+  paths = diff
     .map(part => part.path)
     .filter(path => not selection.excludes(path) and not folder.has(path))
-  Change.of(diff, merged.files, Set.of(missing)) catch misfit {
+  sources = paths.filter(path => selection.counts(path))
+  missing = Missing { paths: Set.of(paths), sources: Set.of(sources) }
+  Change.of(diff, merged.files, missing) catch misfit {
     message: Text = match misfit {
       :missing(path) => "{path}: the diff adds lines to this file, but it isn't in the source"
         + " folder (check --source, or use git diff --relative)"
       :binary(path) => "{path}: the diff gives this source file as binary, so its lines can't be"
         + " checked (use git diff --text)"
+      :missing_binary(path) => "{path}: the diff gives this file as binary, and it isn't in the"
+        + " source folder (check --source, and use git diff --text --relative)"
       :differs(path, line_number) =>
         "{path}:{line_number}: this line differs in the diff, which must be of another revision"
     }

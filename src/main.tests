@@ -894,7 +894,8 @@ test "a binary change is refused just if it's to a source file" with scenarios {
     ("rates.inl", "--include '*.inl'", true),
     ("rates.inl", "", false),
     (".hidden/a.c", "", false),
-    ("src/gone.c", "", false),
+    ("src/gone.png", "", false),
+    ("src/gone.c", "--exclude gone.c", false),
   )
 
   version = "VER:sha256:4e3c8aba4f374ec139f0b7015391d0f7450bd0bdecfd725ba39a361c80c0f8da"

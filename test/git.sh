@@ -115,6 +115,17 @@ mv 'new name.c' 'a b/newer name.c'
 echo 't();' >> 'a b/newer name.c'
 check_binary 'a b/newer name.c'
 
+# Its paths look missing without --relative, or with prefixes other than a/ and b/.
+echo 'v();' >> edited.c
+git add -A
+check 2
+grep -qF 'covmerge: app/edited.c: the diff gives this file as binary' ../../out
+git config diff.mnemonicPrefix true
+check 2 --relative
+grep -qF 'covmerge: i/edited.c: the diff gives this file as binary' ../../out
+git config --unset diff.mnemonicPrefix
+base=$(git write-tree)
+
 { cat 'a b/newer name.c'; echo 'u();'; } > 'ß copy.c'
 check_binary 'ß copy.c' --find-copies-harder
 
