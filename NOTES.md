@@ -1,7 +1,7 @@
 # Notes
 
 ## Open questions about the spec
-- **Should `--assume-current` combine records whose `VER:` lines give one file different versions?** Read alone, the ticket that let it take another tool's `VER:` line would. But two commits of a file are two revisions, and rule 3 forbids that, so today those records are left out. The cost is that two tools that name one revision differently, as by a commit and by a date, need their jobs stamped.
+- **Should a missing binary be refused if only an `--include` pattern with a folder in it makes it source?** With `--include 'src/*.inl'` and `diff.mnemonicPrefix` set, the diff's w/src/a.inl matches nothing. So it's passed over, as other missing binaries are to be, though that's hard to square with rule 14.
 
 ## Rules that must always hold
 1. A line counts as covered once, however many jobs reach it, and only if some job did.
@@ -27,7 +27,7 @@ Records and suites
 - A suite is the jobs that share a name. A job without one is a suite by itself.
 
 Source files
-- Links, hidden folders and whatever a .gitignore file in the source folder ignores aren't source.
+- Links, hidden folders and whatever a .gitignore file in the source folder ignores aren't source. A hidden file outside hidden folders, such as .eslintrc.js, is.
 - Nor is a file of an unknown extension, or of none, unless `--include` names it. It isn't mentioned if no job has a record of it. `stamp` stamps its records like any others.
 - The records say which lines of a loaded file count. In a file that no job loaded, every line does unless it has only comments and brackets. The only block comment that's known is a `/*` that starts a line and is closed before another starts, so the text of any other counts as code. Such a file's branches and functions are unknown, and aren't counted.
 - Nothing between triple quotes is a comment, nor between backticks in a language with `//` comments. A quote in a comment, a one-line string or a JavaScript regular expression opens nothing. A line that starts with `#{` in Ruby, `#=` in Julia or `--[[` in Lua is code.

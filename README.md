@@ -78,6 +78,8 @@ The exclusion marks are lcov's: `LCOV_EXCL_LINE`, and `LCOV_EXCL_START` to `LCOV
 | 4 | A `check` missed a minimum. |
 | 141 | The output's reader went away, as `head` does. |
 
+In a file that no job loaded, every line counts unless it has only comments and brackets. Nothing in triple quotes is a comment, nor in backticks in a language with `//` comments. If it's in doubt where such a string ends, the comments below the file's first one count too.
+
 Branches are matched by their line and the numbers that the coverage tool gave them. Node's built-in reporter numbers them differently from run to run, so its merged branch counts are unreliable, though its lines are fine. [NOTES.md](NOTES.md) has the finer rules.
 
 ## Passing or failing a change
@@ -99,7 +101,7 @@ That prints something like this, and here exits with 4:
 
 At least one minimum is required. Each is from 0 to 100, with one decimal place at most. It's met if the total's exact share is at least that, or if there's nothing of its kind to count, and the last line is `PASS` if each is met. But if `report` would list any PROBLEM, so does `check`, and it ends with `UNDECIDED` and exit code 1. `--top` and `--all` never affect the total.
 
-The diff's paths have to start from the source folder. If that's below the repository's top, use `git diff --relative` in it, or `git diff --relative=app` for `--source app`. `--map` doesn't apply to them, and changes to files that aren't source are passed over. `check` prints nothing and exits with 2 if the diff is damaged, if it adds lines to a path that doesn't exist and isn't excluded, or if an added or context line differs from the source file's.
+The diff's paths have to start from the source folder. If that's below the repository's top, use `git diff --relative` in it, or `git diff --relative=app` for `--source app`. `--map` doesn't apply to them, and changes to files that aren't source are passed over. `check` prints nothing and exits with 2 if the diff is damaged or cut short, if it adds lines to a path that doesn't exist and isn't excluded, or if an added or context line differs from the source file's.
 
 It does the same if the diff adds or changes a source file as binary, as git does for one that's in UTF-16 or marked `-diff` in .gitattributes. Use `git diff --text` for those. That goes for a missing path too, if it has a known extension or matches `--include`. A binary change to a file that's deleted, excluded or not source is passed over.
 
@@ -110,13 +112,13 @@ The proofs run from the parsed records and the lines of the source files to the 
 
 - Reading the tracefiles and the options, such as `--assume-current` and the minimums, and passing them to the proved code.
 - Choosing the source files, by .gitignore, `--include` and `--exclude`.
-- Splitting a source file into lines, and recognizing the code and the marks on them.
+- Splitting a source file into lines, and recognizing the code, the strings and the marks on them.
 - The printed text, the order of tied rows, and the exit code.
 
-Each point says what's proved, and then what else is only tested. [REVIEWS.md](REVIEWS.md) has the known bugs.
+Each point says what's proved, and then what else is only tested.
 
 - **Exclusion marks.** A line or its branches are excluded just when it has its own mark, or lies in a section. A section runs from a start mark to the next stop mark, short of any code on that mark's line. A start or stop mark with no partner is listed as a problem. An excluded line or branch never counts, and a function whose first line is excluded isn't listed.
-- **Paths.** The longest `--map` that fits a path places it. A job's other paths are all read with one prefix, and each counts for a file only if that prefix leads there, or if it's the file's whole name. A path outside the prefix that ends like a source file's is never passed over as a library's. Once `--map FROM=.` has placed one of the job's files, no other prefix is guessed. If prefixes tie, and any of the job's records has no stamp, none of its paths counts without `--map`. Choosing the prefix is only tested, apart from counting the votes for each, so no proof says that a record finds the right file. Tidying a path, adding a package's folder, and placing a stamped tracefile with no `--map` are only tested too.
+- **Paths.** The longest `--map` that fits a path places it. A job's other paths are all read with one prefix, and each counts for a file only if that prefix leads there, or if it's the file's whole name. A path outside the prefix that ends like a source file's is never passed over as a library's. Once `--map FROM=.` has placed one of the job's files, no other prefix is guessed. If the vote between prefixes is tied, and any of the job's records has no stamp, none of its paths counts without `--map`. Nor does any once its prefix is found to tie with a package read for its `..`s, or on account of a hidden or ignored file, but finding those ties is only tested. Choosing the prefix is only tested, apart from counting the votes for each, so no proof says that a record finds the right file. Tidying a path, adding a package's folder, and placing a stamped tracefile with no `--map` are only tested too.
 - **Revisions.** A record never counts if it has a stamp other than its file's, or a line past the file's end. Without `--assume-current`, it has to have the file's stamp and no other version. With it, two unstamped records that give a file different versions never both count. Working out the hash, and checking a line's checksum, are only tested.
 - **Stamping.** `stamp` never changes a record's stamp, or stamps a file to which the tracefile gives two versions. It writes or lists as many records as it read. That it stamps every record that it should, and with the file's own hash, is only tested.
 - **Merging.** Each record is merged into the file that its path leads to and no other, or else it's listed as left out, unless you excluded that file. Leaving a record out is a problem if its file is uncertain, or is in the source folder, whatever the extension. A line, branch or function is covered just when some merged record reached it. It belongs to one suite just when that suite reached it and no other did. Swapping two jobs, or repeating a record, changes nothing about who reached it. Choosing a record's suite, and noticing a job that's empty or names no source file, are only tested.
@@ -125,16 +127,34 @@ Each point says what's proved, and then what else is only tested. [REVIEWS.md](R
 - **Functions.** A function's numbers are those of the lines from its first to its last, and those with the most untested lines come first. Gathering the functions from the records, and choosing each one's name and last line, are only tested.
 - **Stretches.** A stretch has no tested line in it, none is cut in two, and together a file's stretches have each of its untested lines once. The report has all of them, with the longest first.
 - **Suites.** In each file, a suite is credited with just the lines and branches that it alone reaches. Adding up the files, and ranking the suites, are only tested.
-- **Diffs.** A parsed diff is refused just when it gives a source file as binary, adds a line to a missing file, or has an added or context line that differs from the source file's. Otherwise the change is just the added lines. Parsing the diff, which includes noticing damage and finding a binary change and its path, is only tested. So are finding which files are missing, and stopping the command for a diff that's refused.
+- **Diffs.** A diff that isn't empty and lacks its final newline is refused. A parsed diff is refused just when it gives a source file as binary, or a missing path that's named as one, adds a line to a missing file, or has an added or context line that differs from the source file's. Otherwise the change is just the added lines. Parsing the diff, which includes noticing other damage, such as a binary patch that's cut short, and finding a binary change and its path, is only tested. So are finding which paths are missing and which of those are named as source, and stopping the command for a diff that's refused.
 - **Checking.** `check` counts just the lines and branches that `report` does, or those of them that the change adds, and agrees with it on which are covered. Its total takes in every source file once. It's undecided just when there's a problem. It passes just when there's none, and the total's exact share meets each minimum. Saying which minimum was missed, and listing the files and what's untested in them, are only tested.
 
-The tests compare whole reports with a [plain model of the spec](src/model.tests), on generated projects that have sections, stray marks, `--exclude`, and records with every kind of version and checksum. They do that through the command as well, with jobs that `stamp` different revisions. Shuffling the jobs must change no byte of the report. `check` is compared with the model too, on generated diffs, with the jobs in both orders. Other generated jobs have packages, lookalikes and `--map`, and no path may count for a file that it isn't, short of the cases below. In projects full of namesakes, the vote is compared with trying every prefix. Generated files with known and unknown extensions check the total and the exit code. Generated source files have functions whose ends are known, and comments and strings. Scripts run the built program on Node's and git's real output, and on 48 jobs over 200,000 lines. By hand, 48 jobs over a million lines (590 MB of tracefiles) took 6 to 8 seconds and 280 MB. Checking a diff that adds all those lines took about as long, and 340 MB. Mixing jobs that have another tool's versions with jobs that don't took 400 MB.
+The tests compare whole reports with a [plain model of the spec](src/model.tests), on generated projects that have sections, stray marks, `--exclude`, and records with every kind of version and checksum. They do that through the command as well, with jobs that `stamp` different revisions. Shuffling the jobs must change no byte of the report. `check` is compared with the model too, on generated diffs, with the jobs in both orders. Other generated jobs have packages, lookalikes, `../` paths, hidden and ignored namesakes and `--map`, and no path may count for a file that it isn't, short of the cases below. In projects full of namesakes, the vote is compared with trying every prefix. Generated files with known and unknown extensions check the total and the exit code. Generated source files have functions whose ends are known, and comments and strings. Diffs are cut at every byte. Scripts run the built program on Node's and git's real output, and on 48 jobs over 200,000 lines. By hand, 48 jobs over a million lines (590 MB of tracefiles) took 6 to 8 seconds and 280 MB. Checking a diff that adds all those lines took about as long, and 340 MB. Mixing jobs that have another tool's versions with jobs that don't took 400 MB.
 
-Nothing can check these:
+## Limits
+Paths
 - With no `--map FROM=.`, a job that has more of one library's lookalikes than of its own files takes the library's folder for its prefix. Its own files outside that folder, if it has any, are then listed as a problem.
 - A job that had a package at an absolute path, such as web/ at /app, needs `--map /app=web`. Without it, a path that has a namesake at the top of the source folder is counted for that file.
+- A hidden or ignored file ties with its namesake only if it's in the source folder. So stamp in the job, while dist/ is still there. A package in a hidden or ignored folder is never read for a job's `..`.
+- In a tracefile with absolute paths, a relative one is read from the top, even if it also fits a package. Packages' tracefiles that are joined by `cat` are read with one prefix.
+- A record that names a link doesn't count for the link's target.
+
+Counting
 - A file of an unknown extension that no job has a record of isn't in the totals, and isn't mentioned, unless `--include` names it.
-- Where a record doesn't say where a function ends, the guess can be wrong, as for a Python function with a string at the left margin.
-- A tracefile that was cut short between two records looks whole. So does a diff that was cut between two hunks or files, or in the header of a file that was renamed or had its mode changed.
-- If a diff's paths don't start from the source folder, as when it lacks `--relative` or git's `diff.mnemonicPrefix` is set, its files look missing. That's refused only if it adds a line, so a diff with nothing but binary changes then passes.
+- A record with no `DA:` lines makes its file count as loaded, with no lines.
+- Other kinds of string aren't followed, such as heredocs and C++'s raw strings. In a file that no job loaded, a line of one that looks like a comment doesn't count, nor does code between its `/*` and a later `*/`. A pair of stray quotes, as in JSX text, can do the same to a string between them.
+- A line that starts with `#{` in Crystal, `#[` in Nim or `--[=[` in Lua is taken for a comment. PHP's `#` comments count as code.
+- Comments and exclusion marks aren't recognized in UTF-16. A file with bare CR line endings is one line, so it doesn't count if it starts with a line comment.
+- Where a record doesn't say where a function ends, the guess can be wrong, as for a Python function with a string at the left margin, or a C++ constructor's initializers. It isn't marked as a guess.
+- A tracefile that was cut short between two records looks whole.
 - `stamp` trusts that the source folder is still as the tests saw it, so jobs that are stamped afterward in one checkout are combined even if their `VER:` lines differed. `--assume-current` trusts you.
+
+Checking
+- A diff looks whole if it was cut at the end of a line between two hunks or files, or in the header of a file that was renamed, copied or deleted, or had its mode changed.
+- If a diff's paths don't start from the source folder, as when it lacks `--relative` or git's `diff.mnemonicPrefix` is set, its files look missing. That goes unnoticed for a path that then matches `--exclude`, or names another file, or is binary and no longer matches `--include`. With `--no-prefix`, a real folder b/ is taken for the prefix in a text change.
+- `check` doesn't mention new code in files that aren't source. Nor does it count code that arrives with no added line, as by a rename, a copy or the removal of `/*` and `*/`.
+- `--min-branches` alone passes code that no job loaded, since its branches are unknown. It can also fail on branches that jobs number differently.
+- Options that conflict aren't refused: the last `--diff` applies, and the first `--map` of a folder.
+
+[REVIEWS.md](REVIEWS.md) has examples of most of these.

@@ -1,4 +1,5 @@
 # Reviews
+Bugs 1, 2, 3, 6, 7 and 8 below have been fixed, and a binary change to a missing source path is now refused. A hidden file outside hidden folders is source. The owner has kept the rest as it is, and README.md lists it under Limits.
 
 ## 2027-01-06, at f126e61
 I ran the built program on Node's and git's real output, odd file names, links, pipes, a full disk, cut diffs, and each gap that README.md and NOTES.md name. It chose the same files as git for 700 random trees with .gitignore files. None of 6,000 damaged tracefiles and diffs crashed it. A project of 20,000 files took under 3 seconds, even with 500 jobs or 300 `--exclude` patterns.
