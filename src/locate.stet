@@ -130,7 +130,8 @@ pub fn Locator.places(
           and if @is_mapped(path) {
             place == @place(normalize(path), none)
           } else {
-            place is not :file(_)
+            place is :uncertain
+              or (place is :elsewhere and @place(normalize(path), none) is :elsewhere)
           }
       } else {
         result.get(path) == @place(normalize(path), inferred)
@@ -159,7 +160,7 @@ fn Locator.places_among_rivals(self, job_paths: [Text]) -> Map<Text, Place> {
       and if @is_mapped(path) {
         place == @place(normalize(path), none)
       } else {
-        place is not :file(_)
+        place is :uncertain or (place is :elsewhere and @place(normalize(path), none) is :elsewhere)
       }
   }
 
@@ -169,7 +170,7 @@ fn Locator.places_among_rivals(self, job_paths: [Text]) -> Map<Text, Place> {
 // As in any tie, a path is uncertain even if only the rival would place it.
 fn Locator.place_among_rivals(self, path: Str) -> Place {
   claim if @users_move(path) is none {
-    result is not :file(_)
+    result is :uncertain or (result is :elsewhere and @place(path, none) is :elsewhere)
   } else {
     result == @place(path, none)
   }
