@@ -240,7 +240,7 @@ fn Layout.outnumbers_each_library(self) -> Bool {
 // Says whether the job's only file, for all that its path shows, may be the other util.c.
 fn Layout.fits_a_namesake(self) -> Bool {
   Set.of(@own_files()).keys() is [name]
-    and (name == "src/util.c" or (name == "util.c" and @home is :top))
+    and (name == "src/util.c" or (name == "util.c" and @home is :top | :build))
 }
 
 fn expect_truth(layout: Layout, moves: List<Move>, lookalike: Place, ties: Ties) {
