@@ -1,8 +1,5 @@
 # Notes
 
-## Open questions about the spec
-- **Should a missing binary be refused if only an `--include` pattern with a folder in it makes it source?** With `--include 'src/*.inl'` and `diff.mnemonicPrefix` set, the diff's w/src/a.inl matches nothing. So it's passed over, as other missing binaries are to be, though that's hard to square with rule 14.
-
 ## Rules that must always hold
 1. A line counts as covered once, however many jobs reach it, and only if some job did.
 2. The order in which I give the records never changes the output of `report` or `check`.
@@ -14,12 +11,10 @@
 8. A record counts for one file at most. If it doesn't count, it's listed, unless I excluded its file.
 9. An unstamped record never counts for a file, and is never stamped, on the strength of a prefix that only tied with another.
 10. A record that's left out only for its file's extension never passes with exit code 0, unless I excluded the file.
-11. `check` never passes if a minimum is missed, by however little, if there's a problem, or if the diff doesn't fit the source.
+11. `check` never passes if a minimum is missed, by however little, or if there's a problem. Nor does it pass a diff that doesn't fit the source, that's cut inside a line or a binary patch, or that gives a change to a source file's contents only as binary. README.md's limits say when such a binary isn't known to be source.
 12. `check` agrees with `report` on whether each added line, and each of its branches, counts and is covered. Nothing else counts toward a change.
 13. Without `--assume-current`, no record counts unless it has its file's stamp.
-14. `check` never passes a change to a source file's contents that the diff gives only as binary.
-15. In a file that no job loaded, a string in backticks or triple quotes never hides a line of code.
-16. `check` never passes a diff that's cut inside a line or a binary patch.
+14. In a file that no job loaded, a string in backticks or triple quotes never hides a line of code.
 
 ## Other rules
 Records and suites
@@ -39,7 +34,7 @@ Source files
 Paths
 - Each tracefile is taken to have one prefix: the one that turns more of its paths into files of the source folder than any other does. That's a guess, so a library's lookalikes can outvote the job's own files. Relative paths may instead lack a prefix, as when a job runs in one package. A path that starts with `..` has no say in which package.
 - A guessed prefix that starts with `..` is tied if reading its leading `..`s as some package's folder, as `--map ..=web` does, would place at least as many of the job's paths. Any folder below the top is a package, unless it's hidden or ignored.
-- A guessed prefix or package is also tied if removing less, or nothing, would lead at least as many of the job's paths to files in the source folder. Hidden and ignored files count on both sides, except for a package, and a hidden or ignored folder that can't be read is taken to have the file.
+- A guessed prefix or package is also tied if removing less, or nothing, would lead at least as many of the job's paths to files in the source folder. Hidden and ignored files count on both sides. But one counts for a guessed package only if one of the job's paths ends in its whole name. A hidden or ignored folder that can't be read is taken to have the file.
 - An absolute path is never read as a package's. A job that had web/ at /app needs `--map /app=web`.
 - If `--map FROM=.` places any of a tracefile's paths in a source file, FROM is its prefix, however many paths have another.
 - A path that any other `--map` places in a source file still counts toward its tracefile's prefix. So if the mapped paths are the most, any other folder needs its own `--map`.
