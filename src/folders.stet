@@ -1,5 +1,5 @@
 // Coverage by folder.
-import ./locate
+import ./file_paths
 import ./merged_file { MergedFile }
 import ./tally { Tally }
 
@@ -61,7 +61,7 @@ fn add_file(edit folders: Map<Text, Folder>, file: FileTally) {
     }
   }
 
-  starts = locate.name_starts(file.path)
+  starts = file_paths.name_starts(file.path)
   for done, at in starts {
     invariant every path, folder in folders { folder.path == path }
     invariant if starts[..done].has(0) { folders.has("") }

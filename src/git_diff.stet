@@ -1,6 +1,6 @@
 // Reads what `git diff` writes.
 import system
-import ./locate
+import ./file_paths
 
 // An added line or a line of context. Its number is from 1, and its text has no line ending.
 pub data NewLine { number: Int, text: List<u8>, is_added: Bool }
@@ -83,7 +83,7 @@ fn Parser.read_file(edit self) -> FileDiff? {
     if header.is_deleted { return none }
     named = header.new_path
       else fail Malformed { line_number: header.line_number, problem: :bad_path, path: none }
-    path = locate.simplify(system.decode_file_name(named))
+    path = file_paths.simplify(system.decode_file_name(named))
     return FileDiff { path, lines: [], is_binary: true }
   }
 
@@ -97,7 +97,7 @@ fn Parser.read_file(edit self) -> FileDiff? {
 
   var lines = @read_hunk()
   while @rest.starts_with("@@") { lines.append(@read_hunk()) }
-  if is_deleted { none } else { FileDiff { path: locate.simplify(path), lines } }
+  if is_deleted { none } else { FileDiff { path: file_paths.simplify(path), lines } }
 }
 
 // Each of these header lines tells of a change that needs no hunk.

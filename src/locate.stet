@@ -3,6 +3,7 @@
 // One path isn't enough to go by: /cargo/serde/src/lib.rs ends in src/lib.rs just as the project's
 // own file does. So a job's paths vote on where the job had the source folder, and then all of them
 // are read that way.
+import ./file_paths { is_absolute, name_starts, normalize, split_climb }
 
 // Says how to turn a job's path into a source path: remove `from` at its start, and add `to`. Each
 // is empty or ends in a slash.
@@ -26,55 +27,6 @@ fn Move.apply(self, path: Str) -> Text? {
   if @from.is_empty() and is_absolute(path) { return none }
   rest = try path.strip_prefix(@from)
   if @to.is_empty() { rest } else { normalize("{@to}{rest}") }
-}
-
-// Uses forward slashes, and simplifies the path.
-pub fn normalize(path: Str) -> Text { simplify(path.replace("\\", "/")) }
-
-// Removes each spare slash, each . and each .. that it can.
-pub fn simplify(path: Str) -> Text {
-  var names = List<Str>()
-  for name in path.split('/') {
-    if name == ".." and names.last() is some(parent) and parent != ".." {
-      _ = names.pop()
-    } else if name != "" and name != "." {
-      names.push(name)
-    }
-  }
-
-  if path.starts_with("/") { "/{names.join("/")}" } else { names.join("/") }
-}
-
-// This is also true of C:/a and file:/a.
-fn is_absolute(path: Str) -> Bool { path.starts_with("/") or path.cut('/').0.ends_with(":") }
-
-// Returns the number of .. names at the start of a simplified path, and the rest of it.
-fn split_climb(path: Str) -> (Int, Str) {
-  var levels = 0, rest = path
-  while rest.strip_prefix("../") is some(below) {
-    levels += 1
-    rest = below
-  }
-
-  (levels, rest)
-}
-
-// Returns each position at which one of the path's names starts.
-pub fn name_starts(path: Str) -> List<Int> {
-  claim every at: Int {
-    result.has(at) == (at == 0 or (0 < at <= path.size and path[at - 1] == '/'))
-  }
-
-  claim every j in 0..result.size {
-    every i in 0..j { result[i] < result[j] }
-  }
-
-  var starts: List<Int> = [0]
-  for at, byte in path.bytes {
-    if byte == '/' { starts.push(at + 1) }
-  }
-
-  starts
 }
 
 pub type Place =

@@ -14,14 +14,6 @@ fn locate(paths: [Text], moves: List<Move> = [], ties: Ties = :refuse) -> List<P
   paths.map(path => places[path])
 }
 
-test "normalizes a path" {
-  expect normalize("./a//b/../c/") == "a/c"
-  expect normalize("../../a") == "../../a"
-  expect normalize(`C:\ci\a.c`) == "C:/ci/a.c"
-  expect normalize("/ci/build/../a.c") == "/ci/a.c"
-  expect normalize(".") == ""
-}
-
 test "finds a file under any prefix" {
   prefix = each("", "./", "../", "/", "/ci/job-7/", "/src/", `D:\a\`, "file:///ci/", "build/../")
   expect locate(["{prefix}src/util.c", "{prefix}util.c"]) == [:file("src/util.c"), :file("util.c")]

@@ -4,6 +4,7 @@ import io
 import system
 import ./change { Change, Missing }
 import ./check { Check, Minimums }
+import ./file_paths
 import ./git_diff { FileDiff }
 import ./layout
 import ./lcov
@@ -114,7 +115,7 @@ fn merge_tracefiles(
   unstamped: revision.Unstamped = if options.assume_current { :assume_current } else { :leave_out }
   var merged = Merge(locator, sources, excluded, unstamped)
   for tracefile in tracefiles {
-    name = locate.normalize(tracefile.text())
+    name = file_paths.normalize(tracefile.text())
     suite = options.suites.first_where(((_, pattern)) => pattern.matches(name))?.0
     merged.add(read_job(folder, name, suite, io.read(tracefile.path())))
   }
@@ -195,7 +196,7 @@ fn run_stamp(
   tracefile: cli.File,
   options: StampOptions,
 ) -> Outcome {
-  name = locate.normalize(tracefile.text())
+  name = file_paths.normalize(tracefile.text())
   contents = io.read(tracefile.path())
   job = read_job(folder, name, options.suite, contents)
   stamped = stamp_job(job, contents, locator, path => folder.read(path))

@@ -1,6 +1,6 @@
 // The patterns that options take. They're written as in a .gitignore file.
 import glob
-import ./locate
+import ./file_paths
 
 pub type Pattern { written: Text, git: glob.GitPattern }
 
@@ -14,7 +14,7 @@ pub Pattern is FromText {
   fn read(text: Str) -> Pattern? {
     // Git has no . or .., but a shell's completion and variables add them. Paths have been
     // simplified, so a pattern has to be too, while keeping the slashes that mean something to Git.
-    simplified = locate.simplify(text)
+    simplified = file_paths.simplify(text)
     names = simplified.trim_prefix("/")
     if names.is_empty() or text.starts_with("!") { return none }
 
@@ -28,7 +28,7 @@ pub Pattern is FromText {
 pub fn Pattern.matches(self, path: Str) -> Bool {
   names = path.trim_prefix("/")  // Git's paths have no root.
   @git.matches(names, false)
-    or locate.name_starts(names).any(at => at > 0 and @git.matches(names[..at - 1], true))
+    or file_paths.name_starts(names).any(at => at > 0 and @git.matches(names[..at - 1], true))
 }
 
 expect Pattern.read(each("test", "test/", "*.c", "src/**/a.c", "./src"))?.matches("src/test/a.c")

@@ -1,6 +1,7 @@
 // Reads the source folder.
 import glob
 import io
+import ./file_paths
 import ./languages
 import ./locate
 import ./pattern { Pattern }
@@ -62,7 +63,7 @@ pub fn SourceFolder.has(self, path: Str) -> Bool {
 pub fn SourceFolder.find_unlisted(self, job_paths: [Text]) -> Set<Text> {
   var found = Set<Text>()
   for path in locate.distinct(job_paths) {
-    for at in locate.name_starts(path) {
+    for at in file_paths.name_starts(path) {
       if @is_skipped(path[at..]) and @may_have_file(path[at..]) { found.add(path[at..]) }
     }
   }
@@ -71,7 +72,7 @@ pub fn SourceFolder.find_unlisted(self, job_paths: [Text]) -> Set<Text> {
 }
 
 fn SourceFolder.is_skipped(self, path: Str) -> Bool {
-  @skipped.has(path) or locate.name_starts(path)[1..].any(at => @skipped.has(path[..at - 1]))
+  @skipped.has(path) or file_paths.name_starts(path)[1..].any(at => @skipped.has(path[..at - 1]))
 }
 
 // A skipped folder needn't be readable, and then it may have any file.
