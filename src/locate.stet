@@ -4,39 +4,13 @@
 // own file does. So a job's paths vote on where the job had the source folder, and then all of them
 // are read that way.
 import ./file_paths { is_absolute, name_starts, normalize, split_climb }
-
-// Says how to turn a job's path into a source path: remove `from` at its start, and add `to`. Each
-// is empty or ends in a slash.
-pub data Move { from: Text, to: Text }
-
-pub fn Move.between(from: Str, to: Str) -> Move {
-  Move { from: as_prefix(from), to: as_prefix(to) }
-}
-
-fn as_prefix(folder: Str) -> Text {
-  path = normalize(folder)
-  if path.is_empty() or path == "/" { path } else { "{path}/" }
-}
-
-// `path` has been normalized.
-fn Move.apply(self, path: Str) -> Text? {
-  claim (result is not none)
-    == (path.starts_with(@from) and not (@from.is_empty() and is_absolute(path)))
-  claim if result is some(moved) and @to.is_empty() { path == @from + moved }
-
-  if @from.is_empty() and is_absolute(path) { return none }
-  rest = try path.strip_prefix(@from)
-  if @to.is_empty() { rest } else { normalize("{@to}{rest}") }
-}
+import ./moves { Move }
+import ./vote { Ties, elect, is_tied }
 
 pub type Place =
   | file(Text)
   | elsewhere  // a library, a system header, or a file that's generated or gone
   | uncertain  // named like a source file, but not where the job's other paths are
-
-// What to do if several prefixes place equally many of a job's paths. The outer one is only a
-// guess, so it's for records whose stamps will show if it's wrong.
-pub type Ties = refuse | prefer_outer
 
 pub type Locator {
   pub readonly files: Set<Text>,
@@ -329,74 +303,4 @@ pub spec fn Locator.has_mapped_top(self, job_paths: [Text]) -> Bool {
 
 pub spec fn Locator.is_mapped(self, job_path: Str) -> Bool {
   any move in @moves { move.apply(normalize(job_path)) is not none }
-}
-
-spec fn votes_for(move: Move, ballots: [Set<Move>]) -> Int {
-  ballots.count(ballot => ballot.has(move))
-}
-
-// Says whether no move has more votes than every other.
-pub spec fn is_tied(ballots: [Set<Move>]) -> Bool {
-  every move: Move {
-    any rival: Move {
-      rival != move and votes_for(rival, ballots) >= votes_for(move, ballots)
-    }
-  }
-}
-
-// A move is the outer one if its rival does what it does and more, as removing /ci/src/ does more
-// than removing /ci/. The way from its folder to the rival's can't lead up.
-spec fn beats(move: Move, rival: Move, ballots: [Set<Move>], ties: Ties) -> Bool {
-  votes_for(move, ballots) > votes_for(rival, ballots)
-    or (votes_for(move, ballots) == votes_for(rival, ballots)
-      and ties is :prefer_outer
-      and move.to.is_empty()
-      and rival.from.strip_prefix(move.from) is some(way)
-      and not way.starts_with("../"))
-}
-
-spec fn wins(move: Move, ballots: [Set<Move>], ties: Ties) -> Bool {
-  votes_for(move, ballots) > 0
-    and every rival: Move { rival == move or beats(move, rival, ballots, ties) }
-}
-
-// Returns the move that beats all the others, if one does.
-fn elect(ballots: [Set<Move>], ties: Ties) -> Move? {
-  claim if result is some(move) { wins(move, ballots, ties) }
-  claim every move: Move {
-    if wins(move, ballots, ties) { result == move }
-  }
-
-  votes = count_votes(ballots)
-  most = try votes.values().max()
-  leaders = votes.filter((_, count) => count == most).keys()
-  least = try leaders.min_by(move => move.from.size + move.to.size)
-  is_outer = least.to.is_empty() and leaders.all(rival => is_within(rival.from, least.from))
-  if leaders.size == 1 or (ties is :prefer_outer and is_outer) { least } else { none }
-}
-
-fn is_within(folder: Str, outer: Str) -> Bool {
-  folder.strip_prefix(outer) is some(way) and not way.starts_with("../")
-}
-
-fn count_votes(ballots: [Set<Move>]) -> Map<Move, Int> {
-  claim every move: Move { (result.get(move) else 0) == votes_for(move, ballots) }
-  claim every _, count in result { count > 0 }
-
-  var votes = Map<Move, Int>()
-  for at, ballot in ballots {
-    invariant every move: Move { (votes.get(move) else 0) == votes_for(move, ballots[..at]) }
-
-    for move in ballot {
-      invariant every each: Move {
-        (votes.get(each) else 0)
-          == votes_for(each, ballots[..at])
-            + if ballot.has(each) and not _rest.has(each) { 1 } else { 0 }
-      }
-
-      votes.increment(move)
-    }
-  }
-
-  votes
 }

@@ -8,9 +8,10 @@ import ./file_paths
 import ./git_diff { FileDiff }
 import ./layout
 import ./lcov
-import ./locate { Locator, Move }
+import ./locate { Locator }
 import ./merge { Job, Merge }
 import ./minimum { Minimum }
+import ./moves { Move }
 import ./pattern { Pattern }
 import ./report { Report }
 import ./revision

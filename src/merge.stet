@@ -1,11 +1,12 @@
 // Merges whole jobs into the project's source files, and keeps track of what it leaves out.
 import ./coverage { Point, Reach, is_merged, is_reached, is_reached_by_another, mentions, reaches }
 import ./lcov { Record }
-import ./locate { Locator, Place, Ties }
+import ./locate { Locator, Place }
 import ./merged_file { MergedFile, Pile, has_foreign_version, pile_of }
 import ./omissions { Omission, Reason }
 import ./revision { Unstamped }
 import ./source { Source, revision_prefix }
+import ./vote { Ties, is_tied }
 
 pub data Job {
   name: Text,    // the path of its tracefile
@@ -28,7 +29,7 @@ pub fn Job.places(self, locator: Locator) -> Map<Text, Place> {
   claim if lacks_a_stamp
       and not locator.has_mapped_top(paths)
       and locator.ballots(paths) returns ballots {
-    if locate.is_tied(ballots) {
+    if is_tied(ballots) {
       every path in paths {
         locator.is_mapped(path) or result.get(path) is not some(:file(_))
       }
