@@ -1,5 +1,10 @@
 // Works on the text of a path. Nothing here looks at the disk.
 
+// A job's path, once it has been normalized. Two spellings of one path are then equal.
+pub type NormalPath { pub readonly text: Text }
+
+pub fn NormalPath.new(spelled: Str) -> NormalPath { NormalPath { text: normalize(spelled) } }
+
 // Uses forward slashes, and simplifies the path.
 pub fn normalize(path: Str) -> Text { simplify(path.replace("\\", "/")) }
 

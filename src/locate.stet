@@ -3,7 +3,7 @@
 // One path isn't enough to go by: /cargo/serde/src/lib.rs ends in src/lib.rs just as the project's
 // own file does. So a job's paths vote on where the job had the source folder, and then all of them
 // are read that way.
-import ./file_paths { is_absolute, name_starts, normalize, split_climb }
+import ./file_paths { NormalPath, is_absolute, name_starts, split_climb }
 import ./moves { Move }
 import ./vote { Ties, elect, is_tied }
 
@@ -38,74 +38,79 @@ pub fn Locator.new(files: [Text], take moves: List<Move>) -> Locator {
   Locator { files: Set.of(files), folders_by_ending, packages, moves }
 }
 
-// Finds the place of each of one job's paths. `unlisted` has the hidden and ignored files that
-// those end in.
+// Finds the place of each of one job's paths, by its spelling. `unlisted` has the hidden and
+// ignored files that those end in.
 pub fn Locator.places(
   self,
-  job_paths: [Text],
+  spellings: [Text],
   unlisted: Set<Text>,
   ties: Ties,
 ) -> Map<Text, Place> {
   // Every path has a place, and all of them are read with the same prefix. But if that has a rival,
   // then only the user's moves lead to a file.
-  claim if @infer_move(job_paths, ties) returns inferred
-      and @has_rival(inferred, job_paths, unlisted, ties) returns has_rival {
-    every path in job_paths {
+  claim if @infer_move(paths_of(spellings), ties) returns inferred
+      and @has_rival(inferred, paths_of(spellings), unlisted, ties) returns has_rival {
+    every spelled in spellings {
+      path = NormalPath(spelled)
       if has_rival {
-        result.get(path) is some(place)
+        result.get(spelled) is some(place)
           and if @is_mapped(path) {
-            place == @place(normalize(path), none)
+            place == @place(path, none)
           } else {
-            place is :uncertain
-              or (place is :elsewhere and @place(normalize(path), none) is :elsewhere)
+            place is :uncertain or (place is :elsewhere and @place(path, none) is :elsewhere)
           }
       } else {
-        result.get(path) == @place(normalize(path), inferred)
+        result.get(spelled) == @place(path, inferred)
       }
     }
   }
 
   // Once the user has mapped the job's source folder, nothing is guessed: a path that no move of
   // theirs places is counted only if it's a source file's whole name.
-  claim if @has_mapped_top(job_paths) {
-    every path in job_paths {
-      if @users_move(normalize(path)) is none and result.get(path) is some(:file(name)) {
-        name == normalize(path)
+  claim if @has_mapped_top(paths_of(spellings)) {
+    every spelled in spellings {
+      path = NormalPath(spelled)
+      if @users_move(path) is none and result.get(spelled) is some(:file(name)) {
+        name == path.text
       }
     }
   }
 
-  inferred = @infer_move(job_paths, ties)
-  if @has_rival(inferred, job_paths, unlisted, ties) { return @places_among_rivals(job_paths) }
-  Map.of(job_paths, path => (path, @place(normalize(path), inferred)))
-}
-
-fn Locator.places_among_rivals(self, job_paths: [Text]) -> Map<Text, Place> {
-  claim every path in job_paths {
-    result.get(path) is some(place)
-      and if @is_mapped(path) {
-        place == @place(normalize(path), none)
-      } else {
-        place is :uncertain or (place is :elsewhere and @place(normalize(path), none) is :elsewhere)
-      }
+  paths = spellings.map(spelled => NormalPath(spelled))
+  inferred = @infer_move(paths, ties)
+  has_rival = @has_rival(inferred, paths, unlisted, ties)
+  var places = Map<Text, Place>()
+  for at, path in paths {
+    places[spellings[at]] = if has_rival {
+      @place_among_rivals(path)
+    } else {
+      @place(path, inferred)
+    }
   }
 
-  Map.of(job_paths, path => (path, @place_among_rivals(normalize(path))))
+  places
+}
+
+pub spec fn paths_of(spellings: [Text]) -> [NormalPath] {
+  spellings.map(spelled => NormalPath(spelled))
 }
 
 // As in any tie, a path is uncertain even if only the rival would place it.
-fn Locator.place_among_rivals(self, path: Str) -> Place {
+fn Locator.place_among_rivals(self, path: NormalPath) -> Place {
   claim if @users_move(path) is none {
     result is :uncertain or (result is :elsewhere and @place(path, none) is :elsewhere)
   } else {
     result == @place(path, none)
   }
 
-  if @users_move(path) is none and @folders_by_ending.has(split_climb(path).1) { return :uncertain }
+  if @users_move(path) is none and @folders_by_ending.has(split_climb(path.text).1) {
+    return :uncertain
+  }
+
   @place(path, none)
 }
 
-fn Locator.place(self, path: Str, inferred: Move?) -> Place {
+fn Locator.place(self, path: NormalPath, inferred: Move?) -> Place {
   claim if result is :file(name) { @files.has(name) }
 
   // The user's move has the last word.
@@ -118,11 +123,12 @@ fn Locator.place(self, path: Str, inferred: Move?) -> Place {
   // file's whole name. So a lookalike outside the prefix never is, and nor is any path in a job
   // that has no prefix.
   claim if @users_move(path) is none and result is :file(name) {
-    inferred is some(move) and (move.apply(path) == name or (move.to.is_empty() and path == name))
+    inferred is some(move)
+      and (move.apply(path) == name or (move.to.is_empty() and path.text == name))
   }
 
   claim if @users_move(path) is none and inferred is some(move) and @moves.has(move) {
-    if result is :file(name) { name == path }
+    if result is :file(name) { name == path.text }
   }
 
   // A source file under the job's prefix is always found.
@@ -134,7 +140,7 @@ fn Locator.place(self, path: Str, inferred: Move?) -> Place {
 
   // A path outside the prefix is never passed over as a library's if it ends like a source file's.
   claim if @users_move(path) is none and inferred?.apply(path) is none and result is :elsewhere {
-    every at in name_starts(path) { not @files.has(path[at..]) }
+    every at in name_starts(path.text) { not @files.has(path.text[at..]) }
   }
 
   if @users_move(path)?.apply(path) is some(moved) { return @look_up(moved) }
@@ -145,18 +151,21 @@ fn Locator.place(self, path: Str, inferred: Move?) -> Place {
   }
 
   // A job may mix absolute paths with paths from the top of the source folder.
-  if inferred is some(move) and is_absolute(move.from) and move.to.is_empty() and @files.has(path) {
-    return :file(path)
+  if inferred is some(move)
+      and is_absolute(move.from)
+      and move.to.is_empty()
+      and @files.has(path.text) {
+    return :file(path.text)
   }
 
-  if @moves_that_fit(path).is_empty() { :elsewhere } else { :uncertain }
+  if @moves_that_fit(path.text).is_empty() { :elsewhere } else { :uncertain }
 }
 
 fn Locator.look_up(self, name: Str) -> Place {
   if @files.has(name) { :file(name) } else { :elsewhere }
 }
 
-fn Locator.users_move(self, path: Str) -> read Move? {
+fn Locator.users_move(self, path: NormalPath) -> read Move? {
   claim (result is none) == every move in @moves { move.apply(path) is none }
   claim if result is some(chosen) {
     @moves.has(chosen) and chosen.apply(path) is not none and every move in @moves {
@@ -188,8 +197,8 @@ fn Locator.moves_that_fit(self, path: Str) -> List<Move> {
 
 // Returns the moves that `path` votes for. A path that the user has placed still votes, for the
 // moves that put it there. Otherwise a library's lookalike could be the only voter left, and win.
-fn Locator.ballot(self, path: Str) -> Set<Move> {
-  fitting = @moves_that_fit(path)
+fn Locator.ballot(self, path: NormalPath) -> Set<Move> {
+  fitting = @moves_that_fit(path.text)
   chosen = @users_move(path) else return Set.of(fitting)
   if not (chosen.apply(path) is some(moved) and @files.has(moved)) { return Set() }
 
@@ -200,12 +209,12 @@ fn Locator.ballot(self, path: Str) -> Set<Move> {
 }
 
 // Says whether `move` shows where a job that has this path had the whole source folder.
-fn Locator.finds_top(self, move: Move, path: Str) -> Bool {
+fn Locator.finds_top(self, move: Move, path: NormalPath) -> Bool {
   move.to.is_empty() and move.apply(path) is some(name) and @files.has(name)
 }
 
 // There's no vote if the user has said where the job had the source folder.
-fn Locator.infer_move(self, job_paths: [Text], ties: Ties) -> Move? {
+fn Locator.infer_move(self, job_paths: [NormalPath], ties: Ties) -> Move? {
   claim if @has_mapped_top(job_paths) { result is some(top) and @moves.has(top) }
 
   claim if ties is :refuse
@@ -214,8 +223,7 @@ fn Locator.infer_move(self, job_paths: [Text], ties: Ties) -> Move? {
     if is_tied(ballots) { result is none }
   }
 
-  paths = job_paths.map(path => normalize(path))
-  if @moves.first_where(move => paths.any(path => @finds_top(move, path))) is some(top) {
+  if @moves.first_where(move => job_paths.any(path => @finds_top(move, path))) is some(top) {
     return top
   }
 
@@ -223,10 +231,8 @@ fn Locator.infer_move(self, job_paths: [Text], ties: Ties) -> Move? {
 }
 
 // A path has one say, however many records have it.
-pub fn distinct(job_paths: [Text]) -> Set<Text> { Set.of(job_paths.map(path => normalize(path))) }
-
-pub fn Locator.ballots(self, job_paths: [Text]) -> List<Set<Move>> {
-  distinct(job_paths).map(path => @ballot(path))
+pub fn Locator.ballots(self, paths: [NormalPath]) -> List<Set<Move>> {
+  Set.of(paths).map(path => @ballot(path))
 }
 
 // Some ways to read a job's paths never win the vote. Says whether one of them ties with its
@@ -234,7 +240,7 @@ pub fn Locator.ballots(self, job_paths: [Text]) -> List<Set<Move>> {
 fn Locator.has_rival(
   self,
   inferred: Move?,
-  job_paths: [Text],
+  job_paths: [NormalPath],
   unlisted: Set<Text>,
   ties: Ties,
 ) -> Bool {
@@ -244,7 +250,7 @@ fn Locator.has_rival(
   guess = inferred else return false
   if ties is :prefer_outer or @moves.has(guess) { return false }
 
-  paths = distinct(job_paths)
+  paths = Set.of(job_paths)
   score = @score(guess, paths, unlisted)
   for end in name_starts(guess.from) {
     shorter = Move { from: guess.from[..end], to: "" }
@@ -259,7 +265,7 @@ fn Locator.has_rival(
 }
 
 // Counts the paths that `move` leads to files, whether or not they're listed.
-fn Locator.score(self, move: Move, paths: Set<Text>, unlisted: Set<Text>) -> Int {
+fn Locator.score(self, move: Move, paths: Set<NormalPath>, unlisted: Set<Text>) -> Int {
   paths.count(path => {
     name = move.apply(path) else return false
     (@files.has(name) or unlisted.has(name)) and @may_lead(path, name)
@@ -267,18 +273,18 @@ fn Locator.score(self, move: Move, paths: Set<Text>, unlisted: Set<Text>) -> Int
 }
 
 // As in the vote, a path that the user has placed speaks only for the moves that put it there.
-fn Locator.may_lead(self, path: Str, name: Str) -> Bool {
+fn Locator.may_lead(self, path: NormalPath, name: Str) -> Bool {
   chosen = @users_move(path) else return true
   chosen.apply(path) == name
 }
 
 // Returns each package's score, if it's the folder that's `levels` above the job's. Trying each
 // package on each path would be too slow in a large project.
-fn Locator.package_scores(self, levels: Int, paths: Set<Text>) -> List<Int> {
+fn Locator.package_scores(self, levels: Int, paths: Set<NormalPath>) -> List<Int> {
   // Counts the paths that climb so many levels past the package, and then fit in a folder.
   var counts = Map<(Int, Text), Int>()
   for path in paths {
-    (climb, rest) = split_climb(path)
+    (climb, rest) = split_climb(path.text)
     if climb < levels { continue }
     for move in @moves_that_fit(rest) {
       if move.from.is_empty() and @may_lead(path, move.to + rest) {
@@ -297,10 +303,10 @@ fn Locator.package_scores(self, levels: Int, paths: Set<Text>) -> List<Int> {
   })
 }
 
-pub spec fn Locator.has_mapped_top(self, job_paths: [Text]) -> Bool {
-  @moves.any(move => job_paths.any(path => @finds_top(move, normalize(path))))
+pub spec fn Locator.has_mapped_top(self, job_paths: [NormalPath]) -> Bool {
+  @moves.any(move => job_paths.any(path => @finds_top(move, path)))
 }
 
-pub spec fn Locator.is_mapped(self, job_path: Str) -> Bool {
-  any move in @moves { move.apply(normalize(job_path)) is not none }
+pub spec fn Locator.is_mapped(self, path: NormalPath) -> Bool {
+  any move in @moves { move.apply(path) is not none }
 }

@@ -159,7 +159,7 @@ test "a package scores what mapping the leading .. to it would place" (
   is_mapped: Bool,
 ) {
   paths = Set.of(drawn.map(((climb, file, names)) => {
-    "{"../".repeat(climb)}{project[file].split('/').list().last_items(names).join("/")}"
+    NormalPath("../".repeat(climb) + project[file].split('/').list().last_items(names).join("/"))
   }))
 
   locator = Locator(project, if is_mapped { [Move.between("../src", "api/src")] } else { [] })

@@ -4,7 +4,7 @@ import io
 import system
 import ./change { Change, Missing }
 import ./check { Check, Minimums }
-import ./file_paths
+import ./file_paths { NormalPath, normalize }
 import ./git_diff { FileDiff }
 import ./layout
 import ./lcov
@@ -116,7 +116,7 @@ fn merge_tracefiles(
   unstamped: revision.Unstamped = if options.assume_current { :assume_current } else { :leave_out }
   var merged = Merge(locator, sources, excluded, unstamped)
   for tracefile in tracefiles {
-    name = file_paths.normalize(tracefile.text())
+    name = normalize(tracefile.text())
     suite = options.suites.first_where(((_, pattern)) => pattern.matches(name))?.0
     merged.add(read_job(folder, name, suite, io.read(tracefile.path())))
   }
@@ -197,7 +197,7 @@ fn run_stamp(
   tracefile: cli.File,
   options: StampOptions,
 ) -> Outcome {
-  name = file_paths.normalize(tracefile.text())
+  name = normalize(tracefile.text())
   contents = io.read(tracefile.path())
   job = read_job(folder, name, options.suite, contents)
   stamped = stamp_job(job, contents, locator, path => folder.read(path))
@@ -214,7 +214,7 @@ fn read_job(folder: SourceFolder, name: Str, take suite: Text?, tracefile: [u8])
     fail BadInput { message: "{name}:{e.line_number}: {e.problem.message}" }
   }
 
-  unlisted = folder.find_unlisted(records.map(record => record.path))
+  unlisted = folder.find_unlisted(Set.of(records.map(record => NormalPath(record.path))))
   Job { name, suite, records, unlisted }
 }
 

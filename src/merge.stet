@@ -1,5 +1,6 @@
 // Merges whole jobs into the project's source files, and keeps track of what it leaves out.
 import ./coverage { Point, Reach, is_merged, is_reached, is_reached_by_another, mentions, reaches }
+import ./file_paths { NormalPath }
 import ./lcov { Record }
 import ./locate { Locator, Place }
 import ./merged_file { MergedFile, Pile, has_foreign_version, pile_of }
@@ -21,7 +22,7 @@ fn Job.suite_of(self, record: Record) -> Text { @suite else record.suite else @n
 // Both `report` and `stamp` find a record's file by this.
 pub fn Job.places(self, locator: Locator) -> Map<Text, Place> {
   // If any record has no stamp, then a tie leads no path to a file, unless the user mapped it.
-  spec paths = @records.map(record => record.path)
+  spec paths = locate.paths_of(@records.map(record => record.path))
   spec lacks_a_stamp = any record in @records {
     every version in record.versions { not version.starts_with(revision_prefix) }
   }
@@ -30,8 +31,8 @@ pub fn Job.places(self, locator: Locator) -> Map<Text, Place> {
       and not locator.has_mapped_top(paths)
       and locator.ballots(paths) returns ballots {
     if is_tied(ballots) {
-      every path in paths {
-        locator.is_mapped(path) or result.get(path) is not some(:file(_))
+      every record in @records {
+        locator.is_mapped(NormalPath(record.path)) or result.get(record.path) is not some(:file(_))
       }
     }
   }

@@ -1,9 +1,8 @@
 // Reads the source folder.
 import glob
 import io
-import ./file_paths
+import ./file_paths { NormalPath, name_starts }
 import ./languages
-import ./locate
 import ./pattern { Pattern }
 import ./source { Source }
 
@@ -60,11 +59,12 @@ pub fn SourceFolder.has(self, path: Str) -> Bool {
 
 // Returns the hidden and ignored files that a job's paths end in. It looks for just those, since a
 // folder such as node_modules is too large to list.
-pub fn SourceFolder.find_unlisted(self, job_paths: [Text]) -> Set<Text> {
+pub fn SourceFolder.find_unlisted(self, job_paths: Set<NormalPath>) -> Set<Text> {
   var found = Set<Text>()
-  for path in locate.distinct(job_paths) {
-    for at in file_paths.name_starts(path) {
-      if @is_skipped(path[at..]) and @may_have_file(path[at..]) { found.add(path[at..]) }
+  for path in job_paths {
+    for at in name_starts(path.text) {
+      ending = path.text[at..]
+      if @is_skipped(ending) and @may_have_file(ending) { found.add(ending) }
     }
   }
 
@@ -72,7 +72,7 @@ pub fn SourceFolder.find_unlisted(self, job_paths: [Text]) -> Set<Text> {
 }
 
 fn SourceFolder.is_skipped(self, path: Str) -> Bool {
-  @skipped.has(path) or file_paths.name_starts(path)[1..].any(at => @skipped.has(path[..at - 1]))
+  @skipped.has(path) or name_starts(path)[1..].any(at => @skipped.has(path[..at - 1]))
 }
 
 // A skipped folder needn't be readable, and then it may have any file.

@@ -29,7 +29,9 @@ test "finds the hidden and ignored files that a job's paths end in" {
     "out/a.c/b.c",
     "out/\u{0}",
   ]
-  expect SourceFolder.open("project").find_unlisted(paths).keys()
+  expect SourceFolder.open("project")
+      .find_unlisted(Set.of(paths.map(path => NormalPath(path))))
+      .keys()
     == ["out/a.c", ".git/a.c", "web/a.min.js"]
 }
 
