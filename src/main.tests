@@ -1,9 +1,42 @@
 // These tests run the real main on a simulated machine.
 import codec
 import server/scenarios { CommandResult, run_command, start_command, write_file }
+import sha256
 import ./md5
 import ./model { File, Load, Patch, Run, World, job_name }
 import ./samples { record_text }
+
+// Each file's path and contents.
+type Project = List<(Text, Text)>
+
+// Runs a test's commands in a folder that starts with these files.
+fn in_project(project: Project, scene: fn()) {
+  scenarios.run(main, autostart: false, () => {
+    for (path, contents) in project { write_file(path, contents) }
+    scene()
+  })
+}
+
+// Returns the line that stamps a file with these contents. It uses none of the program's code.
+fn stamp_line(contents: Str) -> Text { "VER:sha256:{codec.hex(sha256.sha256(contents))}" }
+
+const uncertain_problem =
+  "PROBLEM: left out records whose source file is uncertain (say where they belong with --map)\n"
+
+const other_revision_problem = "PROBLEM: left out records from another revision of the file\n"
+
+const unstamped_problem = "PROBLEM: left out records with no stamp"
+  + " (stamp them in their job, or pass --assume-current)\n"
+
+const unknown_version_problem = "PROBLEM: left out records with a VER line that isn't a stamp"
+  + " (stamp them in their job, or pass --assume-current)\n"
+
+const unknown_language_problem = "PROBLEM: left out records of files in no known language"
+  + " (count them with --include, or drop them with --exclude)\n"
+
+const stray_mark_problem = "PROBLEM: ignored exclusion marks that have no partner\n"
+const undecided = "UNDECIDED: see each PROBLEM above\n"
+const problems_complaint = "covmerge: there were problems, each marked PROBLEM\n"
 
 const sign_source = """
   int sign(int n) \{
@@ -17,20 +50,17 @@ const sign_source = """
   }
   """
 
-// Runs a test's commands in a small project that two jobs have tested.
-fn in_project(scene: fn()) {
-  functions = "FN:1,sign FN:6,twice FNDA:1,sign"
-  rest = "DA:6,0 DA:7,0 DA:8,0"
-  unit = "{functions} DA:1,1 DA:2,1 DA:3,0 DA:4,1 {rest} BRDA:2,0,0,0 BRDA:2,0,1,1"
-  browser = "{functions} DA:1,1 DA:2,1 DA:3,1 DA:4,0 {rest} BRDA:2,0,0,1 BRDA:2,0,1,0"
-  scenarios.run(main, autostart: false, () => {
-    write_file("src/sign.c", sign_source)
-    write_file("src/old/unused.c", "// Nothing loads this.\nint a;\nint b;\nint c;\n")
-    write_file("unit.info", "TN:unit\n{record_text("/ci/1/src/sign.c", unit)}")
-    write_file("browser.info", record_text(`D:\a\src\sign.c`, browser))
-    scene()
-  })
-}
+const sign_hits = "FN:1,sign FN:6,twice FNDA:1,sign DA:1,1 DA:2,1 DA:6,0 DA:7,0 DA:8,0"
+const positive_hits = "{sign_hits} DA:3,0 DA:4,1 BRDA:2,0,0,0 BRDA:2,0,1,1"
+const negative_hits = "{sign_hits} DA:3,1 DA:4,0 BRDA:2,0,0,1 BRDA:2,0,1,0"
+
+// Two jobs with no stamps have each taken one branch of `sign`.
+const sign_project: Project = [
+  ("src/sign.c", sign_source),
+  ("src/old/unused.c", "// Nothing loads this.\nint a;\nint b;\nint c;\n"),
+  ("unit.info", "TN:unit\n{record_text("/ci/1/src/sign.c", positive_hits)}"),
+  ("browser.info", record_text(`D:\a\src\sign.c`, negative_hits)),
+]
 
 const whole_report = """
   Coverage by folder
@@ -69,20 +99,20 @@ const whole_report = """
   """
 
 test "reports on two jobs, in either order" with scenarios {
-  in_project(() => {
+  in_project(sign_project, () => {
     jobs = each("unit.info browser.info", "browser.info unit.info ./browser.info")
     expect run_command("report --assume-current {jobs}") == CommandResult { stdout: whole_report }
   })
 }
 
 test "records with no stamp are left out unless the user vouches for them" with scenarios {
-  in_project(() => {
+  in_project(sign_project, () => {
     outcome = run_command("report unit.info")
     expect outcome.exit_code == 1
-    expect outcome.stderr == "covmerge: there were problems, each marked PROBLEM\n"
+    expect outcome.stderr == problems_complaint
     expect outcome.stdout.contains("0/9  0.0%       0/0  -  (total)")
     expect outcome.stdout.ends_with(
-      "--assume-current)\n  Job        Path\n  unit.info  /ci/1/src/sign.c\n"
+      "{unstamped_problem}  Job        Path\n  unit.info  /ci/1/src/sign.c\n"
     )
   })
 }
@@ -94,7 +124,7 @@ fn stamp_into(stamped: Str, arguments: Str) {
 }
 
 test "stamped records give the same report, and need nobody to vouch for them" with scenarios {
-  in_project(() => {
+  in_project(sign_project, () => {
     stamp_into("unit.info", "unit.info")
     stamp_into("browser.info", "browser.info")
     expect run_command("report unit.info browser.info") == CommandResult { stdout: whole_report }
@@ -102,7 +132,7 @@ test "stamped records give the same report, and need nobody to vouch for them" w
 }
 
 test "a job that tested an older revision is left out" with scenarios {
-  in_project(() => {
+  in_project(sign_project, () => {
     stamp_into("old.info", "unit.info")
     write_file("src/sign.c", sign_source.replace("n < 0", "n > 0"))
     stamp_into("new.info", "browser.info --suite web")
@@ -112,7 +142,7 @@ test "a job that tested an older revision is left out" with scenarios {
     expect outcome.stdout.contains("3/9  33.3%")
     expect outcome.stdout.contains("3         1     1  web\n")
     expect outcome.stdout.ends_with(
-      "revision of the file\n  Job       Path\n  old.info  src/sign.c\n"
+      "{other_revision_problem}  Job       Path\n  old.info  src/sign.c\n"
     )
 
     again = run_command("stamp old.info")
@@ -121,7 +151,7 @@ test "a job that tested an older revision is left out" with scenarios {
 }
 
 test "a stray mark is a problem, and a system header isn't" with scenarios {
-  in_project(() => {
+  in_project(sign_project, () => {
     write_file(
       "x.info",
       record_text("src/sign.c", "DA:1,1") + record_text("/usr/stdio.h", "DA:9,1"),
@@ -131,12 +161,14 @@ test "a stray mark is a problem, and a system header isn't" with scenarios {
     write_file("stray.c", "int a;\n// LCOV_EXCL_START\nint b;\n")
     outcome = run_command("report --assume-current x.info")
     expect outcome.exit_code == 1
-    expect outcome.stdout.ends_with("  LCOV_EXCL_START  stray.c:2\n")
+    expect outcome.stdout.ends_with(
+      "{stray_mark_problem}  Mark             Where\n  LCOV_EXCL_START  stray.c:2\n"
+    )
   })
 }
 
 test "options choose the files that count" with scenarios {
-  in_project(() => {
+  in_project(sign_project, () => {
     report = "report --assume-current unit.info"
     expect run_command("{report} --exclude old").stdout.contains(" 3/6 ")
     expect not run_command("{report} --exclude old").stdout.contains("unused.c")
@@ -149,7 +181,7 @@ test "options choose the files that count" with scenarios {
 }
 
 test "the first --suite that matches a job names its suite" with scenarios {
-  in_project(() => {
+  in_project(sign_project, () => {
     jobs = "--assume-current unit.info browser.info"
     expect run_command("report {jobs} --suite 'all=*.info'").stdout
       .contains("4         2     2  all\n")
@@ -160,7 +192,7 @@ test "the first --suite that matches a job names its suite" with scenarios {
 }
 
 test "--suite matches tracefiles that are named by their whole paths" with scenarios {
-  in_project(() => {
+  in_project(sign_project, () => {
     for job in 1..=2 {
       write_file("/jobs/unit-{job}.info", record_text("src/sign.c", "DA:1,1"))
     }
@@ -172,7 +204,7 @@ test "--suite matches tracefiles that are named by their whole paths" with scena
 }
 
 test "a name can't send control characters to the terminal" with scenarios {
-  in_project(() => {
+  in_project(sign_project, () => {
     write_file("src/a\u{1b}[2J.c", "int a;")
     write_file("x.info", "TN:\u{1b}[2J\n{record_text("src/sign.c", "DA:1,1")}")
     expect not run_command("report --assume-current x.info").stdout.has(0x1b)
@@ -184,7 +216,7 @@ fn refused(message: Str) -> CommandResult {
 }
 
 test "input that can't be used stops the run before anything is printed" with scenarios {
-  in_project(() => {
+  in_project(sign_project, () => {
     write_file("cut.info", "SF:src/sign.c\nDA:1,1")
     expect run_command("report unit.info cut.info")
       == refused("cut.info:2: a record has no end_of_record, so the file may have been cut short")
@@ -201,7 +233,7 @@ test "stamps and reports tracefiles in the styles of Node and lcov 2.2" with sce
   node = "FN:1,sign FN:6,twice FNDA:1,sign FNDA:0,twice FNF:2 FNH:1 BRDA:1,0,0,1 BRDA:3,1,0,0 BRF:2"
   lcov = "VER:r12 FNL:0,1,5 FNA:0,1,sign BRDA:2,e0,1,- MCDC:2,1,t,1,0,n DA:3,1 LF:1 LH:1"
   checksum = codec.base64(md5.digest("  return 1;"))
-  in_project(() => {
+  in_project(sign_project, () => {
     write_file("node.info", "TN:\n{record_text("src/sign.c", "{node} BRH:1 DA:1,1 DA:3,0")}")
     write_file("lcov.info", "TN:c\n{record_text("/ci/src/sign.c", "{lcov} DA:4,1,{checksum}")}")
     stamp_into("stamped.info", "lcov.info")
@@ -212,32 +244,27 @@ test "stamps and reports tracefiles in the styles of Node and lcov 2.2" with sce
 }
 
 test "a reader that goes away ends the tool with 141" with scenarios {
-  in_project(() => {
+  in_project(sign_project, () => {
     process = start_command("report --assume-current unit.info")
     process.close_output()
     expect process.wait_for_exit(1m) == 141
   })
 }
 
-// A file at the top has a namesake in the package web/.
-fn in_project_with_namesakes(scene: fn()) {
-  scenarios.run(main, autostart: false, () => {
-    write_file("src/index.js", "top1();\ntop2();\n")
-    write_file("web/src/index.js", "web1();\nweb2();\nweb3();\n")
-    write_file("web.info", record_text("src/index.js", "DA:1,1 DA:2,1"))
-    scene()
-  })
-}
+const top_index = "top1();\ntop2();\n"
+const web_index = "web1();\nweb2();\nweb3();\n"
+const top_stamp = stamp_line(top_index)
+const web_stamp = stamp_line(web_index)
 
-const top_stamp = "VER:sha256:d06dd7ba46f1a3d2afd66707241bbf346bbf865252302f36654c15af6a81ce03"
-const web_stamp = "VER:sha256:b6d052110e4e1e10200e0b8550c0229cd945743782214d3068fbf70d41d4aa11"
+// A file at the top has a namesake in the package web/.
+const namesakes_project: Project = [
+  ("src/index.js", top_index),
+  ("web/src/index.js", web_index),
+  ("web.info", record_text("src/index.js", "DA:1,1 DA:2,1")),
+]
 
 fn with_problems(stdout: Str) -> CommandResult {
-  CommandResult {
-    exit_code: 1,
-    stdout,
-    stderr: "covmerge: there were problems, each marked PROBLEM\n",
-  }
+  CommandResult { exit_code: 1, stdout, stderr: problems_complaint }
 }
 
 const tied_report = """
@@ -262,14 +289,13 @@ const tied_report = """
     Lines  Branches  Jobs  Suite
         0         0     1  web.info
 
-  PROBLEM: left out records whose source file is uncertain (say where they belong with --map)
-    Job       Path
+  {uncertain_problem}  Job       Path
     web.info  src/index.js
 
   """
 
 test "a job that fits both the top and a package is neither counted nor stamped" with scenarios {
-  in_project_with_namesakes(() => {
+  in_project(namesakes_project, () => {
     expect run_command("report --assume-current web.info") == with_problems(tied_report)
 
     outcome = run_command("stamp web.info")
@@ -278,7 +304,7 @@ test "a job that fits both the top and a package is neither counted nor stamped"
 }
 
 test "another tool's version doesn't settle a tie" with scenarios {
-  in_project_with_namesakes(() => {
+  in_project(namesakes_project, () => {
     write_file("web.info", record_text("src/index.js", "VER:9f2c1ab DA:1,1 DA:2,1"))
     expect run_command("report --assume-current web.info") == with_problems(tied_report)
   })
@@ -301,15 +327,14 @@ const nested_tie_report = """
     Lines  Branches  Jobs  Suite
         0         0     1  all.info
 
-  PROBLEM: left out records whose source file is uncertain (say where they belong with --map)
-    Job       Path
+  {uncertain_problem}  Job       Path
     all.info  /ci/index.js
     all.info  /ci/web/index.js
 
   """
 
 test "a lookalike just above the source folder doesn't win a tie with it" with scenarios {
-  scenarios.run(main, autostart: false, () => {
+  in_project([], () => {
     write_file("index.js", "top1();\ntop2();\n")
     write_file("web/index.js", "web1();\nweb2();\nweb3();\n")
     write_file(
@@ -324,7 +349,7 @@ test "a lookalike just above the source folder doesn't win a tie with it" with s
 }
 
 test "--map settles a tie" with scenarios {
-  in_project_with_namesakes(() => {
+  in_project(namesakes_project, () => {
     (folder, path, version) =
       each((".", "src/index.js", top_stamp), ("web", "web/src/index.js", web_stamp))
     expect run_command("stamp --map .={folder} web.info")
@@ -333,16 +358,15 @@ test "--map settles a tie" with scenarios {
 }
 
 test "one more path that fits the package settles a tie" with scenarios {
-  in_project_with_namesakes(() => {
+  in_project(namesakes_project, () => {
     write_file("web/src/page.js", "page();\n")
     write_file(
       "web.info",
       record_text("src/index.js", "DA:1,1 DA:2,1") + record_text("src/page.js", "DA:1,0"),
     )
 
-    page_stamp = "VER:sha256:8e49466df140441716fb20c65e2a3ede17bd1e6df953ace601987be088c73322"
     index = record_text("web/src/index.js", "{web_stamp} DA:1,1 DA:2,1")
-    page = record_text("web/src/page.js", "{page_stamp} DA:1,0")
+    page = record_text("web/src/page.js", "{stamp_line("page();\n")} DA:1,0")
     expect run_command("stamp web.info") == CommandResult { stdout: "TN:\n{index}TN:\n{page}" }
   })
 }
@@ -375,7 +399,7 @@ const namesakes_report = """
   """
 
 test "stamped jobs need no --map, though each fits two prefixes" with scenarios {
-  in_project_with_namesakes(() => {
+  in_project(namesakes_project, () => {
     write_file("top.info", "TN:top\n{record_text("src/index.js", "{top_stamp} DA:1,1 DA:2,0")}")
     write_file(
       "web.info",
@@ -388,21 +412,17 @@ test "stamped jobs need no --map, though each fits two prefixes" with scenarios 
 }
 
 // A job has a record of v.inl, and none of OLD.CPP or run.sh.
-fn in_project_with_odd_extensions(scene: fn()) {
-  scenarios.run(main, autostart: false, () => {
-    write_file("src/a.cpp", "a();\nb();\n")
-    write_file("src/v.inl", "c();\nd();\ne();\n")
-    write_file("src/OLD.CPP", "// Old code.\nf();\ng();\n")
-    write_file("src/run.sh", "echo 1\n")
-    write_file(
-      "u.info",
-      record_text("/ci/src/a.cpp", "DA:1,1 DA:2,1")
-        + record_text("/ci/src/v.inl", "DA:1,0 DA:2,0 DA:3,0"),
-    )
-
-    scene()
-  })
-}
+const odd_extensions_project: Project = [
+  ("src/a.cpp", "a();\nb();\n"),
+  ("src/v.inl", "c();\nd();\ne();\n"),
+  ("src/OLD.CPP", "// Old code.\nf();\ng();\n"),
+  ("src/run.sh", "echo 1\n"),
+  (
+    "u.info",
+    record_text("/ci/src/a.cpp", "DA:1,1 DA:2,1")
+      + record_text("/ci/src/v.inl", "DA:1,0 DA:2,0 DA:3,0"),
+  ),
+]
 
 const known_files_report = """
   Coverage by folder
@@ -428,22 +448,16 @@ const known_files_report = """
 
   """
 
-const unknown_language_problem = """
-  PROBLEM: left out records of files in no known language (count them with --include, or drop them with --exclude)
-    Job     Path
-    u.info  /ci/src/v.inl
-
-  """
-
 test "a record that's left out for its file's extension is a problem" with scenarios {
-  in_project_with_odd_extensions(() => {
+  in_project(odd_extensions_project, () => {
+    rows = "  Job     Path\n  u.info  /ci/src/v.inl\n"
     expect run_command("report --assume-current u.info")
-      == with_problems("{known_files_report}\n{unknown_language_problem}")
+      == with_problems("{known_files_report}\n{unknown_language_problem}{rows}")
   })
 }
 
 test "a record of an unknown extension can be excluded, or stamped and included" with scenarios {
-  in_project_with_odd_extensions(() => {
+  in_project(odd_extensions_project, () => {
     expect run_command("report --assume-current --exclude '*.inl' u.info")
       == CommandResult { stdout: known_files_report }
 
@@ -466,7 +480,7 @@ data Extra { extension: Extension, is_loaded: Bool, is_included: Bool, is_exclud
 test "with exit code 0, each file that a job loaded is in the total, unless it's excluded" (
   extras: [Extra; 3],
 ) with scenarios {
-  scenarios.run(main, autostart: false, () => {
+  in_project([], () => {
     write_file("main.c", "f();\n")
     var tracefile = record_text("/ci/main.c", "DA:1,1"), options = ""
     for at, extra in extras {
@@ -503,7 +517,7 @@ const fee_source = """
 
   """
 
-const fee_stamp = "VER:sha256:95f9ae69c1919a53ef9d433a772d8e2283096ed3ecf8f4f3d201e73431e97e7f"
+const fee_stamp = stamp_line(fee_source)
 
 const unit_hits = "DA:1,1 DA:2,1 DA:3,0 DA:5,1 DA:6,0 DA:7,1 DA:8,0 DA:9,1"
   + " BRDA:2,0,0,0 BRDA:2,0,1,1 BRDA:5,0,0,0 BRDA:5,0,1,1 BRDA:7,0,0,0 BRDA:7,0,1,1"
@@ -511,16 +525,13 @@ const unit_hits = "DA:1,1 DA:2,1 DA:3,0 DA:5,1 DA:6,0 DA:7,1 DA:8,0 DA:9,1"
 const e2e_hits = "DA:1,1 DA:2,1 DA:3,0 DA:5,1 DA:6,1 DA:7,0 DA:8,0 DA:9,0"
   + " BRDA:2,0,0,0 BRDA:2,0,1,1 BRDA:5,0,0,1 BRDA:5,0,1,0 BRDA:7,0,0,- BRDA:7,0,1,-"
 
-// Two jobs have loaded fee.c, and none has loaded tax.c.
-fn in_project_to_check(scene: fn()) {
-  scenarios.run(main, autostart: false, () => {
-    write_file("src/fee.c", fee_source)
-    write_file("src/tax.c", "int tax(int n) \{\n  return n / 5;\n}\n")
-    write_file("unit.info", record_text("/ci/1/src/fee.c", "{fee_stamp} {unit_hits}"))
-    write_file("e2e.info", record_text("/build/app/src/fee.c", "{fee_stamp} {e2e_hits}"))
-    scene()
-  })
-}
+// Two stamped jobs have loaded fee.c, and none has loaded tax.c.
+const fee_project: Project = [
+  ("src/fee.c", fee_source),
+  ("src/tax.c", "int tax(int n) \{\n  return n / 5;\n}\n"),
+  ("unit.info", record_text("/ci/1/src/fee.c", "{fee_stamp} {unit_hits}")),
+  ("e2e.info", record_text("/build/app/src/fee.c", "{fee_stamp} {e2e_hits}")),
+]
 
 const project_check = """
   Coverage of the project
@@ -534,13 +545,13 @@ const project_check = """
   """
 
 test "check judges a whole project, and --top never affects its total" with scenarios {
-  id_stamp = "VER:sha256:7b4b3d27304b9da852523a0d9deaaad5e338f0d847467d23c5e8084428ff7a5a"
-  in_project_to_check(() => {
-    write_file("src/id.c", "int id(int n) \{ return n; }\n")
+  id_source = "int id(int n) \{ return n; }\n"
+  in_project(fee_project, () => {
+    write_file("src/id.c", id_source)
     write_file(
       "unit.info",
       record_text("/ci/1/src/fee.c", "{fee_stamp} {unit_hits}")
-        + record_text("/ci/1/src/id.c", "{id_stamp} DA:1,4"),
+        + record_text("/ci/1/src/id.c", "{stamp_line(id_source)} DA:1,4"),
     )
 
     command = "check --min-lines 63.6 --min-branches 66.7 unit.info e2e.info"
@@ -567,7 +578,7 @@ test "check's last line and exit code say which minimums were missed" with scena
     ),
   )
 
-  in_project_to_check(() => {
+  in_project(fee_project, () => {
     outcome = run_command("check {minimums} unit.info e2e.info")
     expect outcome.exit_code == exit_code and outcome.stderr == ""
     expect outcome.stdout.ends_with("src/tax.c:1-2\n\n{last_line}\n")
@@ -575,19 +586,19 @@ test "check's last line and exit code say which minimums were missed" with scena
 }
 
 test "check needs a minimum, from 0 to 100" with scenarios {
-  in_project_to_check(() => {
+  in_project(fee_project, () => {
     outcome = run_command("check unit.info {each("", "--min-lines 100.1", "--min-branches 1.25")}")
     expect outcome.exit_code == 2 and outcome.stdout == "" and outcome.stderr.contains("--min-")
   })
 }
 
 test "check lists just the problems, and any of them leaves it undecided" with scenarios {
-  in_project_to_check(() => {
+  in_project(fee_project, () => {
     write_file("stray.c", "// LCOV_EXCL_STOP\n")
     write_file("x.info", record_text("src/tax.c", "DA:1,1") + record_text("/usr/stdio.h", "DA:9,1"))
     outcome = run_command("check --assume-current --min-lines {each(0, 100)} x.info")
     expect outcome.exit_code == 1 and not outcome.stdout.contains("stdio.h")
-    expect outcome.stdout.ends_with("  stray.c:1\n\nUNDECIDED: see each PROBLEM above\n")
+    expect outcome.stdout.ends_with("  stray.c:1\n\n{undecided}")
   })
 }
 
@@ -619,7 +630,7 @@ const fee_check = """
   """
 
 test "check judges just the lines that a diff adds" with scenarios {
-  in_project_to_check(() => {
+  in_project(fee_project, () => {
     write_file("change.diff", fee_diff)
     command = "check --diff change.diff {each("unit.info e2e.info", "e2e.info unit.info")}"
     expect run_command("{command} --min-lines 75 --min-branches 75")
@@ -703,7 +714,7 @@ const mixed_check = """
   """
 
 test "check reads new, deleted, renamed and quoted files from standard input" with scenarios {
-  scenarios.run(main, autostart: false, () => {
+  in_project([], () => {
     write_file(
       "src/tax.c",
       "int tax(int n) \{\n  if (n < 0) abort(); // LCOV_EXCL_LINE\n  return n / 4;\n}\n",
@@ -758,7 +769,7 @@ const idle_check = """
   """
 
 test "a change with nothing to count passes" with scenarios {
-  in_project_to_check(() => {
+  in_project(fee_project, () => {
     write_file("README.md", "Fees and taxes\n")
     write_file("change.diff", each(idle_diff, ""))
     expect run_command("check --diff change.diff --min-lines 100 unit.info")
@@ -766,32 +777,29 @@ test "a change with nothing to count passes" with scenarios {
   })
 }
 
-const undecided_check = """
+// What the unit job alone covers of `fee_diff`.
+const unit_check = """
   Coverage of the change
     Lines         Branches         File and what's untested
       2/4  50.0%       2/4  50.0%  (total)
       2/4  50.0%       2/4  50.0%  src/fee.c:6,8 and branches on 5,7
 
-  PROBLEM: left out records from another revision of the file
-    Job       Path
-    e2e.info  /build/app/src/fee.c
-
-  UNDECIDED: see each PROBLEM above
-
   """
 
 test "a job of another revision leaves a change undecided" with scenarios {
-  older = "VER:sha256:519a79021ccaf06a853355adccf7099e8cd1a4f0f33300805b6dab3aad8fb347"
-  in_project_to_check(() => {
+  older = stamp_line(fee_source.replace("900", "800"))
+  in_project(fee_project, () => {
     write_file("e2e.info", record_text("/build/app/src/fee.c", "{older} {e2e_hits}"))
     write_file("change.diff", fee_diff)
+
+    rows = "  Job       Path\n  e2e.info  /build/app/src/fee.c\n"
     expect run_command("check --diff change.diff --min-lines 50 unit.info e2e.info")
-      == with_problems(undecided_check)
+      == with_problems("{unit_check}\n{other_revision_problem}{rows}\n{undecided}")
   })
 }
 
 test "a diff that can't be used stops the run before anything is printed" with scenarios {
-  in_project_to_check(() => {
+  in_project(fee_project, () => {
     command = "check --min-lines 0 unit.info --diff"
     write_file("change.diff", fee_diff.replace("900", "800"))
     expect run_command("{command} change.diff")
@@ -805,7 +813,7 @@ test "a diff that can't be used stops the run before anything is printed" with s
 }
 
 test "a diff's paths are from the top of the source folder, whatever --map says" with scenarios {
-  in_project_to_check(() => {
+  in_project(fee_project, () => {
     write_file("app/src/fee.c", fee_source)
     write_file("change.diff", fee_diff.replace("/src/", "/app/src/"))
     command = "check --source app --min-lines 80 unit.info {each("", "--map app=.")} --diff"
@@ -828,7 +836,7 @@ test "a path that gains lines has to exist or be excluded, even if it isn't sour
     ("", 2),
   )
 
-  in_project_to_check(() => {
+  in_project(fee_project, () => {
     write_file(".gitignore", "out/\n")
     write_file("out/a.c", "")
     command = "check --diff - --min-lines 100 --exclude vendor unit.info"
@@ -838,46 +846,11 @@ test "a path that gains lines has to exist or be excluded, even if it isn't sour
   })
 }
 
-const short_fee_hits = "DA:1,1 DA:2,1 DA:3,0 DA:4,1 BRDA:2,0,0,0 BRDA:2,0,1,1"
-const other_short_fee_hits = "DA:1,1 DA:2,1 DA:3,1 DA:4,0 BRDA:2,0,0,1 BRDA:2,0,1,0"
-
-// It has no tracefiles yet.
-fn in_short_project(scene: fn()) {
-  scenarios.run(main, autostart: false, () => {
-    write_file("src/fee.c", "int fee(int n) \{\n  if (n < 0)\n    return 0;\n  return n / 10;\n}\n")
-    write_file("src/tax.c", "int tax(int n) \{\n  return n / 5;\n}\n")
-    scene()
-  })
-}
-
-const short_fee_diff = """
-  diff --git a/src/fee.c b/src/fee.c
-  index cdaaedc..575ed61 100644
-  --- a/src/fee.c
-  +++ b/src/fee.c
-  @@ -1,5 +1,5 @@
-   int fee(int n) \{
-     if (n < 0)
-       return 0;
-  -  return n / 20;
-  +  return n / 10;
-   }
-
-  """
-
-const short_fee_check = """
-  Coverage of the change
-    Lines          Branches     File and what's untested
-      1/1  100.0%       0/0  -  (total)
-      1/1  100.0%       0/0  -  src/fee.c
-
-  """
-
 const binary_diff = """
   diff --git a/logo.png b/logo.png
   index daa8f61..ebc43fd 100644
   Binary files a/logo.png and b/logo.png differ
-  {short_fee_diff}diff --git a/src/old.c b/src/old.c
+  {fee_diff}diff --git a/src/old.c b/src/old.c
   deleted file mode 100644
   index 04707a4..0000000
   Binary files a/src/old.c and /dev/null differ
@@ -898,39 +871,39 @@ test "a binary change is refused just if it's to a source file" with scenarios {
     ("src/gone.c", "--exclude gone.c", false),
   )
 
-  version = "VER:sha256:4e3c8aba4f374ec139f0b7015391d0f7450bd0bdecfd725ba39a361c80c0f8da"
   complaint = "the diff gives this source file as binary, so its lines can't be checked"
-  in_short_project(() => {
+  in_project(fee_project, () => {
     for other in ["logo.png", "rates.inl", ".hidden/a.c"] { write_file(other, "picture") }
-    write_file("unit.info", record_text("src/fee.c", "{version} {short_fee_hits}"))
     write_file("change.diff", binary_diff.replace("src/tax.c", path))
-    outcome = run_command("check --diff change.diff --min-lines 80 {options} unit.info")
+    outcome = run_command("check --diff change.diff --min-lines 75 {options} unit.info e2e.info")
     expect outcome
       == if is_source {
         refused("{path}: {complaint} (use git diff --text)")
       } else {
-        CommandResult { stdout: "{short_fee_check}\nPASS\n" }
+        CommandResult { stdout: "{fee_check}\nPASS\n" }
       }
   })
 }
 
 // Each job's tool has written its own version of fee.c.
 fn write_foreign_jobs(unit_version: Str, e2e_version: Str) {
-  unit = "VER:{unit_version} {short_fee_hits}"
-  e2e = "VER:{e2e_version} {other_short_fee_hits}"
+  unit = "VER:{unit_version} {unit_hits}"
+  e2e = "VER:{e2e_version} {e2e_hits}"
   write_file("unit.info", "TN:unit\n{record_text("/ci/1/src/fee.c", unit)}")
   write_file("e2e.info", "TN:e2e\n{record_text("/build/src/fee.c", e2e)}")
 }
 
 const foreign_report = """
   Coverage by folder
-    Lines         Branches          Folder
-      4/6  66.6%       2/2  100.0%  (total)
-      4/6  66.6%       2/2  100.0%  src/
+    Lines         Branches         Folder
+     6/10  60.0%       4/6  66.6%  (total)
+     6/10  60.0%       4/6  66.6%  src/
 
   Longest untested stretches
     Lines  Where
         2  src/tax.c:1-2
+        1  src/fee.c:3
+        1  src/fee.c:8
 
   Files that no job loaded
     Lines  File
@@ -938,46 +911,42 @@ const foreign_report = """
 
   What each suite alone reaches
     Lines  Branches  Jobs  Suite
+        2         2     1  unit
         1         1     1  e2e
-        1         1     1  unit
-
-  Only in e2e
-    Lines  Branches  Where
-        1         1  src/fee.c:3 and branches on 2
 
   Only in unit
     Lines  Branches  Where
-        1         1  src/fee.c:4 and branches on 2
+        2         2  src/fee.c:7,9 and branches on 5,7
+
+  Only in e2e
+    Lines  Branches  Where
+        1         1  src/fee.c:6 and branches on 5
 
   """
 
-const undecided = "UNDECIDED: see each PROBLEM above\n"
-const other_revision_problem = "PROBLEM: left out records from another revision of the file\n"
 const both_jobs = "  Job        Path\n  e2e.info   /build/src/fee.c\n  unit.info  /ci/1/src/fee.c\n"
 
 const unloaded_check = """
   Coverage of the project
     Lines        Branches     File and what's untested
-      0/6  0.0%       0/0  -  (total)
-      0/4  0.0%       0/0  -  src/fee.c:1-4
+     0/10  0.0%       0/0  -  (total)
+      0/8  0.0%       0/0  -  src/fee.c:1-3,5-9
       0/2  0.0%       0/0  -  src/tax.c:1-2
 
   """
 
 test "records with another tool's version count only if the user vouches for them" with scenarios {
-  problem = "PROBLEM: left out records with a VER line that isn't a stamp"
-    + " (stamp them in their job, or pass --assume-current)\n"
-  in_short_project(() => {
+  in_project(fee_project, () => {
     write_foreign_jobs("9f2c1ab", "9f2c1ab")
     expect run_command("report --assume-current unit.info e2e.info")
       == CommandResult { stdout: foreign_report }
     expect run_command("check --min-lines 50 unit.info e2e.info")
-      == with_problems("{unloaded_check}\n{problem}{both_jobs}\n{undecided}")
+      == with_problems("{unloaded_check}\n{unknown_version_problem}{both_jobs}\n{undecided}")
   })
 }
 
 test "two versions of a file aren't combined, even if the user vouches for them" with scenarios {
-  in_short_project(() => {
+  in_project(fee_project, () => {
     write_foreign_jobs("9f2c1ab", "41d07ee")
     jobs = each("unit.info e2e.info", "e2e.info unit.info")
     expect run_command("check --assume-current --min-lines 50 {jobs}")
@@ -985,32 +954,32 @@ test "two versions of a file aren't combined, even if the user vouches for them"
   })
 }
 
-const covered_check = """
+const loaded_check = """
   Coverage of the project
-    Lines          Branches          File and what's untested
-      6/6  100.0%       2/2  100.0%  (total)
-      4/4  100.0%       2/2  100.0%  src/fee.c
-      2/2  100.0%       0/0       -  src/tax.c
+    Lines          Branches         File and what's untested
+     8/10   80.0%       4/6  66.6%  (total)
+      6/8   75.0%       4/6  66.6%  src/fee.c:3,8 and branches on 2,7
+      2/2  100.0%       0/0      -  src/tax.c
 
   PASS
 
   """
 
 test "each file may have its own version, and records with none beside it" with scenarios {
-  in_short_project(() => {
+  in_project(fee_project, () => {
     tax = "SF:src/tax.c\nVER:2026-11-03 14:02:11\nDA:1,1\nDA:2,1\nend_of_record\n"
-    write_file("unit.info", record_text("src/fee.c", "VER:9f2c1ab {short_fee_hits}") + tax)
-    write_file("e2e.info", record_text("src/fee.c", other_short_fee_hits))
-    expect run_command("check --assume-current --min-lines 100 unit.info e2e.info")
-      == CommandResult { stdout: covered_check }
+    write_file("unit.info", record_text("src/fee.c", "VER:9f2c1ab {unit_hits}") + tax)
+    write_file("e2e.info", record_text("src/fee.c", e2e_hits))
+    expect run_command("check --assume-current --min-lines 80 unit.info e2e.info")
+      == CommandResult { stdout: loaded_check }
   })
 }
 
 test "a line number or a checksum refutes a record with another tool's version" with scenarios {
-  in_short_project(() => {
+  in_project(fee_project, () => {
     write_file(
       "unit.info",
-      record_text("src/fee.c", "VER:9f2c1ab {short_fee_hits} DA:6,1")
+      record_text("src/fee.c", "VER:9f2c1ab {unit_hits} DA:11,1")
         + record_text("src/tax.c", "VER:41d07ee DA:1,1 DA:2,1,123cc4167898ae3b707681c7c483a19b"),
     )
 
@@ -1021,41 +990,35 @@ test "a line number or a checksum refutes a record with another tool's version" 
 }
 
 test "an old stamp is left out where another tool's version is taken" with scenarios {
-  older = "VER:sha256:54b28a2542ae22ec7f0c302dc693d10943c5b90f6d270e29347691755fa2f44d"
-  in_short_project(() => {
-    write_file("change.diff", short_fee_diff)
-    write_file("unit.info", record_text("src/fee.c", "VER:9f2c1ab {short_fee_hits}"))
+  older = stamp_line("int tax(int n);\n")
+  in_project(fee_project, () => {
+    write_file("change.diff", fee_diff)
+    write_file("unit.info", record_text("src/fee.c", "VER:9f2c1ab {unit_hits}"))
     write_file("e2e.info", record_text("src/tax.c", "{older} DA:1,1 DA:2,1"))
 
     rows = "  Job       Path\n  e2e.info  src/tax.c\n"
     expect run_command(
       "check --assume-current --diff change.diff --min-lines 50 unit.info e2e.info"
-    ) == with_problems("{short_fee_check}\n{other_revision_problem}{rows}\n{undecided}")
+    ) == with_problems("{unit_check}\n{other_revision_problem}{rows}\n{undecided}")
   })
 }
 
 fn hits_on(paths: [Str]) -> Text { paths.map(path => record_text(path, "DA:1,1")).join("") }
 
 // A job has run in web/test/, and one of its files has a namesake at the top.
-fn in_project_with_job_below(scene: fn()) {
-  scenarios.run(main, autostart: false, () => {
-    write_file("src/index.js", "top();\n")
-    write_file("src/main.js", "main();\n")
-    write_file("web/src/index.js", "web();\n")
-    write_file("web/src/a.js", "a();\n")
-    write_file("web/src/b.js", "b();\n")
-    write_file("web.info", hits_on(["../src/index.js", "../src/a.js", "../src/b.js"]))
-    scene()
-  })
-}
-
-const uncertain_problem =
-  "PROBLEM: left out records whose source file is uncertain (say where they belong with --map)\n"
+const job_below_project: Project = [
+  ("src/index.js", "top();\n"),
+  ("src/main.js", "main();\n"),
+  ("web/src/index.js", "web();\n"),
+  ("web/src/a.js", "a();\n"),
+  ("web/src/b.js", "b();\n"),
+  ("web.info", hits_on(["../src/index.js", "../src/a.js", "../src/b.js"])),
+]
 
 test "a job whose .. may be a package is left out until --map places it" with scenarios {
   rows = "  Job       Path\n  web.info  ../src/a.js\n  web.info  ../src/b.js\n"
     + "  web.info  ../src/index.js\n"
-  in_project_with_job_below(() => {
+  in_project(job_below_project, () => {
     stamped = run_command("stamp web.info")
     expect stamped.exit_code == 1 and stamped.stdout == "" and stamped.stderr.contains("uncertain")
 
@@ -1068,32 +1031,27 @@ test "a job whose .. may be a package is left out until --map places it" with sc
 }
 
 test "a job's .. is the top if no package fits as many of its paths" with scenarios {
-  index_stamp = "VER:sha256:07a240e743368bdd7ae79043e28a2b0b1b37ba95a5c7baaedd5fb003eb73d1f3"
-  main_stamp = "VER:sha256:127eea722b11492340850c93eafee349d777c1a140e77abfaa943055317d8413"
-  in_project_with_job_below(() => {
+  in_project(job_below_project, () => {
     write_file("top.info", hits_on(["../src/index.js"]) + record_text("../src/main.js", "DA:1,0"))
-    first = record_text("src/index.js", "{index_stamp} DA:1,1")
-    second = record_text("src/main.js", "{main_stamp} DA:1,0")
+    first = record_text("src/index.js", "{stamp_line("top();\n")} DA:1,1")
+    second = record_text("src/main.js", "{stamp_line("main();\n")} DA:1,0")
     expect run_command("stamp top.info") == CommandResult { stdout: "TN:\n{first}TN:\n{second}" }
   })
 }
 
 // A stamped job has wholly covered ok.c.
-fn in_covered_project(scene: fn()) {
-  ok_stamp = "VER:sha256:6b94e919366d6067cdb3ed8362096884ea27627278260c77a3d52c71735aebbb"
-  scenarios.run(main, autostart: false, () => {
-    write_file("ok.c", "ok();\n")
-    write_file("ok.info", "TN:\n{record_text("ok.c", "{ok_stamp} DA:1,1")}")
-    scene()
-  })
-}
+const covered_project: Project = [
+  ("ok.c", "ok();\n"),
+  ("ok.info", "TN:\n{record_text("ok.c", "{stamp_line("ok();\n")} DA:1,1")}"),
+]
 
-fn write_unlisted_namesakes() {
-  write_file(".gitignore", "dist/\n")
-  write_file(".github/bot/index.js", "bot();\n")
-  write_file("dist/index.js", "built();\n")
-  write_file("index.js", "top();\n")
-}
+// The top's index.js has a hidden namesake and an ignored one.
+const unlisted_namesakes: Project = [
+  (".gitignore", "dist/\n"),
+  (".github/bot/index.js", "bot();\n"),
+  ("dist/index.js", "built();\n"),
+  ("index.js", "top();\n"),
+]
 
 const unlisted_check = """
   Coverage of the project
@@ -1110,8 +1068,7 @@ const unlisted_check = """
   """
 
 test "a hidden or ignored file's record isn't counted or stamped as a namesake's" with scenarios {
-  in_covered_project(() => {
-    write_unlisted_namesakes()
+  in_project(covered_project + unlisted_namesakes, () => {
     write_file("bot.info", hits_on([".github/bot/index.js"]))
     write_file("dist.info", hits_on(["/ci/dist/index.js"]))
     expect run_command("check --assume-current --min-lines 100 ok.info bot.info dist.info")
@@ -1138,7 +1095,7 @@ test "a job that had the whole checkout has no record stamped as another file's"
   first = each(Namesake.all)
   loaded: List<Namesake> = [first, each(Namesake.all[Int(first)..])]
   prefix = each("", "/ci/", "../")
-  scenarios.run(main, autostart: false, () => {
+  in_project([], () => {
     write_file(".gitignore", "/dist/\n/gen/index.js\n")
     for file in loaded + [untested] { write_file(file.path, "f();\n") }
 
@@ -1189,7 +1146,7 @@ const strings_check = """
   """
 
 test "code that only looks like a comment is untested if no job loaded it" with scenarios {
-  in_covered_project(() => {
+  in_project(covered_project, () => {
     write_file("h.js", headers_source)
     write_file("page.py", "def page(n):\n    return f\"\"\"\n# Total: \{n * 2}\n\"\"\"\n#======\n")
     write_file("bill.rb", "# A note.\nputs <<TEXT\n#\{charge(1)}\nTEXT\n")
@@ -1222,7 +1179,7 @@ const cut_binary_diff = """
   """
 
 test "a diff that's cut inside a line or a binary patch doesn't pass" with scenarios {
-  in_covered_project(() => {
+  in_project(covered_project, () => {
     write_file("data.json", "[1, 2, 3, 4, 5, 6]\n")
     write_file("logo.png", "picture")
     write_file("new.c", "untested();\n")
@@ -1240,7 +1197,7 @@ const mnemonic_diff = """
   """
 
 test "a source file's binary change doesn't pass because its path looks missing" with scenarios {
-  in_covered_project(() => {
+  in_project(covered_project, () => {
     write_file(".gitattributes", "*.js -diff\n")
     write_file("src/fee.js", "fee();\nuntested();\n")
     outcome = run_command("check --diff - --min-lines 100 ok.info", input: mnemonic_diff)
@@ -1300,8 +1257,7 @@ const top_check = """
   """
 
 test "missing pictures, an excluded binary and an ignored namesake stop nothing" with scenarios {
-  in_covered_project(() => {
-    write_unlisted_namesakes()
+  in_project(covered_project + unlisted_namesakes, () => {
     write_file("top.info", hits_on(["/ci/index.js", "/ci/ok.c", "/ci/dist/index.js"]))
     command = "check --assume-current --exclude gen --diff - --min-lines 100 top.info"
     expect run_command(command, input: other_binaries_diff) == CommandResult { stdout: top_check }
@@ -1336,7 +1292,7 @@ test "a binary change passes just if it isn't to source, however git writes its 
     "new file mode 100644\nGIT binary patch\nliteral 2\nJcmZRm0ssJf0DAxc\n\nliteral 0\nHcmV?d00001\n\n",
   )
 
-  scenarios.run(main, autostart: false, () => {
+  in_project([], () => {
     for path in ["ok.c", file.path] { write_file("app/{path}", "f();\n") }
     write_file("ok.info", hits_on(["ok.c"]))
     options = "--source app --include '*.inl' --exclude gen --assume-current --min-lines 100"
@@ -1375,7 +1331,7 @@ fn with_jobs(world: World, first: Run) -> World {
 
 test "the command prints the model's report" (generated: World, first: Run) with scenarios {
   world = with_jobs(generated, first)
-  scenarios.run(main, autostart: false, () => {
+  in_project([], () => {
     check_out(world)
     for at, run in world.runs { write_file(job_name(at), world.tracefile(run)) }
     expect_report_of(world)
@@ -1405,7 +1361,7 @@ test "jobs that stamp different revisions are never combined, even if they're st
   edits: [File?; 4],
 ) with scenarios {
   world = with_jobs(generated, first)
-  scenarios.run(main, autostart: false, () => {
+  in_project([], () => {
     var stamped = List<Run>()
     for at, run in world.runs {
       check_out(world, edits[at])
@@ -1465,7 +1421,7 @@ test "the command prints the model's check, with the jobs in either order" (
   if minimums.lines is some(least) { command.add(" --min-lines {least}") }
   if minimums.branches is some(least) { command.add(" --min-branches {least}") }
 
-  scenarios.run(main, autostart: false, () => {
+  in_project([], () => {
     check_out(world)
     for at, run in world.runs { write_file(job_name(at), world.tracefile(run)) }
     if patch is some(known) { write_file("change.diff", world.diff(known)) }
