@@ -1079,6 +1079,25 @@ test "a hidden or ignored file's record isn't counted or stamped as a namesake's
   })
 }
 
+const top_files_check = """
+  Coverage of the project
+    Lines          Branches     File and what's untested
+      2/2  100.0%       0/0  -  (total)
+      1/1  100.0%       0/0  -  index.js
+      1/1  100.0%       0/0  -  ok.c
+
+  PASS
+
+  """
+
+test "an ignored namesake makes no tie if the job's other paths show its prefix" with scenarios {
+  in_project(covered_project + unlisted_namesakes, () => {
+    write_file("top.info", hits_on(["/ci/index.js", "/ci/ok.c", "/ci/dist/index.js"]))
+    expect run_command("check --assume-current --min-lines 100 top.info")
+      == CommandResult { stdout: top_files_check }
+  })
+}
+
 table Namesake      | path: Str           | is_source: Bool {
   top               | "index.js"          | true
   in_package        | "web/index.js"      | true
@@ -1256,9 +1275,9 @@ const top_check = """
 
   """
 
-test "missing pictures, an excluded binary and an ignored namesake stop nothing" with scenarios {
-  in_project(covered_project + unlisted_namesakes, () => {
-    write_file("top.info", hits_on(["/ci/index.js", "/ci/ok.c", "/ci/dist/index.js"]))
+test "whole binary patches of missing pictures and of an excluded file are passed over"
+    with scenarios {
+  in_project([("index.js", "top();\n"), ("top.info", hits_on(["/ci/index.js"]))], () => {
     command = "check --assume-current --exclude gen --diff - --min-lines 100 top.info"
     expect run_command(command, input: other_binaries_diff) == CommandResult { stdout: top_check }
   })
