@@ -1,102 +1,26 @@
-// These tests run the real main on a simulated machine.
+// Runs the real main on a simulated machine. Only this file can name it, so the tests in
+// command_tests/, which has a file for each group of rules, start from here.
 import codec
 import server/scenarios { CommandResult, run_command, start_command, write_file }
-import sha256
+import ./command_tests/fixtures {
+  covered_project, e2e_hits, fee_check, fee_diff, fee_project, fee_source, fee_stamp, hits_on,
+  other_revision_problem, problems_complaint, refused, sign_project, sign_source, stamp_into,
+  stamp_line, stray_mark_problem, uncertain_problem, undecided, unit_check, unit_hits,
+  unknown_language_problem, unknown_version_problem, unstamped_problem, whole_report, with_problems,
+}
 import ./md5
-import ./model { File, Load, Patch, Run, World, job_name }
 import ./samples { record_text }
 
 // Each file's path and contents.
-type Project = List<(Text, Text)>
+pub type Project = List<(Text, Text)>
 
 // Runs a test's commands in a folder that starts with these files.
-fn in_project(project: Project, scene: fn()) {
+pub fn in_project(project: Project, scene: fn()) {
   scenarios.run(main, autostart: false, () => {
     for (path, contents) in project { write_file(path, contents) }
     scene()
   })
 }
-
-// Returns the line that stamps a file with these contents. It uses none of the program's code.
-fn stamp_line(contents: Str) -> Text { "VER:sha256:{codec.hex(sha256.sha256(contents))}" }
-
-const uncertain_problem =
-  "PROBLEM: left out records whose source file is uncertain (say where they belong with --map)\n"
-
-const other_revision_problem = "PROBLEM: left out records from another revision of the file\n"
-
-const unstamped_problem = "PROBLEM: left out records with no stamp"
-  + " (stamp them in their job, or pass --assume-current)\n"
-
-const unknown_version_problem = "PROBLEM: left out records with a VER line that isn't a stamp"
-  + " (stamp them in their job, or pass --assume-current)\n"
-
-const unknown_language_problem = "PROBLEM: left out records of files in no known language"
-  + " (count them with --include, or drop them with --exclude)\n"
-
-const stray_mark_problem = "PROBLEM: ignored exclusion marks that have no partner\n"
-const undecided = "UNDECIDED: see each PROBLEM above\n"
-const problems_complaint = "covmerge: there were problems, each marked PROBLEM\n"
-
-const sign_source = """
-  int sign(int n) \{
-    if (n < 0)
-      return -1;
-    return 1;
-  }
-  int twice(int n) \{
-    log(n); // LCOV_EXCL_LINE
-    return 2 * n;
-  }
-  """
-
-const sign_hits = "FN:1,sign FN:6,twice FNDA:1,sign DA:1,1 DA:2,1 DA:6,0 DA:7,0 DA:8,0"
-const positive_hits = "{sign_hits} DA:3,0 DA:4,1 BRDA:2,0,0,0 BRDA:2,0,1,1"
-const negative_hits = "{sign_hits} DA:3,1 DA:4,0 BRDA:2,0,0,1 BRDA:2,0,1,0"
-
-// Two jobs with no stamps have each taken one branch of `sign`.
-const sign_project: Project = [
-  ("src/sign.c", sign_source),
-  ("src/old/unused.c", "// Nothing loads this.\nint a;\nint b;\nint c;\n"),
-  ("unit.info", "TN:unit\n{record_text("/ci/1/src/sign.c", positive_hits)}"),
-  ("browser.info", record_text(`D:\a\src\sign.c`, negative_hits)),
-]
-
-const whole_report = """
-  Coverage by folder
-    Lines         Branches          Folder
-      4/9  44.4%       2/2  100.0%  (total)
-      4/9  44.4%       2/2  100.0%  src/
-      0/3   0.0%       0/0       -  src/old/
-
-  Coverage by function, most untested lines first (1 of 2 called)
-    Lines          Branches          Called  Where           Function
-      0/2    0.0%       0/0       -  no      src/sign.c:6-9  twice
-      4/4  100.0%       2/2  100.0%  yes     src/sign.c:1-5  sign
-
-  Longest untested stretches
-    Lines  Where
-        3  src/old/unused.c:2-4
-        2  src/sign.c:6-8
-
-  Files that no job loaded
-    Lines  File
-        3  src/old/unused.c
-
-  What each suite alone reaches
-    Lines  Branches  Jobs  Suite
-        1         1     1  browser.info
-        1         1     1  unit
-
-  Only in browser.info
-    Lines  Branches  Where
-        1         1  src/sign.c:3 and branches on 2
-
-  Only in unit
-    Lines  Branches  Where
-        1         1  src/sign.c:4 and branches on 2
-
-  """
 
 test "reports on two jobs, in either order" with scenarios {
   in_project(sign_project, () => {
@@ -115,12 +39,6 @@ test "records with no stamp are left out unless the user vouches for them" with 
       "{unstamped_problem}  Job        Path\n  unit.info  /ci/1/src/sign.c\n"
     )
   })
-}
-
-fn stamp_into(stamped: Str, arguments: Str) {
-  outcome = run_command("stamp {arguments}")
-  expect outcome.exit_code == 0 and outcome.stderr == ""
-  write_file(stamped, outcome.stdout)
 }
 
 test "stamped records give the same report, and need nobody to vouch for them" with scenarios {
@@ -211,10 +129,6 @@ test "a name can't send control characters to the terminal" with scenarios {
   })
 }
 
-fn refused(message: Str) -> CommandResult {
-  CommandResult { exit_code: 2, stderr: "covmerge: {message}\n" }
-}
-
 test "input that can't be used stops the run before anything is printed" with scenarios {
   in_project(sign_project, () => {
     write_file("cut.info", "SF:src/sign.c\nDA:1,1")
@@ -262,10 +176,6 @@ const namesakes_project: Project = [
   ("web/src/index.js", web_index),
   ("web.info", record_text("src/index.js", "DA:1,1 DA:2,1")),
 ]
-
-fn with_problems(stdout: Str) -> CommandResult {
-  CommandResult { exit_code: 1, stdout, stderr: problems_complaint }
-}
 
 const tied_report = """
   Coverage by folder
@@ -503,36 +413,6 @@ test "with exit code 0, each file that a job loaded is in the total, unless it's
   })
 }
 
-const fee_source = """
-  int fee(int n) \{
-    if (n < 0)
-      return 0;
-    // Large orders.
-    if (n > 900)
-      return 90;
-    if (n == 13)
-      return 2;
-    return n / 10;
-  }
-
-  """
-
-const fee_stamp = stamp_line(fee_source)
-
-const unit_hits = "DA:1,1 DA:2,1 DA:3,0 DA:5,1 DA:6,0 DA:7,1 DA:8,0 DA:9,1"
-  + " BRDA:2,0,0,0 BRDA:2,0,1,1 BRDA:5,0,0,0 BRDA:5,0,1,1 BRDA:7,0,0,0 BRDA:7,0,1,1"
-
-const e2e_hits = "DA:1,1 DA:2,1 DA:3,0 DA:5,1 DA:6,1 DA:7,0 DA:8,0 DA:9,0"
-  + " BRDA:2,0,0,0 BRDA:2,0,1,1 BRDA:5,0,0,1 BRDA:5,0,1,0 BRDA:7,0,0,- BRDA:7,0,1,-"
-
-// Two stamped jobs have loaded fee.c, and none has loaded tax.c.
-const fee_project: Project = [
-  ("src/fee.c", fee_source),
-  ("src/tax.c", "int tax(int n) \{\n  return n / 5;\n}\n"),
-  ("unit.info", record_text("/ci/1/src/fee.c", "{fee_stamp} {unit_hits}")),
-  ("e2e.info", record_text("/build/app/src/fee.c", "{fee_stamp} {e2e_hits}")),
-]
-
 const project_check = """
   Coverage of the project
     Lines         Branches         File and what's untested
@@ -601,33 +481,6 @@ test "check lists just the problems, and any of them leaves it undecided" with s
     expect outcome.stdout.ends_with("  stray.c:1\n\n{undecided}")
   })
 }
-
-const fee_diff = """
-  diff --git a/src/fee.c b/src/fee.c
-  index 575ed61..930c7dd 100644
-  --- a/src/fee.c
-  +++ b/src/fee.c
-  @@ -1,5 +1,10 @@
-   int fee(int n) \{
-     if (n < 0)
-       return 0;
-  +  // Large orders.
-  +  if (n > 900)
-  +    return 90;
-  +  if (n == 13)
-  +    return 2;
-     return n / 10;
-   }
-
-  """
-
-const fee_check = """
-  Coverage of the change
-    Lines         Branches         File and what's untested
-      3/4  75.0%       3/4  75.0%  (total)
-      3/4  75.0%       3/4  75.0%  src/fee.c:8 and branches on 7
-
-  """
 
 test "check judges just the lines that a diff adds" with scenarios {
   in_project(fee_project, () => {
@@ -776,15 +629,6 @@ test "a change with nothing to count passes" with scenarios {
       == CommandResult { stdout: idle_check }
   })
 }
-
-// What the unit job alone covers of `fee_diff`.
-const unit_check = """
-  Coverage of the change
-    Lines         Branches         File and what's untested
-      2/4  50.0%       2/4  50.0%  (total)
-      2/4  50.0%       2/4  50.0%  src/fee.c:6,8 and branches on 5,7
-
-  """
 
 test "a job of another revision leaves a change undecided" with scenarios {
   older = stamp_line(fee_source.replace("900", "800"))
@@ -1003,8 +847,6 @@ test "an old stamp is left out where another tool's version is taken" with scena
   })
 }
 
-fn hits_on(paths: [Str]) -> Text { paths.map(path => record_text(path, "DA:1,1")).join("") }
-
 // A job has run in web/test/, and one of its files has a namesake at the top.
 const job_below_project: Project = [
   ("src/index.js", "top();\n"),
@@ -1038,12 +880,6 @@ test "a job's .. is the top if no package fits as many of its paths" with scenar
     expect run_command("stamp top.info") == CommandResult { stdout: "TN:\n{first}TN:\n{second}" }
   })
 }
-
-// A stamped job has wholly covered ok.c.
-const covered_project: Project = [
-  ("ok.c", "ok();\n"),
-  ("ok.info", "TN:\n{record_text("ok.c", "{stamp_line("ok();\n")} DA:1,1")}"),
-]
 
 // The top's index.js has a hidden namesake and an ignored one.
 const unlisted_namesakes: Project = [
@@ -1318,144 +1154,5 @@ test "a binary change passes just if it isn't to source, however git writes its 
     outcome = run_command("check {options} --diff - ok.info", input: "diff --git {paths}\n{body}")
     expect outcome.exit_code == if file.is_source { 2 } else { 0 }
     expect (outcome.stdout == "" and outcome.stderr.contains(file.path)) == file.is_source
-  })
-}
-
-// The rest of this file compares the command with the model, on generated projects and jobs.
-
-fn check_out(world: World, edited: File? = none) {
-  for file in File.all {
-    contents = world.contents(file)
-    write_file(file.path, if file == edited { "  {contents}" } else { contents })
-  }
-}
-
-fn arguments_of(world: World) -> List<Text> {
-  var arguments = List.filled_by(world.runs.size, at => job_name(at))
-  if world.assume_current { arguments.push("--assume-current") }
-  if world.exclusion is some(exclusion) { arguments.push("--exclude {exclusion.pattern}") }
-  arguments
-}
-
-fn expect_report_of(world: World) {
-  outcome = run_command("report --all {arguments_of(world).join(" ")}")
-  expect outcome.stdout == layout.report_text(world.report(), none)
-  expect outcome.exit_code == if world.has_problems() { 1 } else { 0 }
-}
-
-// The command needs a job, and more than a few would only make it slow.
-fn with_jobs(world: World, first: Run) -> World {
-  World { ..world, runs: [first] + world.runs.first_items(3) }
-}
-
-test "the command prints the model's report" (generated: World, first: Run) with scenarios {
-  world = with_jobs(generated, first)
-  in_project([], () => {
-    check_out(world)
-    for at, run in world.runs { write_file(job_name(at), world.tracefile(run)) }
-    expect_report_of(world)
-  })
-}
-
-// Returns a job whose records have no stamp and no clue to their revision.
-fn as_tested(run: Run) -> Run {
-  Run { ..run, loads: run.loads.map(load => Load { ..load, version: :unstamped, clue: none }) }
-}
-
-// Returns what stamping the job has to make of it, in a checkout where `edited` is different.
-fn as_stamped(run: Run, edited: File?) -> Run {
-  loads = run.loads.map(load => Load {
-    ..load,
-    version: if load.file == edited { :older } else { none },
-    clue: none,
-  })
-
-  Run { ..run, prefix: :relative, loads }
-}
-
-// The edit moves no line, so only a stamp can show it.
-test "jobs that stamp different revisions are never combined, even if they're stamped again" (
-  generated: World,
-  first: Run,
-  edits: [File?; 4],
-) with scenarios {
-  world = with_jobs(generated, first)
-  in_project([], () => {
-    var stamped = List<Run>()
-    for at, run in world.runs {
-      check_out(world, edits[at])
-      write_file("raw.info", world.tracefile(as_tested(run)))
-      var outcome = run_command("stamp raw.info")
-      if as_tested(run).is_tied() {
-        expect outcome.exit_code == 1 and outcome.stdout == ""
-        outcome = run_command("stamp --map '{run.prefix.text}.=.' raw.info")
-      }
-
-      expect outcome.exit_code == if run.loads.is_empty() { 1 } else { 0 }
-      write_file(job_name(at), outcome.stdout)
-      stamped.push(as_stamped(run, edits[at]))
-    }
-
-    check_out(world)
-    expect_report_of(World { ..world, runs: stamped })
-
-    // A second stamp drops the older records, and doesn't renew them.
-    for at, edit run in stamped {
-      write_file(job_name(at), run_command("stamp {job_name(at)}").stdout)
-      run.loads.retain(load => load.version is none)
-    }
-
-    expect_report_of(World { ..world, runs: stamped })
-  })
-}
-
-// Nearly every generated world has a problem, which would hide what the minimums decide.
-fn without_problems(take world: World) -> World {
-  for edit kinds in world.project {
-    for edit kind in kinds {
-      if kind.text.contains("_ST") { kind = :code }
-    }
-  }
-
-  world.runs = world.runs.map(run => as_stamped(run, none))
-  for edit run in world.runs {
-    run.loads.push(Load { file: :deep, version: none, clue: none, sightings: [] })
-  }
-
-  world
-}
-
-test "the command prints the model's check, with the jobs in either order" (
-  generated: World,
-  first: Run,
-  patch: Patch?,
-  minimums: Minimums,
-  allows_problems: Bool,
-) with scenarios {
-  var world = with_jobs(generated, first)
-  if not allows_problems { world = without_problems(world) }
-
-  var command = "check --all"
-  if patch is not none { command.add(" --diff change.diff") }
-  if minimums.lines is some(least) { command.add(" --min-lines {least}") }
-  if minimums.branches is some(least) { command.add(" --min-branches {least}") }
-
-  in_project([], () => {
-    check_out(world)
-    for at, run in world.runs { write_file(job_name(at), world.tracefile(run)) }
-    if patch is some(known) { write_file("change.diff", world.diff(known)) }
-
-    outcome = run_command("{command} {arguments_of(world).join(" ")}")
-    expect run_command("{command} {arguments_of(world).reversed().join(" ")}") == outcome
-    if command.contains("--min") and world.check(patch, minimums) is some(expected) {
-      expect outcome.stdout == layout.check_text(expected, none)
-      expect outcome.exit_code == match expected.verdict {
-        :undecided => 1
-        :missed(_) => 4
-        :passed => 0
-      }
-    } else {
-      expect outcome.exit_code == 2 and outcome.stdout == ""
-    }
   })
 }
