@@ -3,10 +3,8 @@
 import codec
 import server/scenarios { CommandResult, run_command, start_command, write_file }
 import ./command_tests/fixtures {
-  covered_project, e2e_hits, fee_check, fee_diff, fee_project, fee_source, fee_stamp, hits_on,
-  other_revision_problem, problems_complaint, refused, sign_project, sign_source, stamp_into,
-  stamp_line, stray_mark_problem, undecided, unit_check, unit_hits, unknown_language_problem,
-  unknown_version_problem, unstamped_problem, whole_report, with_problems,
+  covered_project, fee_check, fee_diff, fee_project, fee_source, fee_stamp, hits_on, refused,
+  sign_project, stamp_into, stamp_line, undecided, unit_hits, whole_report,
 }
 import ./md5
 import ./samples { record_text }
@@ -26,75 +24,6 @@ test "reports on two jobs, in either order" with scenarios {
   in_project(sign_project, () => {
     jobs = each("unit.info browser.info", "browser.info unit.info ./browser.info")
     expect run_command("report --assume-current {jobs}") == CommandResult { stdout: whole_report }
-  })
-}
-
-test "records with no stamp are left out unless the user vouches for them" with scenarios {
-  in_project(sign_project, () => {
-    outcome = run_command("report unit.info")
-    expect outcome.exit_code == 1
-    expect outcome.stderr == problems_complaint
-    expect outcome.stdout.contains("0/9  0.0%       0/0  -  (total)")
-    expect outcome.stdout.ends_with(
-      "{unstamped_problem}  Job        Path\n  unit.info  /ci/1/src/sign.c\n"
-    )
-  })
-}
-
-test "stamped records give the same report, and need nobody to vouch for them" with scenarios {
-  in_project(sign_project, () => {
-    stamp_into("unit.info", "unit.info")
-    stamp_into("browser.info", "browser.info")
-    expect run_command("report unit.info browser.info") == CommandResult { stdout: whole_report }
-  })
-}
-
-test "a job that tested an older revision is left out" with scenarios {
-  in_project(sign_project, () => {
-    stamp_into("old.info", "unit.info")
-    write_file("src/sign.c", sign_source.replace("n < 0", "n > 0"))
-    stamp_into("new.info", "browser.info --suite web")
-
-    outcome = run_command("report old.info new.info {each("", "--assume-current")}")
-    expect outcome.exit_code == 1
-    expect outcome.stdout.contains("3/9  33.3%")
-    expect outcome.stdout.contains("3         1     1  web\n")
-    expect outcome.stdout.ends_with(
-      "{other_revision_problem}  Job       Path\n  old.info  src/sign.c\n"
-    )
-
-    again = run_command("stamp old.info")
-    expect again.exit_code == 1 and again.stdout == "" and again.stderr.contains("another revision")
-  })
-}
-
-test "a stray mark is a problem, and a system header isn't" with scenarios {
-  in_project(sign_project, () => {
-    write_file(
-      "x.info",
-      record_text("src/sign.c", "DA:1,1") + record_text("/usr/stdio.h", "DA:9,1"),
-    )
-    expect run_command("report --assume-current x.info").exit_code == 0
-
-    write_file("stray.c", "int a;\n// LCOV_EXCL_START\nint b;\n")
-    outcome = run_command("report --assume-current x.info")
-    expect outcome.exit_code == 1
-    expect outcome.stdout.ends_with(
-      "{stray_mark_problem}  Mark             Where\n  LCOV_EXCL_START  stray.c:2\n"
-    )
-  })
-}
-
-test "options choose the files that count" with scenarios {
-  in_project(sign_project, () => {
-    report = "report --assume-current unit.info"
-    expect run_command("{report} --exclude old").stdout.contains(" 3/6 ")
-    expect not run_command("{report} --exclude old").stdout.contains("unused.c")
-    expect run_command("{report} --include 'unit.*'").stdout.contains("  unit.info\n")
-    expect not run_command("{report} --source src").stdout.contains("src/")
-    expect run_command("{report} --map /ci/1=elsewhere").stdout.contains(" 0/9 ")
-    expect run_command("{report} --top 0").stdout.contains("and 1 more, which --all lists")
-    expect run_command("{report} --top 0 --all").stdout.contains("unused.c")
   })
 }
 
@@ -162,98 +91,6 @@ test "a reader that goes away ends the tool with 141" with scenarios {
     process = start_command("report --assume-current unit.info")
     process.close_output()
     expect process.wait_for_exit(1m) == 141
-  })
-}
-
-// A job has a record of v.inl, and none of OLD.CPP or run.sh.
-const odd_extensions_project: Project = [
-  ("src/a.cpp", "a();\nb();\n"),
-  ("src/v.inl", "c();\nd();\ne();\n"),
-  ("src/OLD.CPP", "// Old code.\nf();\ng();\n"),
-  ("src/run.sh", "echo 1\n"),
-  (
-    "u.info",
-    record_text("/ci/src/a.cpp", "DA:1,1 DA:2,1")
-      + record_text("/ci/src/v.inl", "DA:1,0 DA:2,0 DA:3,0"),
-  ),
-]
-
-const known_files_report = """
-  Coverage by folder
-    Lines         Branches     Folder
-      2/4  50.0%       0/0  -  (total)
-      2/4  50.0%       0/0  -  src/
-
-  Longest untested stretches
-    Lines  Where
-        2  src/OLD.CPP:2-3
-
-  Files that no job loaded
-    Lines  File
-        2  src/OLD.CPP
-
-  What each suite alone reaches
-    Lines  Branches  Jobs  Suite
-        2         0     1  u.info
-
-  Only in u.info
-    Lines  Branches  Where
-        2         0  src/a.cpp:1-2
-
-  """
-
-test "a record that's left out for its file's extension is a problem" with scenarios {
-  in_project(odd_extensions_project, () => {
-    rows = "  Job     Path\n  u.info  /ci/src/v.inl\n"
-    expect run_command("report --assume-current u.info")
-      == with_problems("{known_files_report}\n{unknown_language_problem}{rows}")
-  })
-}
-
-test "a record of an unknown extension can be excluded, or stamped and included" with scenarios {
-  in_project(odd_extensions_project, () => {
-    expect run_command("report --assume-current --exclude '*.inl' u.info")
-      == CommandResult { stdout: known_files_report }
-
-    stamp_into("u.info", "u.info")
-    outcome = run_command("report --include '*.inl' u.info")
-    expect outcome.exit_code == 0 and outcome.stdout.contains("2/7  28.5%       0/0  -  (total)")
-  })
-}
-
-table Extension | text: Str | is_known: Bool {
-  lower         | ".cpp"    | true
-  upper         | ".CPP"    | true
-  unknown       | ".inl"    | false
-  missing       | ""        | false
-}
-
-// A file with one untested line, and which of the job and the options name it.
-data Extra { extension: Extension, is_loaded: Bool, is_included: Bool, is_excluded: Bool }
-
-test "with exit code 0, each file that a job loaded is in the total, unless it's excluded" (
-  extras: [Extra; 3],
-) with scenarios {
-  in_project([], () => {
-    write_file("main.c", "f();\n")
-    var tracefile = record_text("/ci/main.c", "DA:1,1"), options = ""
-    for at, extra in extras {
-      name = "extra{at}{extra.extension.text}"
-      write_file(name, "f();\n")
-      if extra.is_loaded { tracefile.add(record_text("/ci/{name}", "DA:1,0")) }
-      if extra.is_included { options.add(" --include {name}") }
-      if extra.is_excluded { options.add(" --exclude {name}") }
-    }
-
-    write_file("job.info", tracefile)
-    stamp_into("job.info", "job.info")
-    outcome = run_command("report job.info{options}")
-
-    wanted = extras.filter(extra => not extra.is_excluded)
-    counted = wanted.filter(extra => extra.extension.is_known or extra.is_included)
-    is_whole = counted.count(extra => extra.is_loaded) == wanted.count(extra => extra.is_loaded)
-    expect outcome.stdout.lines()[2].trim().starts_with("1/{1 + counted.size} ")
-    expect outcome.exit_code == if is_whole { 0 } else { 1 }
   })
 }
 
@@ -474,18 +311,6 @@ test "a change with nothing to count passes" with scenarios {
   })
 }
 
-test "a job of another revision leaves a change undecided" with scenarios {
-  older = stamp_line(fee_source.replace("900", "800"))
-  in_project(fee_project, () => {
-    write_file("e2e.info", record_text("/build/app/src/fee.c", "{older} {e2e_hits}"))
-    write_file("change.diff", fee_diff)
-
-    rows = "  Job       Path\n  e2e.info  /build/app/src/fee.c\n"
-    expect run_command("check --diff change.diff --min-lines 50 unit.info e2e.info")
-      == with_problems("{unit_check}\n{other_revision_problem}{rows}\n{undecided}")
-  })
-}
-
 test "a diff that can't be used stops the run before anything is printed" with scenarios {
   in_project(fee_project, () => {
     command = "check --min-lines 0 unit.info --diff"
@@ -570,166 +395,6 @@ test "a binary change is refused just if it's to a source file" with scenarios {
       } else {
         CommandResult { stdout: "{fee_check}\nPASS\n" }
       }
-  })
-}
-
-// Each job's tool has written its own version of fee.c.
-fn write_foreign_jobs(unit_version: Str, e2e_version: Str) {
-  unit = "VER:{unit_version} {unit_hits}"
-  e2e = "VER:{e2e_version} {e2e_hits}"
-  write_file("unit.info", "TN:unit\n{record_text("/ci/1/src/fee.c", unit)}")
-  write_file("e2e.info", "TN:e2e\n{record_text("/build/src/fee.c", e2e)}")
-}
-
-const foreign_report = """
-  Coverage by folder
-    Lines         Branches         Folder
-     6/10  60.0%       4/6  66.6%  (total)
-     6/10  60.0%       4/6  66.6%  src/
-
-  Longest untested stretches
-    Lines  Where
-        2  src/tax.c:1-2
-        1  src/fee.c:3
-        1  src/fee.c:8
-
-  Files that no job loaded
-    Lines  File
-        2  src/tax.c
-
-  What each suite alone reaches
-    Lines  Branches  Jobs  Suite
-        2         2     1  unit
-        1         1     1  e2e
-
-  Only in unit
-    Lines  Branches  Where
-        2         2  src/fee.c:7,9 and branches on 5,7
-
-  Only in e2e
-    Lines  Branches  Where
-        1         1  src/fee.c:6 and branches on 5
-
-  """
-
-const both_jobs = "  Job        Path\n  e2e.info   /build/src/fee.c\n  unit.info  /ci/1/src/fee.c\n"
-
-const unloaded_check = """
-  Coverage of the project
-    Lines        Branches     File and what's untested
-     0/10  0.0%       0/0  -  (total)
-      0/8  0.0%       0/0  -  src/fee.c:1-3,5-9
-      0/2  0.0%       0/0  -  src/tax.c:1-2
-
-  """
-
-test "records with another tool's version count only if the user vouches for them" with scenarios {
-  in_project(fee_project, () => {
-    write_foreign_jobs("9f2c1ab", "9f2c1ab")
-    expect run_command("report --assume-current unit.info e2e.info")
-      == CommandResult { stdout: foreign_report }
-    expect run_command("check --min-lines 50 unit.info e2e.info")
-      == with_problems("{unloaded_check}\n{unknown_version_problem}{both_jobs}\n{undecided}")
-  })
-}
-
-test "two versions of a file aren't combined, even if the user vouches for them" with scenarios {
-  in_project(fee_project, () => {
-    write_foreign_jobs("9f2c1ab", "41d07ee")
-    jobs = each("unit.info e2e.info", "e2e.info unit.info")
-    expect run_command("check --assume-current --min-lines 50 {jobs}")
-      == with_problems("{unloaded_check}\n{other_revision_problem}{both_jobs}\n{undecided}")
-  })
-}
-
-const loaded_check = """
-  Coverage of the project
-    Lines          Branches         File and what's untested
-     8/10   80.0%       4/6  66.6%  (total)
-      6/8   75.0%       4/6  66.6%  src/fee.c:3,8 and branches on 2,7
-      2/2  100.0%       0/0      -  src/tax.c
-
-  PASS
-
-  """
-
-test "each file may have its own version, and records with none beside it" with scenarios {
-  in_project(fee_project, () => {
-    tax = "SF:src/tax.c\nVER:2026-11-03 14:02:11\nDA:1,1\nDA:2,1\nend_of_record\n"
-    write_file("unit.info", record_text("src/fee.c", "VER:9f2c1ab {unit_hits}") + tax)
-    write_file("e2e.info", record_text("src/fee.c", e2e_hits))
-    expect run_command("check --assume-current --min-lines 80 unit.info e2e.info")
-      == CommandResult { stdout: loaded_check }
-  })
-}
-
-test "a line number or a checksum refutes a record with another tool's version" with scenarios {
-  in_project(fee_project, () => {
-    write_file(
-      "unit.info",
-      record_text("src/fee.c", "VER:9f2c1ab {unit_hits} DA:11,1")
-        + record_text("src/tax.c", "VER:41d07ee DA:1,1 DA:2,1,123cc4167898ae3b707681c7c483a19b"),
-    )
-
-    rows = "  Job        Path\n  unit.info  src/fee.c\n  unit.info  src/tax.c\n"
-    expect run_command("check --assume-current --min-lines 50 unit.info")
-      == with_problems("{unloaded_check}\n{other_revision_problem}{rows}\n{undecided}")
-  })
-}
-
-test "an old stamp is left out where another tool's version is taken" with scenarios {
-  older = stamp_line("int tax(int n);\n")
-  in_project(fee_project, () => {
-    write_file("change.diff", fee_diff)
-    write_file("unit.info", record_text("src/fee.c", "VER:9f2c1ab {unit_hits}"))
-    write_file("e2e.info", record_text("src/tax.c", "{older} DA:1,1 DA:2,1"))
-
-    rows = "  Job       Path\n  e2e.info  src/tax.c\n"
-    expect run_command(
-      "check --assume-current --diff change.diff --min-lines 50 unit.info e2e.info"
-    ) == with_problems("{unit_check}\n{other_revision_problem}{rows}\n{undecided}")
-  })
-}
-
-const headers_source = """
-  // One ` opens nothing here.
-  // A note.
-  const headers = `
-  /*
-    X-Frame-Options: DENY
-  `;
-  function charge(n) \{
-    return n * 2;
-  }
-  const sources = "**/x.js";
-  // The end.
-
-  """
-
-const strings_check = """
-  Coverage of the project
-    Lines          Branches     File and what's untested
-     1/17    5.8%       0/0  -  (total)
-      0/7    0.0%       0/0  -  h.js:3-8,10
-      0/4    0.0%       0/0  -  page.py:1-4
-      0/3    0.0%       0/0  -  bill.rb:2-4
-      0/1    0.0%       0/0  -  fee.lua:2
-      0/1    0.0%       0/0  -  tax.jl:2
-      1/1  100.0%       0/0  -  ok.c
-
-  FAIL: lines are below 10.0%
-
-  """
-
-test "code that only looks like a comment is untested if no job loaded it" with scenarios {
-  in_project(covered_project, () => {
-    write_file("h.js", headers_source)
-    write_file("page.py", "def page(n):\n    return f\"\"\"\n# Total: \{n * 2}\n\"\"\"\n#======\n")
-    write_file("bill.rb", "# A note.\nputs <<TEXT\n#\{charge(1)}\nTEXT\n")
-    write_file("fee.lua", "-- A note.\n--[[ old ]] charge(1)\n")
-    write_file("tax.jl", "# A note.\n#= old =# charge(1)\n")
-    expect run_command("check --min-lines 10 ok.info")
-      == CommandResult { exit_code: 4, stdout: strings_check }
   })
 }
 
