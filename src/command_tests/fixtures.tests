@@ -35,6 +35,10 @@ pub const unknown_language_problem = "PROBLEM: left out records of files in no k
   + " (count them with --include, or drop them with --exclude)\n"
 
 pub const stray_mark_problem = "PROBLEM: ignored exclusion marks that have no partner\n"
+
+pub const elsewhere_heading =
+  "Left out records of files that aren't in the source folder, or are hidden or ignored\n"
+
 pub const undecided = "UNDECIDED: see each PROBLEM above\n"
 pub const problems_complaint = "covmerge: there were problems, each marked PROBLEM\n"
 

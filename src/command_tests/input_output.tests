@@ -49,3 +49,12 @@ test "a reader that goes away ends the tool with 141" with scenarios {
     expect process.wait_for_exit(1m) == 141
   })
 }
+
+test "a tracefile that's cut after a whole line of a record stops the run" with scenarios {
+  in_project([("a.c", "a();\nb();\n")], () => {
+    write_file("unit.info", record_text("a.c", "DA:1,1 DA:2,0"))
+    write_file("cut.info", "SF:a.c\nDA:1,1\n")
+    expect run_command("report --assume-current unit.info cut.info")
+      == refused("cut.info:3: a record has no end_of_record, so the file may have been cut short")
+  })
+}

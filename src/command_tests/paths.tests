@@ -285,3 +285,56 @@ test "a job that had the whole checkout has no record stamped as another file's"
       == if 0 < stamped.size == loaded.count(file => file.is_source) { 0 } else { 1 }
   })
 }
+
+test "a path that the user mapped is stamped, though the job's prefix is tied" with scenarios {
+  in_project([], () => {
+    write_file(".gitignore", "dist/\n")
+    for path in ["dist/index.js", "dist/main.js"] { write_file(path, "built();\n") }
+    write_file("index.js", "top();\n")
+    write_file("main.js", "main();\n")
+    write_file("web/page.js", "page();\n")
+    write_file(
+      "job.info",
+      hits_on(["/ci/dist/index.js", "/ci/dist/main.js"])
+        + record_text("/app/page.js", "VER:r7 DA:1,3 LF:1 LH:1"),
+    )
+
+    outcome = run_command("stamp --suite web --map /app=web job.info")
+    page = record_text("web/page.js", "{stamp_line("page();\n")} DA:1,3 LF:1 LH:1")
+    expect outcome.exit_code == 1 and outcome.stderr.contains("uncertain")
+    expect outcome.stdout == "TN:web\n{page}"
+  })
+}
+
+const mapped_check = """
+  Coverage of the project
+    Lines          Branches     File and what's untested
+      2/4   50.0%       0/0  -  (total)
+      0/1    0.0%       0/0  -  src/b.js:1
+      1/2   50.0%       0/0  -  web/src/a.js:2
+      1/1  100.0%       0/0  -  src/a.js
+
+  {uncertain_problem}  Job       Path
+    job.info  /opt/lib/src/b.js
+
+  {undecided}
+  """
+
+test "the longest --map places a path, and a lookalike outside them all is a problem"
+    with scenarios {
+  in_project([], () => {
+    write_file("src/a.js", "a();\n")
+    write_file("src/b.js", "b();\n")
+    write_file("web/src/a.js", "w();\nx();\n")
+    write_file(
+      "job.info",
+      hits_on(["/ci/src/a.js"])
+        + record_text("/ci/pkg/src/a.js", "DA:1,1 DA:2,0")
+        + hits_on(["/opt/lib/src/b.js"]),
+    )
+
+    moves = "--map /ci=. --map /ci/pkg=web"
+    expect run_command("check --assume-current {moves} --min-lines 50 job.info")
+      == with_problems(mapped_check)
+  })
+}

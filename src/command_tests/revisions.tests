@@ -176,3 +176,38 @@ test "an old stamp is left out where another tool's version is taken" with scena
     ) == with_problems("{unit_check}\n{other_revision_problem}{rows}\n{undecided}")
   })
 }
+
+const disputed_check = """
+  Coverage of the project
+    Lines          Branches     File and what's untested
+      3/5   60.0%       0/0  -  (total)
+      1/3   33.3%       0/0  -  a.c:2-3
+      2/2  100.0%       0/0  -  b.c
+
+  {other_revision_problem}  Job       Path
+    new.info  a.c
+    old.info  a.c
+
+  {undecided}
+  """
+
+test "two versions of a file leave its stamped record in, and the jobs' other files"
+    with scenarios {
+  a_source = "a();\nb();\nc();\n"
+  in_project([("a.c", a_source), ("b.c", "d();\ne();\n")], () => {
+    write_file(
+      "old.info",
+      record_text("a.c", "VER:r1 DA:1,1 DA:2,1 DA:3,0")
+        + record_text("b.c", "VER:r1 DA:1,1 DA:2,0"),
+    )
+    write_file(
+      "new.info",
+      record_text("a.c", "VER:r2 DA:1,1 DA:2,0 DA:3,1")
+        + record_text("b.c", "VER:r1 DA:1,0 DA:2,1"),
+    )
+    write_file("stamped.info", record_text("a.c", "{stamp_line(a_source)} DA:1,1 DA:2,0 DA:3,0"))
+
+    expect run_command("check --assume-current --min-lines 50 new.info stamped.info old.info")
+      == with_problems(disputed_check)
+  })
+}

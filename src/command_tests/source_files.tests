@@ -170,3 +170,69 @@ test "a stray mark is a problem, and a system header isn't" with scenarios {
     )
   })
 }
+
+const marked_source = """
+  a();
+  b(); // LCOV_EXCL_START
+  c();
+  d(); // LCOV_EXCL_STOP
+  if (e) f(); // LCOV_EXCL_BR_LINE
+  if (g) h();
+  // LCOV_EXCL_START
+  i();
+
+  """
+
+const marked_report = """
+  Coverage by folder
+    Lines         Branches         Folder
+      2/5  40.0%       1/2  50.0%  (total)
+
+  Longest untested stretches
+    Lines  Where
+        2  a.c:1-4
+        1  a.c:8
+
+  What each suite alone reaches
+    Lines  Branches  Jobs  Suite
+        2         1     1  unit.info
+
+  Only in unit.info
+    Lines  Branches  Where
+        2         1  a.c:5-6 and branches on 6
+
+  {stray_mark_problem}  Mark             Where
+    LCOV_EXCL_START  a.c:7
+
+  """
+
+test "a section stops short of its last line's code, and a stray start excludes nothing"
+    with scenarios {
+  hits = "DA:1,0 DA:2,1 DA:3,0 DA:4,0 DA:5,1 DA:6,1 DA:8,0"
+    + " BRDA:3,0,0,0 BRDA:5,0,0,0 BRDA:5,0,1,1 BRDA:6,0,0,0 BRDA:6,0,1,1"
+  in_project([("a.c", marked_source), ("unit.info", record_text("a.c", hits))], () => {
+    expect run_command("report --assume-current unit.info") == with_problems(marked_report)
+  })
+}
+
+const doubtful_check = """
+  Coverage of the project
+    Lines          Branches     File and what's untested
+      1/7   14.2%       0/0  -  (total)
+      0/3    0.0%       0/0  -  doubt.jsx:2-3,5
+      0/2    0.0%       0/0  -  open.c:2-3
+      0/1    0.0%       0/0  -  closed.c:3
+      1/1  100.0%       0/0  -  ok.c
+
+  PASS
+
+  """
+
+test "a comment counts if it's never closed, or is below a quote that's in doubt" with scenarios {
+  in_project(covered_project, () => {
+    write_file("closed.c", "/* One,\n   two. */\n/* Three. */ f();\n}\n")
+    write_file("open.c", "// A note.\n/* Never closed.\ng();\n")
+    write_file("doubt.jsx", "// Above.\nconst key = <kbd>`</kbd>;\n// Below.\n\nshow(key);\n")
+    expect run_command("check --min-lines 10 ok.info") == CommandResult { stdout: doubtful_check }
+  })
+}
