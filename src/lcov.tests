@@ -1,5 +1,4 @@
-// Parses one record that has these lines.
-fn record_of(body: Str) -> Record { parse("SF:a.c\n{body}\nend_of_record\n")[0] }
+import ./samples { record_of }
 
 fn reached(record: Record) -> List<Point> {
   record.hits.filter(hit => hit.is_reached).map(hit => hit.point)
@@ -46,24 +45,25 @@ test "a suite's name lasts until the next TN line" {
 }
 
 test "only a count above zero is a hit, however it's written" {
-  record = record_of("DA:1,99999999999999999999999\nDA:2,1e+06\nDA:3,-5\nDA:4,0\nDA:5,0.0")
+  record = record_of("DA:1,99999999999999999999999 DA:2,1e+06 DA:3,-5 DA:4,0 DA:5,0.0")
   expect reached(record) == [:line(1), :line(2)]
 }
 
 test "functions that share a name are counted in the order they were declared" {
-  record = record_of("FN:1,new\nFN:5,new\nFN:9,new\nFNDA:0,new\nFNDA:3,new\nFNDA:0,new")
+  record = record_of("FN:1,new FN:5,new FN:9,new FNDA:0,new FNDA:3,new FNDA:0,new")
   expect reached(record) == [:function(5)]
 }
 
 test "reads the function lines of lcov 2.2" {
-  record = record_of("FNL:0,4,9\nFNA:0,0,f<int, int>\nFNA:0,1,f<char, int>\nFNL:1,12\nFNA:1,0,g")
+  lines = "FNL:0,4,9\nFNA:0,0,f<int, int>\nFNA:0,1,f<char, int>\nFNL:1,12\nFNA:1,0,g"
+  record = parse("SF:a.c\n{lines}\nend_of_record\n")[0]
   expect reached(record) == [:function(4)]
   expect record.functions.map(function => (function.name, function.last_line))
     == [("f<int, int>", 9), ("f<char, int>", 9), ("g", none)]
 }
 
 test "line 0 is dropped" {
-  expect record_of("FN:0,init\nFNDA:1,init\nBRDA:0,0,0,1\nDA:0,1,abc")
+  expect record_of("FN:0,init FNDA:1,init BRDA:0,0,0,1 DA:0,1,abc")
     == Record { path: "a.c", end: 53 }
 }
 
@@ -93,7 +93,7 @@ test "a damaged entry is refused" {
   }
 
   expect record_of(
-    "FN:1,f\nFNL:0,1\n{each("FNDA:x,f", "FNDA:1", "FNA:x", "FNA:0,1", "FNA:0,x,f")}"
+    "FN:1,f FNL:0,1 {each("FNDA:x,f", "FNDA:1", "FNA:x", "FNA:0,1", "FNA:0,x,f")}"
   ) fails Malformed { problem: :bad_calls, .. }
   expect record_of("FNDA:1,f") fails Malformed { problem: :unknown_function, .. }
   expect record_of("FNA:0,1,f") fails Malformed { problem: :unknown_function, .. }

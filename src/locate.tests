@@ -9,8 +9,13 @@ const project: List<Text> = [
   "api/src/index.js",
 ]
 
-fn locate(paths: [Text], moves: List<Move> = [], ties: Ties = :refuse) -> List<Place> {
-  places = Locator(project, moves).places(paths, Set(), ties)
+fn locate(
+  paths: [Text],
+  moves: List<Move> = [],
+  ties: Ties = :refuse,
+  unlisted: [Text] = [],
+) -> List<Place> {
+  places = Locator(project, moves).places(paths, Set.of(unlisted), ties)
   paths.map(path => places[path])
 }
 
@@ -118,39 +123,32 @@ test "a prefix that starts with .. ties with a package, unless it's mapped or a 
   expect locate(paths, [Move.between("..", ".")]) == from_top
 }
 
-fn first_place(
-  paths: [Text],
-  unlisted: [Text],
-  moves: List<Move> = [],
-  ties: Ties = :refuse,
-) -> Place {
-  Locator(project, moves).places(paths, Set.of(unlisted), ties)[paths[0]]
-}
-
 test "an unlisted file ties with its namesake, unless that's mapped or a stamp will check it" {
   (path, unlisted, move, namesake) = each(
     ("/ci/out/util.c", "out/util.c", Move.between("/ci/out", "."), "util.c"),
     ("src/page.js", "src/page.js", Move.between(".", "web"), "web/src/page.js"),
   )
 
-  expect first_place([path], [unlisted]) == :uncertain
-  expect first_place([path], [unlisted], [move]) == :file(namesake)
-  expect first_place([path], [unlisted], ties: :prefer_outer) == :file(namesake)
+  expect locate([path], unlisted: [unlisted]) == [:uncertain]
+  expect locate([path], [move], unlisted: [unlisted]) == [:file(namesake)]
+  expect locate([path], ties: :prefer_outer, unlisted: [unlisted]) == [:file(namesake)]
 }
 
 test "a prefix that leads to more files than any shorter one isn't tied" {
   paths: List<Text> = ["out/util.c", each("out/src/main.c", "out/.gen/a.c")]
-  expect first_place(paths, ["out/util.c", ".gen/a.c"]) == :file("util.c")
+  expect locate(paths, unlisted: ["out/util.c", ".gen/a.c"])[0] == :file("util.c")
 }
 
 test "mapping an unlisted file away settles its tie" {
   paths: List<Text> = ["/ci/util.c", "out/a.c"]
-  expect first_place(paths, ["out/a.c"]) == :uncertain
-  expect first_place(paths, ["out/a.c"], [Move.between("out", "nowhere")]) == :file("util.c")
+  expect locate(paths, unlisted: ["out/a.c"])[0] == :uncertain
+  expect locate(paths, [Move.between("out", "nowhere")], unlisted: ["out/a.c"])[0]
+    == :file("util.c")
 }
 
 test "an unlisted file doesn't settle a tie with a package" {
-  expect first_place(["../src/main.c", "../src/page.js", "../out/a.c"], ["out/a.c"]) == :uncertain
+  paths: List<Text> = ["../src/main.c", "../src/page.js", "../out/a.c"]
+  expect locate(paths, unlisted: ["out/a.c"])[0] == :uncertain
 }
 
 test "a package scores what mapping the leading .. to it would place" (

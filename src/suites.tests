@@ -11,6 +11,7 @@ fn suites_of(jobs: [(Str, Str)]) -> List<Suite> {
     merge.add(Job { name: "{at}", suite, records: [record_of(body)] })
   }
 
+  merge.finish()
   rank_suites(merge)
 }
 
@@ -48,6 +49,7 @@ test "branches break a tie in lines, and then names do" {
     merge.add(Job { name: suite, suite, records: [Record { ..record_of(body), path }] })
   }
 
+  merge.finish()
   suites = rank_suites(merge)
   expect suites.map(suite => suite.name) == ["x", "q", "o", "p"]
   expect suites[0].contributions.map(each => each.path) == ["c.c", "a.c", "b.c"]
