@@ -6,10 +6,11 @@ import ./change { Change, Missing }
 import ./check { Check, Minimums }
 import ./file_paths { NormalPath, normalize }
 import ./git_diff { FileDiff }
+import ./job { Job }
 import ./layout
 import ./lcov
 import ./locate { Locator }
-import ./merge { Job, Merge }
+import ./merge { Merge }
 import ./minimum { Minimum }
 import ./moves { Move }
 import ./pattern { Pattern }

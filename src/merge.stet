@@ -1,50 +1,12 @@
 // Merges whole jobs into the project's source files, and keeps track of what it leaves out.
 import ./coverage { Point, Reach, is_merged, is_reached, is_reached_by_another, mentions, reaches }
-import ./file_paths { NormalPath }
+import ./job { Job }
 import ./lcov { Record }
 import ./locate { Locator, Place }
 import ./merged_file { MergedFile, Pile, has_foreign_version, pile_of }
 import ./omissions { Omission, Reason }
 import ./revision { Unstamped }
-import ./source { Source, revision_prefix }
-import ./vote { Ties, is_tied }
-
-pub data Job {
-  name: Text,    // the path of its tracefile
-  suite: Text?,  // if the user chose one
-  records: List<Record>,
-  unlisted: Set<Text> = Set(),  // the hidden and ignored files that its paths end in
-}
-
-// Two jobs are only ever one suite because someone gave them the same name.
-fn Job.suite_of(self, record: Record) -> Text { @suite else record.suite else @name }
-
-// Both `report` and `stamp` find a record's file by this.
-pub fn Job.places(self, locator: Locator) -> Map<Text, Place> {
-  // If any record has no stamp, then a tie leads no path to a file, unless the user mapped it.
-  spec paths = locate.paths_of(@records.map(record => record.path))
-  spec lacks_a_stamp = any record in @records {
-    every version in record.versions { not version.starts_with(revision_prefix) }
-  }
-
-  claim if lacks_a_stamp
-      and not locator.has_mapped_top(paths)
-      and locator.ballots(paths) returns ballots {
-    if is_tied(ballots) {
-      every record in @records {
-        locator.is_mapped(NormalPath(record.path)) or result.get(record.path) is not some(:file(_))
-      }
-    }
-  }
-
-  ties: Ties = if @records.all(record => revision.has_stamp(record)) {
-    :prefer_outer
-  } else {
-    :refuse
-  }
-
-  locator.places(@records.map(record => record.path), @unlisted, ties)
-}
+import ./source { Source }
 
 // A record that `file` holds, and how it's listed if that file turns out to be disputed.
 data HeldRecord { file: Text, omission: Omission }

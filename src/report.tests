@@ -1,9 +1,9 @@
 // Compares whole reports with a slow model of the spec, on generated projects and jobs.
 import random
+import ./job { Job }
 import ./layout
 import ./lcov
 import ./locate { Locator }
-import ./merge { Job }
 import ./model { Entry, File, Team, World, job_name }
 import ./source { Source }
 

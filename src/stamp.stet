@@ -1,8 +1,8 @@
 // Writes into a job's records which revision of each file the job tested. This has to run in the
 // job itself, while the source folder is still as the tests saw it.
+import ./job { Job }
 import ./lcov { Header, Record }
 import ./locate { Locator, Place }
-import ./merge { Job }
 import ./omissions { Omission, Reason }
 import ./revision
 import ./source { Source, revision_prefix }

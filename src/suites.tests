@@ -1,6 +1,6 @@
+import ./job { Job }
 import ./lcov { Record }
 import ./locate { Locator }
-import ./merge { Job }
 import ./samples { record_of }
 import ./source { Source }
 

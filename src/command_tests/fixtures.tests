@@ -1,7 +1,7 @@
 // The projects, headings and steps that several files in this folder share.
 import codec
-import server/scenarios { CommandResult, run_command, write_file }
 import sha256
+import server/scenarios { CommandResult, run_command, write_file }
 import ../main { Project }
 import ../samples { record_text }
 
