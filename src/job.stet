@@ -2,6 +2,7 @@
 import ./file_paths { NormalPath }
 import ./lcov { Record }
 import ./locate { Locator, Place }
+import ./omissions { Omission, Reason }
 import ./revision
 import ./source { revision_prefix }
 import ./vote { Ties, is_tied }
@@ -41,4 +42,14 @@ pub fn Job.places(self, locator: Locator) -> Map<Text, Place> {
   }
 
   locator.places(@records.map(record => record.path), @unlisted, ties)
+}
+
+pub fn Job.omission_of(self, record: Record, reason: Reason) -> Omission {
+  Omission { reason, job: @name, path: record.path }
+}
+
+// Returns how the whole job is listed, if none of its paths may be a source file's.
+pub fn Job.own_omission(self, places: Map<Text, Place>) -> Omission? {
+  if places.any((_, place) => place is not :elsewhere) { return none }
+  Omission { reason: :no_source_file, job: @name, path: "" }
 }

@@ -71,9 +71,7 @@ pub fn Merge.add(edit self, job: Job) {
   }
 
   places = job.places(@locator)
-  if places.all((_, place) => place is :elsewhere) {
-    @omissions.add(Omission { reason: :no_source_file, job: job.name, path: "" })
-  }
+  if job.own_omission(places) is some(omission) { @omissions.add(omission) }
 
   for done, record in job.records {
     invariant @has_setup_of(old self)
@@ -118,27 +116,24 @@ fn Merge.add_record(edit self, job: Job, record: Record, place: Place) {
   }
 
   @jobs_by_suite.get_or_insert(job.suite_of(record), Set()).add(job.name)
-  left_out_for: Reason? = match place {
-    :file(path) => @add_to_file(path, job, record)
-    :elsewhere => :elsewhere
-    :uncertain => :uncertain
+  left_out_for = if place is :file(path) {
+    @add_to_file(path, job, record)
+  } else {
+    Reason.of_place(place)
   }
 
-  if left_out_for is some(reason) {
-    @omissions.add(Omission { reason, job: job.name, path: record.path })
-  }
+  if left_out_for is some(reason) { @omissions.add(job.omission_of(record, reason)) }
 }
 
 fn Merge.add_to_file(edit self, path: Str, job: Job, record: Record) -> Reason? {
   if @excluded.has(path) { return none }
   edit file = @files.get(path) else return :not_source
   if file.add(record, job.suite_of(record), @unstamped) is some(refusal) {
-    return Reason.of(refusal)
+    return Reason.of_refusal(refusal)
   }
 
   if revision.has_only_foreign_versions(record) {
-    omission = Omission { reason: :other_revision, job: job.name, path: record.path }
-    @held.push(HeldRecord { file: path, omission })
+    @held.push(HeldRecord { file: path, omission: job.omission_of(record, :other_revision) })
   }
 
   none

@@ -1,4 +1,5 @@
 // The records that weren't counted, and why.
+import ./locate { Place }
 import ./revision { Refusal }
 
 // A problem means that the report may be missing real coverage.
@@ -12,11 +13,20 @@ pub table Reason  | is_problem: Bool | heading: Str {
   elsewhere       | false            | "records of files that aren't in the source folder, or are hidden or ignored"
 }
 
-pub fn Reason.of(refusal: Refusal) -> Reason {
+pub fn Reason.of_refusal(refusal: Refusal) -> Reason {
   match refusal {
     :other_revision => :other_revision
     :unknown_version => :unknown_version
     :unstamped => :unstamped
+  }
+}
+
+// Returns none if the place is a file.
+pub fn Reason.of_place(place: Place) -> Reason? {
+  match place {
+    :file(_) => none
+    :elsewhere => :elsewhere
+    :uncertain => :uncertain
   }
 }
 

@@ -40,9 +40,7 @@ pub fn stamp_job<E>(
   places = job.places(locator)
   versions = versions_by_place(job.records, places)
   var stamped = Stamped {}
-  if places.all((_, place) => place is :elsewhere) {
-    stamped.omissions.push(Omission { reason: :no_source_file, job: job.name, path: "" })
-  }
+  if job.own_omission(places) is some(omission) { stamped.omissions.push(omission) }
 
   // A source file is kept from its first record to its last.
   var sources = Map<Text, Source>(), last_records = Map<Place, Int>()
@@ -54,25 +52,21 @@ pub fn stamp_job<E>(
       == at
 
     place = places[record.path]
-    left_out_for: Reason? = match place {
-      :file(path) => {
-        source = sources.swap_remove(path) else read_source(path)
-        is_current = can_stamp(record, source, versions[place])
-        if is_current {
-          header = Header { suite: job.suite else record.suite, path, version: source.revision }
-          lcov.write(edit stamped.tracefile, header, tracefile[record.start..record.end])
-        }
-
-        if at < last_records[place] { sources[path] = source }
-        if is_current { none } else { :other_revision }
+    left_out_for: Reason? = if place is :file(path) {
+      source = sources.swap_remove(path) else read_source(path)
+      is_current = can_stamp(record, source, versions[place])
+      if is_current {
+        header = Header { suite: job.suite else record.suite, path, version: source.revision }
+        lcov.write(edit stamped.tracefile, header, tracefile[record.start..record.end])
       }
-      :elsewhere => :elsewhere
-      :uncertain => :uncertain
+
+      if at < last_records[place] { sources[path] = source }
+      if is_current { none } else { :other_revision }
+    } else {
+      Reason.of_place(place)
     }
 
-    if left_out_for is some(reason) {
-      stamped.omissions.push(Omission { reason, job: job.name, path: record.path })
-    }
+    if left_out_for is some(reason) { stamped.omissions.push(job.omission_of(record, reason)) }
   }
 
   stamped
