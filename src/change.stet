@@ -1,7 +1,7 @@
 // The lines that a diff adds. There's a Change only for a diff that fits the source folder.
 import ./git_diff { FileDiff, NewLine }
 import ./merged_file { MergedFile }
-import ./source { empty_revision }
+import ./versions { empty_file_stamp }
 
 pub type Change { added: Map<Text, Set<Int>> }
 
@@ -87,7 +87,7 @@ spec fn fits(part: FileDiff, files: Map<Text, MergedFile>, missing: Missing) -> 
   not (part.is_binary and is_source) and every line in part.lines {
     not (line.is_added and missing.paths.has(part.path))
       and if files.get(part.path) is some(file) {
-        file.source.revision != empty_revision
+        file.source.revision != empty_file_stamp
           and file.source.lines.get(line.number - 1) is some(own)
           and own.text == line.text
       }

@@ -4,7 +4,7 @@ import ./lcov { Record }
 import ./locate { Locator, Place }
 import ./omissions { Omission, Reason }
 import ./revision
-import ./source { revision_prefix }
+import ./versions { stamp_prefix }
 import ./vote { Ties, is_tied }
 
 pub data Job {
@@ -22,7 +22,7 @@ pub fn Job.places(self, locator: Locator) -> Map<Text, Place> {
   // If any record has no stamp, then a tie leads no path to a file, unless the user mapped it.
   spec paths = locate.paths_of(@records.map(record => record.path))
   spec lacks_a_stamp = any record in @records {
-    every version in record.versions { not version.starts_with(revision_prefix) }
+    every version in record.versions { not version.starts_with(stamp_prefix) }
   }
 
   claim if lacks_a_stamp

@@ -2,7 +2,8 @@
 import ./coverage { Branch, Coverage, Point, Reach, is_merged, is_sum }
 import ./lcov { Function, Record }
 import ./revision { Refusal, Unstamped }
-import ./source { Source, revision_prefix }
+import ./source { Source }
+import ./versions { is_stamp, stamp_prefix }
 
 // The records that have only another tool's version are merged apart from the rest, since a later
 // job may give the file a different one.
@@ -35,7 +36,7 @@ pub type Pile = counted | held
 
 pub spec fn pile_of(record: Record) -> Pile {
   if record.versions.size > 0
-      and every version in record.versions { not version.starts_with(revision_prefix) } {
+      and every version in record.versions { not version.starts_with(stamp_prefix) } {
     :held
   } else {
     :counted
@@ -51,7 +52,7 @@ pub spec fn MergedFile.reach(self, pile: Pile, point: Point) -> Reach? {
 }
 
 pub spec fn has_foreign_version(record: Record, version: Text) -> Bool {
-  record.versions.has(version) and not version.starts_with(revision_prefix)
+  record.versions.has(version) and not version.starts_with(stamp_prefix)
 }
 
 // Merges or holds the record, or else returns why it was refused.
@@ -82,7 +83,7 @@ pub fn MergedFile.add(edit self, record: Record, suite: Str, unstamped: Unstampe
 
   if revision.refusal(record, @source, unstamped) is some(refusal) { return refusal }
 
-  @foreign_versions.extend(record.versions.filter(version => not revision.is_stamp(version)))
+  @foreign_versions.extend(record.versions.filter(version => not is_stamp(version)))
   if revision.has_only_foreign_versions(record) {
     var held = @held.take() else Held {}
     held.coverage.add(record.hits, suite)
@@ -146,8 +147,7 @@ pub fn revisions_never_meet(
   unstamped: Unstamped,
 ) -> Bool {
   require a.versions.size > 0, b.versions.size > 0, a.versions[0] != b.versions[0]
-  require unstamped is :leave_out
-    or (revision.is_stamp(a.versions[0]) and revision.is_stamp(b.versions[0]))
+  require unstamped is :leave_out or (is_stamp(a.versions[0]) and is_stamp(b.versions[0]))
   claim result
 
   is_first_refused = file.add(a, "first", unstamped) is not none

@@ -3,15 +3,13 @@
 import codec
 import ./lcov { Checksum, Record }
 import ./md5
-import ./source { Source, revision_prefix }
+import ./source { Source }
+import ./versions { is_stamp, stamp_prefix }
 
 // What to make of a record that has no stamp.
 pub type Unstamped = leave_out | assume_current
 
 pub type Refusal = other_revision | unknown_version | unstamped
-
-// Another tool's version isn't a stamp, since it can't be checked against a file.
-pub fn is_stamp(version: Str) -> Bool { version.starts_with(revision_prefix) }
 
 pub fn has_stamp(record: Record) -> Bool { record.versions.any(version => is_stamp(version)) }
 
@@ -24,7 +22,7 @@ pub spec fn is_vouched_for(record: Record, source: Source, unstamped: Unstamped)
     :leave_out => record.versions.size > 0
       and every version in record.versions { version == source.revision }
     :assume_current => every version in record.versions {
-      version == source.revision or not version.starts_with(revision_prefix)
+      version == source.revision or not version.starts_with(stamp_prefix)
     }
   }
 }

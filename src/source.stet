@@ -1,8 +1,7 @@
 // A source file, as it is in the source folder.
-import codec
-import sha256
 import ./languages
 import ./marks { StrayMark, is_marked_out, is_stray }
+import ./versions { empty_file_stamp, stamp_of }
 
 pub data Line {
   text: List<u8>,  // without its line ending
@@ -12,12 +11,15 @@ pub data Line {
   are_branches_excluded: Bool,
 }
 
-pub const revision_prefix = "sha256:"
-
-pub data Source { path: Text, revision: Text, lines: List<Line>, stray_marks: List<StrayMark> }
+pub data Source {
+  path: Text,
+  revision: Text,  // the stamp of its contents
+  lines: List<Line>,
+  stray_marks: List<StrayMark>,
+}
 
 pub fn Source.new(path: Str, contents: [u8]) -> Source {
-  claim result.path == path and result.revision == revision_of(contents)
+  claim result.path == path and result.revision == stamp_of(contents)
 
   // A line is flagged just when the marks exclude it, and just the marks with no partner are
   // strays.
@@ -52,19 +54,12 @@ pub fn Source.new(path: Str, contents: [u8]) -> Source {
   }
 
   stray_marks = for_lines.strays + for_branches.strays
-  Source { path, revision: revision_of(contents), lines, stray_marks }
+  Source { path, revision: stamp_of(contents), lines, stray_marks }
 }
 
 // An empty file's one line is made up, so no diff can show it.
 pub fn Source.has_line(self, number: Int, text: [u8]) -> Bool {
-  1 <= number <= @lines.size and @lines[number - 1].text == text and @revision != empty_revision
-}
-
-pub const empty_revision = revision_of("")
-
-// A checkout with Windows line endings is the same revision as one without.
-fn revision_of(contents: [u8]) -> Text {
-  "{revision_prefix}{codec.hex(sha256.sha256(contents.replace("\r\n", "\n")))}"
+  1 <= number <= @lines.size and @lines[number - 1].text == text and @revision != empty_file_stamp
 }
 
 // An empty file has one line, since some tools report a hit on it.

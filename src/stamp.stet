@@ -5,7 +5,8 @@ import ./lcov { Header, Record }
 import ./locate { Locator, Place }
 import ./omissions { Omission, Reason }
 import ./revision
-import ./source { Source, revision_prefix }
+import ./source { Source }
+import ./versions { is_stamp, stamp_prefix }
 
 pub data Stamped { tracefile: List<u8> = [], omissions: List<Omission> = [] }
 
@@ -77,7 +78,7 @@ spec fn is_honest(stamp: Str, record: Record, records: [Record], places: Map<Tex
   place = places.get(record.path)
   every version: Text {
     if gives_version(records, places, place, version) {
-      (version == stamp or not version.starts_with(revision_prefix)) and every other: Text {
+      (version == stamp or not version.starts_with(stamp_prefix)) and every other: Text {
         other == version or not gives_version(records, places, place, other)
       }
     }
@@ -122,13 +123,11 @@ fn versions_by_place(records: [Record], places: Map<Text, Place>) -> Map<Place, 
 fn can_stamp(record: Record, source: Source, versions: Set<Text>) -> Bool {
   claim result
     == (revision.fits(record, source) and every version in versions {
-      (version == source.revision or not version.starts_with(revision_prefix))
+      (version == source.revision or not version.starts_with(stamp_prefix))
         and every other in versions { other == version }
     })
 
   versions.size <= 1
-    and versions.all(
-      version => version == source.revision or not version.starts_with(revision_prefix)
-    )
+    and versions.all(version => version == source.revision or not is_stamp(version))
     and revision.fits(record, source)
 }
