@@ -24,7 +24,7 @@ pub fn tally_functions(file: MergedFile) -> List<FunctionCoverage> {
     every function in result { is_tallied(function, file, lines, branches) }
   }
 
-  claim every function in file.functions {
+  claim every function in file.counted.functions {
     file.source.lines.get(function.first_line - 1)?.is_excluded == true
       or result.any(each => each.first_line == function.first_line)
   }
@@ -32,7 +32,7 @@ pub fn tally_functions(file: MergedFile) -> List<FunctionCoverage> {
   lines = file.lines()
   branches = file.branches()
   var found = List<FunctionCoverage>()
-  groups = file.functions.keys().group_by(function => function.first_line)
+  groups = file.counted.functions.keys().group_by(function => function.first_line)
   first_lines = Set.of(groups.keys())
   for first_line, aliases in groups {
     invariant every function in found { is_tallied(function, file, lines, branches) }
@@ -45,7 +45,7 @@ pub fn tally_functions(file: MergedFile) -> List<FunctionCoverage> {
       name: best_name(aliases),
       first_line,
       last_line,
-      is_called: file.coverage.points[:function(first_line)].is_covered(),
+      is_called: file.counted.coverage.points[:function(first_line)].is_covered(),
       lines: Tally.of(lines[first_line - 1..last_line]),
       branches: tally_branches(branches, first_line, last_line),
     })
@@ -65,7 +65,7 @@ spec fn is_tallied(
   function.path == file.source.path
     and 1 <= first <= last <= lines.size
     and file.source.lines.get(first - 1)?.is_excluded == false
-    and function.is_called == is_reached(file.coverage.points.get(:function(first)))
+    and function.is_called == is_reached(file.counted.coverage.points.get(:function(first)))
     and function.lines.total == lines[first - 1..last].count(line => line is not none)
     and function.lines.covered == lines[first - 1..last].count(line => is_reached(line))
     and is_tally_between(function.branches, branches, first, last)

@@ -104,7 +104,7 @@ fn merge_tracefiles(
 ) -> Merge {
   // No record is still held, where it would neither count nor be listed.
   claim if succeeds {
-    every _, file in result.files { file.held is none }
+    every _, file in result.files { not file.held.has_any }
   }
 
   selection = options.selection()

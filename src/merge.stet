@@ -33,8 +33,8 @@ pub fn Merge.new(
 ) -> Merge {
   // Every source file is there from the start, and so is reported even if no job loads it.
   claim every source in old sources { result.files.has(source.path) }
-  claim every _, file in result.files { (old sources).has(file.source) and not file.is_loaded }
-  claim every _, file in result.files { file.held is none and file.foreign_versions.is_empty() }
+  claim every _, file in result.files { (old sources).has(file.source) and not file.is_loaded() }
+  claim every _, file in result.files { not file.held.has_any and file.foreign_versions.is_empty() }
 
   // The claims below judge each record by these, so they have to be what the user asked for.
   claim identical(result.locator, old locator) and identical(result.excluded, old excluded)

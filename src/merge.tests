@@ -43,7 +43,7 @@ test "every record that's left out is accounted for, unless the user excluded it
     (:other_revision, "1", "/ci/src/a.c"),
     (:no_source_file, "empty", ""),
   ]
-  expect merge.files.all((_, file) => not file.is_loaded)
+  expect merge.files.all((_, file) => not file.is_loaded())
 }
 
 // Each body is a job's record of src/a.c. The jobs are named 0, 1 and so on, and come in any order.
@@ -73,7 +73,7 @@ test "if other tools give a file two versions, only its other records count" {
   other: Text = each("", own_stamp(), "{own_stamp()} VER:r3")
   merge = merge_of_bodies(["VER:r1 DA:1,1", "VER:r1 FN:1,f", "VER:r2 DA:2,1", "{other} DA:2,1"])
   expect merge.files["src/a.c"].lines() == [none, :only("3")]
-  expect merge.files["src/a.c"].functions.is_empty()
+  expect merge.files["src/a.c"].counted.functions.is_empty()
   expect left_out(merge) == ["0", "1", "2"]
 }
 

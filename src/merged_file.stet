@@ -1,38 +1,33 @@
 // One source file, and what the jobs that loaded it have seen of it.
-import ./coverage { Branch, Coverage, Point, Reach, is_merged, is_sum }
-import ./lcov { Function, Record }
+import ./coverage { Point, Reach, is_merged, is_sum }
+import ./lcov { Record }
+import ./merged_records { MergedRecords }
 import ./revision { Refusal, Unstamped }
 import ./source { Source }
 import ./versions { is_stamp, stamp_prefix }
 
-// The records that have only another tool's version are merged apart from the rest, since a later
-// job may give the file a different one.
-pub data Held { coverage: Coverage = Coverage.new(), functions: Set<Function> = Set() }
+// A file's records go on two piles. Those that have only another tool's version are held until
+// every job is in, since a later one may give the file a different version. The rest count at once.
+pub type Pile = counted | held
 
 pub type MergedFile {
   pub readonly source: Source,
-  pub readonly is_loaded: Bool = false,
-  pub readonly coverage: Coverage = Coverage.new(),
-  pub readonly functions: Set<Function> = Set(),
+  pub readonly counted: MergedRecords = MergedRecords.new(),
+  pub readonly held: MergedRecords = MergedRecords.new(),
   pub readonly foreign_versions: Set<Text> = Set(),
-  pub readonly held: Held? = none,
 }
-  claim @is_loaded or @coverage.points.is_empty()
   // Nothing is ever merged from past the end of the file, which only another revision can have.
-  claim every point, _ in @coverage.points { point.line_number() <= @source.lines.size }
-  claim if @held is some(held) {
-    every point, _ in held.coverage.points { point.line_number() <= @source.lines.size }
-  }
+  claim every point, _ in @counted.coverage.points { point.line_number() <= @source.lines.size }
+  claim every point, _ in @held.coverage.points { point.line_number() <= @source.lines.size }
 
 pub fn MergedFile.new(take source: Source) -> MergedFile {
-  claim not result.is_loaded and result.source == old source
-  claim result.held is none and result.foreign_versions.is_empty()
+  claim not result.is_loaded() and result.source == old source
+  claim not result.held.has_any and result.foreign_versions.is_empty()
 
   MergedFile { source }
 }
 
-// Claims speak of the records that already count, and of those that are held, as two piles.
-pub type Pile = counted | held
+pub fn MergedFile.is_loaded(self) -> Bool { @counted.has_any }
 
 pub spec fn pile_of(record: Record) -> Pile {
   if record.versions.size > 0
@@ -44,11 +39,11 @@ pub spec fn pile_of(record: Record) -> Pile {
 }
 
 pub spec fn MergedFile.has_records(self, pile: Pile) -> Bool {
-  if pile is :held { @held is not none } else { @is_loaded }
+  if pile is :held { @held.has_any } else { @counted.has_any }
 }
 
 pub spec fn MergedFile.reach(self, pile: Pile, point: Point) -> Reach? {
-  if pile is :held { (try @held).coverage.points.get(point) } else { @coverage.points.get(point) }
+  if pile is :held { @held.coverage.points.get(point) } else { @counted.coverage.points.get(point) }
 }
 
 pub spec fn has_foreign_version(record: Record, version: Text) -> Bool {
@@ -84,17 +79,8 @@ pub fn MergedFile.add(edit self, record: Record, suite: Str, unstamped: Unstampe
   if revision.refusal(record, @source, unstamped) is some(refusal) { return refusal }
 
   @foreign_versions.extend(record.versions.filter(version => not is_stamp(version)))
-  if revision.has_only_foreign_versions(record) {
-    var held = @held.take() else Held {}
-    held.coverage.add(record.hits, suite)
-    held.functions.extend(record.functions)
-    @held = held
-  } else {
-    @is_loaded = true
-    @coverage.add(record.hits, suite)
-    @functions.extend(record.functions)
-  }
-
+  edit records = if revision.has_only_foreign_versions(record) { @held } else { @counted }
+  records.add(record, suite)
   none
 }
 
@@ -114,13 +100,11 @@ pub spec fn MergedFile.has_two_versions(self) -> Bool {
 // Says whether this is what `before` has to be once every job is in.
 pub spec fn MergedFile.has_finished(self, before: MergedFile) -> Bool {
   @source == before.source
-    and @held is none
+    and not @held.has_any
     and if before.has_two_versions() {
-      @is_loaded == before.is_loaded
-        and identical(@coverage, before.coverage)
-        and identical(@functions, before.functions)
+      identical(@counted, before.counted)
     } else {
-      @is_loaded == (before.is_loaded or before.has_records(:held)) and every point: Point {
+      @counted.has_any == (before.counted.has_any or before.held.has_any) and every point: Point {
         is_sum(@reach(:counted, point), before.reach(:counted, point), before.reach(:held, point))
       }
     }
@@ -130,12 +114,8 @@ pub spec fn MergedFile.has_finished(self, before: MergedFile) -> Bool {
 pub fn MergedFile.finish(edit self) {
   claim @has_finished(old self)
 
-  held = @held.take() else return
-  if @is_disputed() { return }
-
-  @is_loaded = true
-  @coverage.add_all(held.coverage)
-  @functions.add_all(held.functions)
+  held = replace(edit @held, MergedRecords.new())
+  if not @is_disputed() { @counted.add_all(held) }
 }
 
 // Two records with different stamps are never both merged into a file, whatever the user vouches
@@ -166,11 +146,7 @@ pub fn foreign_versions_never_meet(start: MergedFile, a: Record, b: Record) -> P
   is_first_refused = file.add(a, "first", :assume_current) is not none
   is_second_refused = file.add(b, "second", :assume_current) is not none
   file.finish()
-  proof_only(
-    is_first_refused
-      or is_second_refused
-      or (file.is_loaded == start.is_loaded and identical(file.coverage, start.coverage))
-  )
+  proof_only(is_first_refused or is_second_refused or identical(file.counted, start.counted))
 }
 
 // Returns who reaches each line, from the first. It's none for a line that doesn't count.
@@ -179,8 +155,8 @@ pub fn MergedFile.lines(self) -> List<Reach?> {
   claim every at, line in @source.lines {
     if line.is_excluded {
       result[at] is none
-    } else if @is_loaded {
-      result[at] == @coverage.points.get(:line(at + 1))
+    } else if @is_loaded() {
+      result[at] == @counted.coverage.points.get(:line(at + 1))
     } else {
       if line.is_code { result[at] is some(:nobody) } else { result[at] is none }
     }
@@ -193,7 +169,7 @@ pub fn MergedFile.lines(self) -> List<Reach?> {
 fn MergedFile.line(self, at: Int) -> Reach? {
   line = @source.lines[at]
   if line.is_excluded { return none }
-  if @is_loaded { return @coverage.points.get(:line(at + 1)) }
+  if @is_loaded() { return @counted.coverage.points.get(:line(at + 1)) }
   if line.is_code { :nobody } else { none }
 }
 
@@ -208,12 +184,12 @@ pub spec fn counts_branches_on(source: Source, line_number: Int) -> Bool {
 // Returns the branches that count, by line.
 pub fn MergedFile.branches(self) -> List<BranchReach> {
   claim every branch in result { counts_branches_on(@source, branch.line) }
-  claim result.size == @coverage.points.entry_list().count(entry => {
+  claim result.size == @counted.coverage.points.entry_list().count(entry => {
     entry.key is :branch(branch) and counts_branches_on(@source, branch.line)
   })
 
   claim result.count(branch => branch.reach is :nobody)
-    == @coverage.points.entry_list().count(entry => {
+    == @counted.coverage.points.entry_list().count(entry => {
       entry.key is :branch(branch)
         and counts_branches_on(@source, branch.line)
         and entry.value is :nobody
@@ -221,14 +197,15 @@ pub fn MergedFile.branches(self) -> List<BranchReach> {
 
   // Each suite keeps just its own branches, even where several share a line.
   claim every wanted: BranchReach {
-    result.count(branch => branch == wanted) == @coverage.points.entry_list().count(entry => {
-      entry.key is :branch(branch)
-        and counts_branches_on(@source, branch.line)
-        and BranchReach { line: branch.line, reach: entry.value } == wanted
-    })
+    result.count(branch => branch == wanted)
+      == @counted.coverage.points.entry_list().count(entry => {
+        entry.key is :branch(branch)
+          and counts_branches_on(@source, branch.line)
+          and BranchReach { line: branch.line, reach: entry.value } == wanted
+      })
   }
 
-  claim every point, reach in @coverage.points {
+  claim every point, reach in @counted.coverage.points {
     if point is :branch(branch) and counts_branches_on(@source, branch.line) {
       result.has(BranchReach { line: branch.line, reach })
     }
@@ -236,7 +213,7 @@ pub fn MergedFile.branches(self) -> List<BranchReach> {
 
   claim every i in 1..result.size { result[i - 1].line <= result[i].line }
 
-  var branches = @coverage.points.filter_map((point, reach) => {
+  var branches = @counted.coverage.points.filter_map((point, reach) => {
     :branch(branch) = point else return none
     line = @source.lines[branch.line - 1]
     if line.is_excluded or line.are_branches_excluded { return none }

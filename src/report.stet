@@ -58,7 +58,7 @@ fn rank_unloaded(merge: Merge) -> List<UnloadedFile> {
   claim every entry: UnloadedFile {
     result.has(entry)
       == (merge.files.get(entry.path) is some(file)
-        and not file.is_loaded
+        and not file.is_loaded()
         and entry.lines == lines_of_code(file)
         and entry.lines > 0)
   }
@@ -66,13 +66,13 @@ fn rank_unloaded(merge: Merge) -> List<UnloadedFile> {
   var found = List<UnloadedFile>()
   for path, file in merge.files {
     invariant every each, other in merge.files {
-      if not _rest.has(each) and not other.is_loaded {
+      if not _rest.has(each) and not other.is_loaded() {
         lines_of_code(other) == 0
           or any entry in found { entry.path == each and entry.lines == lines_of_code(other) }
       }
     }
 
-    if file.is_loaded { continue }
+    if file.is_loaded() { continue }
     lines = Tally.of(file.lines()).total
     prove lines == lines_of_code(file)
     if lines > 0 { found.push(UnloadedFile { path, lines }) }
