@@ -88,12 +88,12 @@ pub fn Coverage.add(edit self, hits: [Hit], suite: Str) {
   }
 }
 
-// Says whether `sum` is reached by just the suites that reach `a` or `b`.
-pub spec fn is_sum(sum: Reach?, a: Reach?, b: Reach?) -> Bool {
-  (sum is none) == (a is none and b is none)
-    and is_reached(sum) == (is_reached(a) or is_reached(b))
+// Says whether `union` is reached by just the suites that reach `a` or `b`.
+pub spec fn is_union(union: Reach?, a: Reach?, b: Reach?) -> Bool {
+  (union is none) == (a is none and b is none)
+    and is_reached(union) == (is_reached(a) or is_reached(b))
     and every suite: Text {
-      is_reached_by_another(sum, suite)
+      is_reached_by_another(union, suite)
         == (is_reached_by_another(a, suite) or is_reached_by_another(b, suite))
     }
 }
@@ -101,7 +101,7 @@ pub spec fn is_sum(sum: Reach?, a: Reach?, b: Reach?) -> Bool {
 // Adds all that was merged into `other`.
 pub fn Coverage.add_all(edit self, other: Coverage) {
   claim every point: Point {
-    is_sum(@points.get(point), (old @points).get(point), other.points.get(point))
+    is_union(@points.get(point), (old @points).get(point), other.points.get(point))
   }
 
   for point, theirs in other.points {
@@ -114,36 +114,44 @@ pub fn Coverage.add_all(edit self, other: Coverage) {
   }
 }
 
-// The rest of this file states the merge's laws, from any starting point. Only proofs and tests
-// call these functions.
+// The rest of this file states the laws of merging one file's records, from any starting point.
+// Only proofs and tests call these functions. merge_laws.stet swaps whole jobs, and keeps the order
+// of each one's records. These add that any two records may be swapped, even within a job, and that
+// one may be repeated.
 
-pub data Job { suite: Text, hits: List<Hit> }
+// What one record says of the file, and the suite that it's from.
+pub data SuiteHits { suite: Text, hits: List<Hit> }
 
-fn with_job(take coverage: Coverage, job: Job) -> Coverage {
-  coverage.add(job.hits, job.suite)
+fn with_hits(take coverage: Coverage, record: SuiteHits) -> Coverage {
+  coverage.add(record.hits, record.suite)
   coverage
 }
 
-// Any order of jobs can be made from any other by swapping neighbors.
-pub proof fn order_never_matters(start: Coverage, a: Job, b: Job, point: Point) {
-  claim with_job(with_job(start, a), b).points.get(point)
-    == with_job(with_job(start, b), a).points.get(point)
+// Any order of records can be made from any other by swapping neighbors.
+pub proof fn record_order_never_matters(start: Coverage, a: SuiteHits, b: SuiteHits, point: Point) {
+  claim with_hits(with_hits(start, a), b).points.get(point)
+    == with_hits(with_hits(start, b), a).points.get(point)
 }
 
-pub proof fn a_repeated_job_changes_nothing(start: Coverage, job: Job, point: Point) {
-  claim with_job(with_job(start, job), job).points.get(point)
-    == with_job(start, job).points.get(point)
+pub proof fn a_repeated_record_changes_nothing(start: Coverage, record: SuiteHits, point: Point) {
+  claim with_hits(with_hits(start, record), record).points.get(point)
+    == with_hits(start, record).points.get(point)
 }
 
-// No job undoes another's coverage, and none adds coverage that it doesn't have.
-pub proof fn covered_only_if_reached(start: Coverage, job: Job, point: Point) {
-  claim (with_job(start, job).points.get(point) is some(:only(_) | :several))
-    == (start.points.get(point) is some(:only(_) | :several) or reaches(job.hits, point))
+// No record undoes another's coverage, and none adds coverage that it doesn't have.
+pub proof fn covered_only_if_reached(start: Coverage, record: SuiteHits, point: Point) {
+  claim (with_hits(start, record).points.get(point) is some(:only(_) | :several))
+    == (start.points.get(point) is some(:only(_) | :several) or reaches(record.hits, point))
 }
 
 // Once two suites have reached a point, neither has it to itself, whatever is merged later.
-pub proof fn shared_code_is_credited_to_neither(start: Coverage, a: Job, b: Job, point: Point) {
+pub proof fn shared_code_is_credited_to_neither(
+  start: Coverage,
+  a: SuiteHits,
+  b: SuiteHits,
+  point: Point,
+) {
   require a.suite != b.suite, reaches(a.hits, point), reaches(b.hits, point)
 
-  claim with_job(with_job(start, a), b).points.get(point) is some(:several)
+  claim with_hits(with_hits(start, a), b).points.get(point) is some(:several)
 }

@@ -10,7 +10,7 @@ pub data Folder { path: Text, lines: Tally = Tally {}, branches: Tally = Tally {
 // Returns each folder that has a source file somewhere below it, with parents before children.
 pub fn tally_folders(files: Map<Text, MergedFile>) -> List<Folder> {
   claim if tally_files(files) returns tallies {
-    every folder in result { is_sum(folder, tallies) }
+    every folder in result { sums_files_below(folder, tallies) }
   }
 
   claim files.is_empty() or result.any(folder => folder.path == "")
@@ -107,6 +107,6 @@ spec fn Count.below(self, folder: Str, files: [FileTally]) -> Int {
   files.sum(file => @share(folder, file))
 }
 
-spec fn is_sum(folder: Folder, files: [FileTally]) -> Bool {
+spec fn sums_files_below(folder: Folder, files: [FileTally]) -> Bool {
   every count: Count { count.in_folder(folder) == count.below(folder.path, files) }
 }

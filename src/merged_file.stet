@@ -1,5 +1,5 @@
 // One source file, and what the jobs that loaded it have seen of it.
-import ./coverage { Point, Reach, is_merged, is_sum }
+import ./coverage { Point, Reach, is_merged, is_union }
 import ./lcov { Record }
 import ./merged_records { MergedRecords }
 import ./revision { Refusal, Unstamped }
@@ -105,7 +105,7 @@ pub spec fn MergedFile.has_finished(self, before: MergedFile) -> Bool {
       identical(@counted, before.counted)
     } else {
       @counted.has_any == (before.counted.has_any or before.held.has_any) and every point: Point {
-        is_sum(@reach(:counted, point), before.reach(:counted, point), before.reach(:held, point))
+        is_union(@reach(:counted, point), before.reach(:counted, point), before.reach(:held, point))
       }
     }
 }
