@@ -1,6 +1,7 @@
 // Finds a source file's long strings, which are those in backticks or triple quotes. Comments,
 // short strings and regular expressions are followed only because a quote in them opens nothing.
-import ./languages { Syntax }
+// block_comments.stet says why it reads block comments in its own way.
+import ./languages { Block, Syntax }
 
 table Quote | text: Str {
   backtick  | "`"
@@ -34,12 +35,12 @@ pub fn find_quoted(lines: [List<u8>], syntax: Syntax) -> List<Bool> {
 // A brace is that of a ${ in a string, or one in the code that follows.
 type Opening = string(Quote) | brace
 
-data BlockComment { end: Text, has_long_quote: Bool = false }
+data OpenComment { block: Block, has_long_quote: Bool = false }
 
 type Lexer {
   syntax: Syntax,
   open: List<Opening> = [],
-  comment: BlockComment? = none,
+  comment: OpenComment? = none,
   has_guessed: Bool = false,
 }
 
@@ -56,9 +57,9 @@ fn Lexer.read_line(edit self, line: [u8]) {
       at += @read_in_comment(rest)
     } else if @open.last() is some(:string(quote)) {
       at += @read_in_string(before, rest, quote)
-    } else if @syntax.block is some((start, end)) and rest.starts_with(start) {
-      @comment = BlockComment { end }
-      at += start.size
+    } else if @syntax.block is some(block) and rest.starts_with(block.start) {
+      @comment = OpenComment { block }
+      at += block.start.size
     } else if rest.starts_with(@syntax.comment) {
       return
     } else {
@@ -70,10 +71,13 @@ fn Lexer.read_line(edit self, line: [u8]) {
 // This and the next two return how many bytes they read.
 fn Lexer.read_in_comment(edit self, rest: [u8]) -> Int {
   edit comment = @comment else panic("a comment is open")
-  (inside, after) = rest.cut_bytes(comment.end)
+  (inside, after) = rest.cut_bytes(comment.block.end)
 
-  // If another comment starts, then perhaps this one was only text, as in <b>src/*</b>.
-  if comment.has_long_quote and inside.trim_start().starts_with("/*") { @has_guessed = true }
+  // If a C comment starts, then perhaps this one was only text, as in <b>src/*</b>.
+  if comment.has_long_quote and inside.trim_start().starts_with(Block.c.start) {
+    @has_guessed = true
+  }
+
   if has_long_quote(inside, @syntax) { comment.has_long_quote = true }
 
   code = after else return rest.size

@@ -1,4 +1,5 @@
 // A source file, as it is in the source folder.
+import ./content { find_code }
 import ./languages
 import ./marks { StrayMark, is_marked_out, is_stray }
 import ./versions { empty_file_stamp, stamp_of }
@@ -37,7 +38,7 @@ pub fn Source.new(path: Str, contents: [u8]) -> Source {
   }
 
   texts = split_lines(contents)
-  found = languages.find_code(texts, languages.syntax_of(path))
+  found = find_code(texts, languages.syntax_of(path))
   is_code = found.map(content => content is not :no_code)
   for_lines = marks.find_exclusions(texts, is_code, :lines)
   for_branches = marks.find_exclusions(texts, is_code, :branches)
