@@ -11,6 +11,8 @@ pub type Content =
   | disguised_code  // it looks like a comment, but on account of a string or a false comment
   | no_code         // it has only comments and brackets
 
+pub fn Content.is_code(self) -> Bool { self is not :no_code }
+
 // Where a line starts, as far as that can make a comment's text count as code.
 type Setting =
   | ordinary

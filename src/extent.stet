@@ -18,7 +18,7 @@ pub fn guess_last_line(first_line: Int, lines: [Line], first_lines: Set<Int>) ->
     line = lines[at]
     text = line.text.trim()
     is_bracket = text == "end" or (text.first() is some(byte) and brackets.has(byte))
-    if not is_bracket and (not line.is_plain_code or may_stick_out(text)) { continue }
+    if not is_bracket and not shows_nesting(line) { continue }
 
     is_closer = indentation(line) <= depth and text.starts_with("}")
     if indentation(line) <= depth and first_lines.has(at + 1) {
@@ -34,13 +34,23 @@ pub fn guess_last_line(first_line: Int, lines: [Line], first_lines: Set<Int>) ->
     last_line = at + 1
     open = braces_open_after(open, text)
     if open == 0 { if_never_closed = none }
-    if open == 0 and is_closer and not line.is_plain_code { break }
+    if open == 0 and is_closer and has_only_brackets(line) { break }
   }
 
   if_never_closed else last_line
 }
 
 fn indentation(line: Line) -> Int { line.text.size - line.text.trim_start().size }
+
+// Says whether a line's indentation shows how deeply it's nested. Disguised code counts as code,
+// but like the comment that it resembles, it may stand at any margin.
+fn shows_nesting(line: Line) -> Bool {
+  line.content is :plain_code and not may_stick_out(line.text.trim())
+}
+
+// This is for a line that starts with a bracket. It's true of `});` but not of `} else {`, and
+// takes no notice of anything that looks like a comment.
+fn has_only_brackets(line: Line) -> Bool { line.content is not :plain_code }
 
 // In `if (xs.some(x => x.ok)) {`, the brace isn't the function's.
 fn is_short_arrow(text: [u8]) -> Bool { text.contains("=>") and not text.trim().ends_with("=> \{") }
@@ -52,6 +62,9 @@ fn may_stick_out(text: [u8]) -> Bool {
 }
 
 // Passes over what's in quotes or a // comment, and any } that closes an earlier function's brace.
+// The lexer in long_strings.stet follows quotes too, but from the top of a file in a known
+// language. This needs only the one line, of any file, and a mistake here can't change which lines
+// count.
 fn braces_open_after(before: Int, text: [u8]) -> Int {
   var open = before, quote: u8? = none, is_escaped = false
   for at, byte in text {

@@ -158,7 +158,7 @@ pub fn MergedFile.lines(self) -> List<Reach?> {
     } else if @is_loaded() {
       result[at] == @counted.coverage.points.get(:line(at + 1))
     } else {
-      if line.is_code { result[at] is some(:nobody) } else { result[at] is none }
+      if line.is_code() { result[at] is some(:nobody) } else { result[at] is none }
     }
   }
 
@@ -170,7 +170,7 @@ fn MergedFile.line(self, at: Int) -> Reach? {
   line = @source.lines[at]
   if line.is_excluded { return none }
   if @is_loaded() { return @counted.coverage.points.get(:line(at + 1)) }
-  if line.is_code { :nobody } else { none }
+  if line.is_code() { :nobody } else { none }
 }
 
 pub data BranchReach { line: Int, reach: Reach }

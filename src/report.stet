@@ -51,7 +51,7 @@ pub spec fn has_problem(merge: Merge) -> Bool {
 }
 
 spec fn lines_of_code(file: MergedFile) -> Int {
-  file.source.lines.count(line => line.is_code and not line.is_excluded)
+  file.source.lines.count(line => line.is_code() and not line.is_excluded)
 }
 
 fn rank_unloaded(merge: Merge) -> List<UnloadedFile> {

@@ -1,16 +1,17 @@
 // A source file, as it is in the source folder.
-import ./content { find_code }
+import ./content { Content, find_code }
 import ./languages
 import ./marks { StrayMark, is_marked_out, is_stray }
 import ./versions { empty_file_stamp, stamp_of }
 
 pub data Line {
   text: List<u8>,  // without its line ending
-  is_code: Bool,
-  is_plain_code: Bool,  // it's code, and doesn't look like a comment
+  content: Content,
   is_excluded: Bool,
   are_branches_excluded: Bool,
 }
+
+pub fn Line.is_code(self) -> Bool { @content.is_code() }
 
 pub data Source {
   path: Text,
@@ -28,8 +29,8 @@ pub fn Source.new(path: Str, contents: [u8]) -> Source {
     result.lines.size == written.size
       and (every at, line in result.lines {
         line.text == written[at]
-          and line.is_excluded == is_marked_out(written, :lines, at, line.is_code)
-          and line.are_branches_excluded == is_marked_out(written, :branches, at, line.is_code)
+          and line.is_excluded == is_marked_out(written, :lines, at, line.is_code())
+          and line.are_branches_excluded == is_marked_out(written, :branches, at, line.is_code())
       })
       and every stray: StrayMark {
         result.stray_marks.has(stray)
@@ -39,7 +40,7 @@ pub fn Source.new(path: Str, contents: [u8]) -> Source {
 
   texts = split_lines(contents)
   found = find_code(texts, languages.syntax_of(path))
-  is_code = found.map(content => content is not :no_code)
+  is_code = found.map(content => content.is_code())
   for_lines = marks.find_exclusions(texts, is_code, :lines)
   for_branches = marks.find_exclusions(texts, is_code, :branches)
 
@@ -47,8 +48,7 @@ pub fn Source.new(path: Str, contents: [u8]) -> Source {
   for at, text in take texts {
     lines.push(Line {
       text,
-      is_code: is_code[at],
-      is_plain_code: found[at] is :plain_code,
+      content: found[at],
       is_excluded: for_lines.is_excluded[at],
       are_branches_excluded: for_branches.is_excluded[at],
     })

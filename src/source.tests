@@ -3,7 +3,7 @@ fn picture(path: Str, lines: [Str], holds: fn(Line) -> Bool) -> Text {
   Source(path, lines.join("\n")).lines.map(line => if holds(line) { "x" } else { "." }).join("")
 }
 
-fn code(path: Str, lines: [Str]) -> Text { picture(path, lines, line => line.is_code) }
+fn code(path: Str, lines: [Str]) -> Text { picture(path, lines, line => line.is_code()) }
 fn excluded(lines: [Str]) -> Text { picture("a.c", lines, line => line.is_excluded) }
 
 test "a last newline doesn't add a line" {
@@ -124,7 +124,7 @@ test "a long string hides no code, and a quote in a comment or a short string op
 ) {
   lines = ([first] + rest).flat_map(part => part.lines(dialect))
   expect Source(dialect.path, lines.map(line => "{line.0}\n").join("")).lines
-      .map(line => line.is_code)
+      .map(line => line.is_code())
     == lines.map(line => line.1)
 }
 
